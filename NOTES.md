@@ -1,0 +1,20 @@
+# Notes
+
+## Open questions about the spec
+- **Does a vaguer input with a sharper output fail the check?** The spec only says that looseness
+  doesn't. Here it doesn't either: only an escaped result fails.
+- **What is a "sharper" output?** Here it's one that rules out a value which the narrower input's
+  answer allows, even if it also allows others. Each finding says whether it's strictly sharper.
+- **How is "tighter" judged, given only a membership test?** By the values of the universe that each
+  summary holds.
+- **What does the budget count?** Calls of the operation, in either form.
+
+## Rules that must always hold
+1. Every safety failure that I'm shown is real: its inputs are inside their summaries, and the
+   operation gives a result for them that's outside the computed summary.
+2. I'm only told that an operation is safe if every combination was compared and nothing escaped.
+3. An answer is only called loose if one of my summaries is strictly tighter and still holds every
+   real result.
+4. Looseness alone never fails the check.
+5. I'm only told that a vaguer input gave a sharper output if it did.
+6. My operation is never called more often than the budget allows.
