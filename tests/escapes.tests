@@ -1,0 +1,55 @@
+import soundness { Domain, Escape, check }
+import ./ranges { Range, in_range, negate, range, ranges }
+
+test "a correct operation is safe" {
+  report = check(ranges(-2, 2), ranges(-2, 2), x => [-x], negate)
+  expect report.verdict() == :safe and report.escapes.is_empty()
+  expect report.results_compared == 35
+}
+
+test "an escape gives a real input inside its summary and a result outside the answer" {
+  // Squaring the ends forgets that a range can cross zero.
+  report = check(
+    ranges(-1, 1),
+    ranges(-1, 1),
+    x => [x * x],
+    a => {
+      range(min(a.low * a.low, a.high * a.high), max(a.low * a.low, a.high * a.high))
+    },
+  )
+
+  expect report.verdict() == :unsafe
+  expect report.escapes
+    == [Escape { summaries: range(-1, 1), answer: range(1, 1), inputs: 0, result: 0 }]
+}
+
+test "a result outside the universe is still compared with the answer" {
+  small = ranges(0, 2)
+  expect check(small, small, x => [x + 9], a => range(a.low + 9, a.high + 9)).verdict() == :safe
+  expect check(small, small, x => [x + 9], _ => range(0, 10)).escapes.all(each => each.result == 11)
+  expect check(small, small, x => [x + 9], _ => range(0, 10)).escapes.size == 3
+}
+
+test "every result of an input is compared" {
+  report = check(ranges(1, 1), ranges(1, 1), x => [x, -x], a => a)
+  expect report.escapes.map(escape => escape.result) == [-1]
+}
+
+test "a check that compares nothing isn't safe" {
+  small = ranges(0, 2)
+  no_values = Domain<Int, Range>.new([], [range(0, 1)], in_range)
+  no_summaries = Domain<Int, Range>.new([0, 1], [], in_range)
+  expect check(no_values, small, x => [x], a => a).verdict() == :inconclusive
+  expect check(no_summaries, small, x => [x], a => a).verdict() == :inconclusive
+  expect check(small, small, _ => [], a => a).verdict() == :inconclusive
+}
+
+data Span { low: F64, high: F64 }
+
+fn in_span(span: Span, value: F64) -> Bool { span.low <= value <= span.high }
+
+test "values can be floats, and a NaN can escape" {
+  spans = Domain<F64, Span>.new([-1.0, 4.0], [Span { low: -1.0, high: 4.0 }], in_span)
+  report = check(spans, spans, x => [x.sqrt()], a => Span { low: 0.0, high: a.high.sqrt() })
+  expect report.escapes is [escape] and escape.inputs == -1.0 and escape.result.is_nan()
+}
