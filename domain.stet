@@ -1,4 +1,5 @@
 // An author's summaries, and the values that each of them stands for.
+import ./inputs { Inputs }
 
 // A universe of values, the summaries that stand for sets of them, and the test that links the two.
 pub type Domain<Value: Owned + Copy, Summary: Owned + Copy> {
@@ -22,19 +23,6 @@ pub fn Domain.new(
   })
 
   Domain { values: copy values, entries, membership: holds }
-}
-
-// What an operation can take as its input. A check refers to a summary by its index, and to a value
-// by its position among that summary's members.
-pub trait Inputs {
-  type Value: Owned + Copy
-  type Summary: Owned + Copy
-
-  holds(self, summary: Self.Summary, value: Self.Value) -> Bool
-  summary_count(self) -> Int
-  summary(self, index: Int) -> Self.Summary
-  member_count(self, index: Int) -> Int
-  member(self, index: Int, position: Int) -> Self.Value
 }
 
 pub Domain<V: Owned + Copy, S: Owned + Copy> is Inputs {

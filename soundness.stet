@@ -3,10 +3,12 @@
 
 pub module
 
-import ./domain { Inputs }
+import ./domain
+import ./inputs { Inputs }
 import ./report
 
 pub type Domain<Value: Owned + Copy, Summary: Owned + Copy> = domain.Domain<Value, Summary>
+pub type Pair<Left: Inputs + Owned, Right: Inputs + Owned> = inputs.Pair<Left, Right>
 pub type Report<Value, Summary, Result, Answer> = report.Report<Value, Summary, Result, Answer>
 pub type Escape<Value, Summary, Result, Answer> = report.Escape<Value, Summary, Result, Answer>
 pub type Verdict = report.Verdict

@@ -20,3 +20,7 @@ pub fn ranges(low: Int, high: Int) -> Domain<Int, Range> {
 }
 
 pub fn negate(a: Range) -> Range { range(-a.high, -a.low) }
+
+pub fn add(a: Range, b: Range) -> Range { range(a.low + b.low, a.high + b.high) }
+
+pub fn hull(a: Range, b: Range) -> Range { range(min(a.low, b.low), max(a.high, b.high)) }

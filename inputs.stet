@@ -1,0 +1,52 @@
+// An operation's inputs, numbered so that their combinations never have to be listed.
+
+// What an operation can take as its input. A check refers to a summary by its index, and to a value
+// by its position among that summary's members.
+pub trait Inputs {
+  type Value: Owned + Copy
+  type Summary: Owned + Copy
+
+  holds(self, summary: Self.Summary, value: Self.Value) -> Bool
+  summary_count(self) -> Int
+  summary(self, index: Int) -> Self.Summary
+  member_count(self, index: Int) -> Int
+  member(self, index: Int, position: Int) -> Self.Value
+}
+
+// The inputs of an operation on two things. Its summaries and values are tuples.
+pub type Pair<Left: Inputs + Owned, Right: Inputs + Owned> { left: Left, right: Right }
+
+// Either side can be a Pair too, for an operation with more inputs.
+pub fn Pair.new(take left: Left, take right: Right) -> Pair<Left, Right> { Pair { left, right } }
+
+// Returns the indexes of a combination's left and right summaries.
+fn Pair.split(self, index: Int) -> (Int, Int) {
+  (index / @right.summary_count(), index % @right.summary_count())
+}
+
+pub Pair<Left: Inputs + Owned, Right: Inputs + Owned> is Inputs {
+  Value = (Left.Value, Right.Value)
+  Summary = (Left.Summary, Right.Summary)
+
+  fn holds(self, summary: (Left.Summary, Right.Summary), value: (Left.Value, Right.Value)) -> Bool {
+    @left.holds(summary.0, value.0) and @right.holds(summary.1, value.1)
+  }
+
+  fn summary_count(self) -> Int { @left.summary_count() * @right.summary_count() }
+
+  fn summary(self, index: Int) -> (Left.Summary, Right.Summary) {
+    (left, right) = @split(index)
+    (@left.summary(left), @right.summary(right))
+  }
+
+  fn member_count(self, index: Int) -> Int {
+    (left, right) = @split(index)
+    @left.member_count(left) * @right.member_count(right)
+  }
+
+  fn member(self, index: Int, position: Int) -> (Left.Value, Right.Value) {
+    (left, right) = @split(index)
+    width = @right.member_count(right)
+    (@left.member(left, position / width), @right.member(right, position % width))
+  }
+}

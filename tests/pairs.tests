@@ -1,0 +1,113 @@
+import soundness { Domain, Escape, Pair, check }
+import ./ranges { Range, add, hull, range, ranges }
+
+test "every combination of two inputs is compared" {
+  var seen = List<(Int, Int)>()
+  inputs = Pair(ranges(0, 1), ranges(5, 7))
+  report = check(
+    inputs,
+    ranges(5, 8),
+    ((x, y)) => {
+      seen.push((x, y))
+      [x + y]
+    },
+    ((a, b)) => add(a, b),
+  )
+
+  expect report.verdict() == :safe
+  expect seen.size == 4 * 10
+
+  // 0 is in two ranges, and 6 is in four.
+  expect seen.count(values => values == (0, 6)) == 2 * 4
+}
+
+test "an escape gives both inputs" {
+  inputs = Pair(ranges(0, 1), ranges(0, 1))
+  wrong = check(
+    inputs,
+    ranges(-1, 1),
+    ((x, y)) => [x - y],
+    ((a, b)) => { range(a.low - b.high, a.high - b.high) },
+  )
+
+  expect wrong.escapes.size == 3
+  expect wrong.escapes.has(Escape {
+    summaries: (range(1, 1), range(0, 1)),
+    answer: range(0, 0),
+    inputs: (1, 0),
+    result: 1,
+  })
+}
+
+test "an operation can have no result, or several" {
+  small = ranges(0, 3)
+  inputs = Pair(small, small)
+  quotients = check(
+    inputs,
+    small,
+    ((x, y)) => if y == 0 { [] } else { [x / y] },
+    ((a, b)) => { range(a.low / max(b.high, 1), a.high / max(b.low, 1)) },
+  )
+
+  expect quotients.verdict() == :safe
+  expect check(inputs, small, ((x, y)) => [x, y], ((a, b)) => hull(a, b)).verdict() == :safe
+  expect check(inputs, small, ((x, y)) => [x, y], ((a, _)) => a).verdict() == :unsafe
+}
+
+type Truth = always_true | always_false | unknown
+
+fn allows(truth: Truth, value: Bool) -> Bool {
+  match truth {
+    :always_true => value
+    :always_false => not value
+    :unknown => true
+  }
+}
+
+fn truths() -> Domain<Bool, Truth> { Domain.new([false, true], Truth.all, allows) }
+
+test "the output can be of another kind than the inputs" {
+  inputs = Pair(ranges(0, 1), ranges(0, 1))
+
+  // This should compare with < and not <=.
+  report = check(
+    inputs,
+    truths(),
+    ((x, y)) => [x < y],
+    ((a, b)) => {
+      if a.high <= b.low { :always_true } else { :unknown }
+    },
+  )
+
+  expect report.verdict() == :unsafe
+  expect report.escapes.all(escape => escape.inputs.0 == escape.inputs.1 and not escape.result)
+}
+
+fn choose(condition: Truth, a: Range, b: Range) -> Range {
+  match condition {
+    :always_true => a
+    :always_false => b
+    :unknown => hull(a, b)
+  }
+}
+
+test "pairs nest, for three inputs of mixed kinds" {
+  small = ranges(0, 2)
+  inputs = Pair(truths(), Pair(small, small))
+  right = check(
+    inputs,
+    small,
+    ((c, (x, y))) => [if c { x } else { y }],
+    ((c, (a, b))) => { choose(c, a, b) },
+  )
+
+  swapped = check(
+    inputs,
+    small,
+    ((c, (x, y))) => [if c { x } else { y }],
+    ((c, (a, b))) => { choose(c, b, a) },
+  )
+
+  expect right.verdict() == :safe and right.results_compared == 4 * 10 * 10
+  expect swapped.verdict() == :unsafe
+}
