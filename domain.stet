@@ -30,6 +30,7 @@ pub Domain<V: Owned + Copy, S: Owned + Copy> is Inputs {
   Summary = S
 
   fn holds(self, summary: S, value: V) -> Bool { @membership(summary, value) }
+  fn value_count(self) -> Int { @values.size }
   fn summary_count(self) -> Int { @entries.size }
   fn summary(self, index: Int) -> S { @entries[index].summary }
   fn member_count(self, index: Int) -> Int { @entries[index].members.size }

@@ -7,6 +7,7 @@ pub trait Inputs {
   type Summary: Owned + Copy
 
   holds(self, summary: Self.Summary, value: Self.Value) -> Bool
+  value_count(self) -> Int
   summary_count(self) -> Int
   summary(self, index: Int) -> Self.Summary
   member_count(self, index: Int) -> Int
@@ -16,8 +17,22 @@ pub trait Inputs {
 // The inputs of an operation on two things. Its summaries and values are tuples.
 pub type Pair<Left: Inputs + Owned, Right: Inputs + Owned> { left: Left, right: Right }
 
+// The combinations of values, or of summaries, can't be numbered by an Int.
+pub data TooManyCombinations {}
+
+TooManyCombinations is Shown {
+  fn text(self) -> Text {
+    "the inputs have 2^63 or more combinations of values or of summaries"
+  }
+}
+
 // Either side can be a Pair too, for an operation with more inputs.
-pub fn Pair.new(take left: Left, take right: Right) -> Pair<Left, Right> { Pair { left, right } }
+pub fn Pair.new(take left: Left, take right: Right) -> Pair<Left, Right> fails TooManyCombinations {
+  values = left.value_count().checked_mul(right.value_count())
+  summaries = left.summary_count().checked_mul(right.summary_count())
+  if values is none or summaries is none { fail TooManyCombinations {} }
+  Pair { left, right }
+}
 
 // Returns the indexes of a combination's left and right summaries.
 fn Pair.split(self, index: Int) -> (Int, Int) {
@@ -32,6 +47,7 @@ pub Pair<Left: Inputs + Owned, Right: Inputs + Owned> is Inputs {
     @left.holds(summary.0, value.0) and @right.holds(summary.1, value.1)
   }
 
+  fn value_count(self) -> Int { @left.value_count() * @right.value_count() }
   fn summary_count(self) -> Int { @left.summary_count() * @right.summary_count() }
 
   fn summary(self, index: Int) -> (Left.Summary, Right.Summary) {

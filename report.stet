@@ -12,14 +12,20 @@ pub data Escape<Value, Summary, Result, Answer> {
 pub type Verdict = safe | unsafe | inconclusive
 
 pub data Report<Value, Summary, Result, Answer> {
-  // There's one for each combination of summaries whose answer is too narrow.
+  // There's one for each combination of summaries whose answer was found to be too narrow.
   escapes: List<Escape<Value, Summary, Result, Answer>> = [],
-  // How many real results were compared with an answer.
-  results_compared: Int = 0,
+  // How many combinations of summaries there are, and how many the budget covered in full.
+  combinations: Int,
+  combinations_checked: Int = 0,
+  // How many real results were compared with answers that nothing escaped.
+  results_held: Int = 0,
 }
 
-// A check that compared no results is inconclusive, since it would pass whatever the answers were.
+pub fn Report.is_complete(self) -> Bool { @combinations_checked == @combinations }
+
+// A check is inconclusive if the budget ran out, or if it had no results to compare, since it would
+// then pass whatever the answers were.
 pub fn Report.verdict(self) -> Verdict {
   if not @escapes.is_empty() { return :unsafe }
-  if @results_compared > 0 { :safe } else { :inconclusive }
+  if @is_complete() and @results_held > 0 { :safe } else { :inconclusive }
 }

@@ -3,8 +3,10 @@
 
 pub module
 
+import ./compare { compare }
 import ./domain
 import ./inputs { Inputs }
+import ./plan { plan }
 import ./report
 
 pub type Domain<Value: Owned + Copy, Summary: Owned + Copy> = domain.Domain<Value, Summary>
@@ -12,27 +14,33 @@ pub type Pair<Left: Inputs + Owned, Right: Inputs + Owned> = inputs.Pair<Left, R
 pub type Report<Value, Summary, Result, Answer> = report.Report<Value, Summary, Result, Answer>
 pub type Escape<Value, Summary, Result, Answer> = report.Escape<Value, Summary, Result, Answer>
 pub type Verdict = report.Verdict
+pub type TooManyCombinations = inputs.TooManyCombinations
+
+pub const default_budget = 1_000_000
 
 // Compares the two forms of an operation. `real` lists the results that it can have for real
 // inputs: usually one, but none for a division by zero, and both inputs for a union.
+//
+// `budget` limits the calls of the two forms, added together. If that's too few for every
+// combination, `seed` chooses a sample, and the verdict can't be :safe.
 pub fn check<In: Inputs, Result: Owned + Copy, Answer: Owned + Copy>(
   inputs: In,
   outputs: Domain<Result, Answer>,
   real: fn(In.Value) -> List<Result>,
   summarized: fn(In.Summary) -> Answer,
+  budget: Size = default_budget,
+  seed: Int = 0,
 ) -> Report<In.Value, In.Summary, Result, Answer> {
-  var found = Report<In.Value, In.Summary, Result, Answer> {}
-  for index in 0..inputs.summary_count() {
-    summaries = inputs.summary(index)
+  var found = Report<In.Value, In.Summary, Result, Answer> { combinations: inputs.summary_count() }
+  for visit in plan(inputs, budget, seed) {
+    summaries = inputs.summary(visit.index)
     answer = summarized(summaries)
-    for position in 0..inputs.member_count(index) {
-      values = inputs.member(index, position)
-      results = real(values)
-      found.results_compared += results.size
-      if results.first_where(each => not outputs.holds(answer, each)) is some(result) {
+    if visit.is_full { found.combinations_checked += 1 }
+    match compare(inputs, outputs, real, answer, visit, seed) {
+      :escaped(values, result) => {
         found.escapes.push(Escape { summaries, answer, inputs: values, result })
-        break
       }
+      :held(results) => found.results_held += results.size
     }
   }
 

@@ -4,7 +4,7 @@ import ./ranges { Range, in_range, negate, range, ranges }
 test "a correct operation is safe" {
   report = check(ranges(-2, 2), ranges(-2, 2), x => [-x], negate)
   expect report.verdict() == :safe and report.escapes.is_empty()
-  expect report.results_compared == 35
+  expect report.results_held == 35
 }
 
 test "an escape gives a real input inside its summary and a result outside the answer" {

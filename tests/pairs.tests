@@ -108,6 +108,6 @@ test "pairs nest, for three inputs of mixed kinds" {
     ((c, (a, b))) => { choose(c, b, a) },
   )
 
-  expect right.verdict() == :safe and right.results_compared == 4 * 10 * 10
+  expect right.verdict() == :safe and right.results_held == 4 * 10 * 10
   expect swapped.verdict() == :unsafe
 }

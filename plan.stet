@@ -1,0 +1,57 @@
+// Shares a budget of calls among the combinations of summaries.
+import random
+import ./inputs { Inputs }
+import ./shuffle { Shuffle }
+
+// The work to do for one combination: a call of the summary form, and some of the real form.
+pub data Visit { index: Int, real_calls: Int, is_full: Bool }
+
+pub fn Visit.calls(self) -> Int { 1 + @real_calls }
+
+// Covers every combination in full if the budget allows, and otherwise a random sample. The
+// cheapest visits come first, so that the simplest findings do too.
+pub fn plan(inputs: any Inputs, budget: Size, seed: Int) -> List<Visit> {
+  var wanted = draw_visits(inputs, budget, seed)
+  wanted.sort_by(visit => (visit.calls(), visit.index))
+  share(wanted, budget)
+}
+
+fn full_visit(inputs: any Inputs, index: Int) -> Visit {
+  Visit { index, real_calls: inputs.member_count(index), is_full: true }
+}
+
+// Draws combinations until they would use up the budget. It draws at least the budget's square
+// root, so that one combination with a great many real inputs can't crowd out all the others.
+fn draw_visits(inputs: any Inputs, budget: Size, seed: Int) -> List<Visit> {
+  var shuffle = Shuffle(inputs.summary_count(), random.new(seed))
+  var visits = List<Visit>(), calls: i128 = 0
+  fewest = budget.isqrt()
+  while calls < budget or visits.size < fewest {
+    index = shuffle.draw() else break
+    visit = full_visit(inputs, index)
+    calls += visit.calls()
+    visits.push(visit)
+  }
+
+  visits
+}
+
+// Offers each visit an equal share of what's left. Since the cheapest come first, what they don't
+// need goes to the others, and none is cut short if the budget covers them all.
+fn share(wanted: [Visit], budget: Size) -> List<Visit> {
+  require wanted.size <= budget
+
+  var visits = List<Visit>(), left: Int = budget
+  for at, full in wanted {
+    visit = full.cut_to(left / (wanted.size - at))
+    left -= visit.calls()
+    visits.push(visit)
+  }
+
+  visits
+}
+
+fn Visit.cut_to(self, calls: Int) -> Visit {
+  if @calls() <= calls { return self }
+  Visit { index: @index, real_calls: calls - 1, is_full: false }
+}

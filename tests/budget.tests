@@ -1,0 +1,84 @@
+import soundness { Domain, Pair, TooManyCombinations, check }
+import ./ranges { Range, add, in_range, range, ranges }
+
+// Checks addition, and returns the verdict and how often either form was called.
+fn check_addition(budget: Size, seed: Int) -> (soundness.Verdict, Int) {
+  small = ranges(0, 2)
+  var real_calls = 0, summary_calls = 0
+  report = check(
+    Pair(small, small),
+    small,
+    ((x, y)) => {
+      real_calls += 1
+      [x + y]
+    },
+    ((a, b)) => {
+      summary_calls += 1
+      add(a, b)
+    },
+    budget,
+    seed,
+  )
+
+  (report.verdict(), real_calls + summary_calls)
+}
+
+test "a check spends its budget and no more, and is safe once that's enough" {
+  // There are 6 ranges, with 10 members in all.
+  needed = 6 * 6 + 10 * 10
+  budget = each(0..=needed + 2)
+  (verdict, calls) = check_addition(budget, each(0, -7))
+  expect calls == min(budget, needed)
+  expect verdict == if budget >= needed { :safe } else { :inconclusive }
+}
+
+test "the simplest escapes come first" {
+  report = check(ranges(0, 2), ranges(0, 2), x => [x], _ => range(1, 1))
+  expect report.escapes.map(escape => escape.summaries)
+    == [range(0, 0), range(2, 2), range(0, 1), range(1, 2), range(0, 2)]
+}
+
+test "a seed repeats its sample, and another seed takes another" {
+  inputs = Pair(ranges(0, 9), ranges(0, 9))
+  reports = [1, 1, 2].map(seed => {
+    check(inputs, ranges(0, 9), ((x, y)) => [x + y], ((a, _)) => a, budget: 500, seed: seed)
+  })
+
+  expect reports[0] == reports[1] and reports[0] != reports[2]
+  expect reports.all(report => report.verdict() == :unsafe and not report.is_complete())
+}
+
+test "wide summaries share a small budget, and are sampled all the way along" {
+  values = List.filled_by(2000, i => i)
+  wide = Domain.new(values, [range(0, 999), range(1000, 1999), range(0, 1999)], in_range)
+
+  // Only one of the nine answers is wrong, and only for inputs that come late in order.
+  report = check(
+    Pair(wide, wide),
+    wide,
+    ((x, y)) => [x + y],
+    ((a, b)) => {
+      if a == range(0, 1999) and b == a { range(0, 2999) } else { add(a, b) }
+    },
+    budget: 2000,
+    seed: each(0..5),
+  )
+
+  expect report.escapes.size == 1 and report.combinations_checked == 0
+}
+
+test "a budget bounds the work on trillions of combinations" {
+  two = Pair(ranges(0, 9), ranges(0, 9))
+  four = Pair(two, two)
+  report = check(Pair(four, four), ranges(0, 9), v => [v.0.0.0], s => s.0.0.0, budget: 3000)
+  expect report.combinations == 55.pow(8) and report.verdict() == :inconclusive
+}
+
+test "inputs whose combinations can't be numbered are refused" {
+  many_values = Domain<Int, Range>.new(List.filled_by(256, i => i), [range(0, 255)], in_range)
+  many_summaries = Domain<Int, Range>.new([0], List.filled_by(256, i => range(0, i)), in_range)
+  one = if each(true, false) { many_values } else { many_summaries }
+  two = Pair(one, one)
+  four = Pair(two, two)
+  expect Pair(four, four) fails TooManyCombinations {}
+}
