@@ -4,12 +4,16 @@ import ./inputs { Inputs }
 // A universe of values, the summaries that stand for sets of them, and the test that links the two.
 pub type Domain<Value: Owned + Copy, Summary: Owned + Copy> {
   values: List<Value>,
+  // Those with the fewest members come first.
   entries: List<Entry<Value, Summary>>,
   membership: fn(Summary, Value) -> Bool,
 }
 
-// A supplied summary, and the values of the universe that it holds.
-type Entry<Value: Owned + Copy, Summary: Owned + Copy> { summary: Summary, members: List<Value> }
+// A summary, and the values of the universe that it holds.
+internal data Entry<Value: Owned + Copy, Summary: Owned + Copy> {
+  summary: Summary,
+  members: List<Value>,
+}
 
 // `holds` says whether a summary stands for a value. It's also asked about real results and
 // computed summaries, which needn't be in these lists.
@@ -18,11 +22,45 @@ pub fn Domain.new(
   summaries: [Summary],
   take holds: fn(Summary, Value) -> Bool,
 ) -> Domain<Value, Summary> {
-  entries = summaries.map(summary => {
+  var entries = summaries.map(summary => {
     Entry { summary, members: values.filter(value => holds(summary, value)) }
   })
 
+  entries.sort_by(entry => entry.members.size)
   Domain { values: copy values, entries, membership: holds }
+}
+
+// Pairs any summary, supplied or computed, with its members.
+internal fn Domain.entry_for(self, summary: Summary) -> Entry<Value, Summary> {
+  Entry { summary, members: @values.filter(value => @membership(summary, value)) }
+}
+
+// Whether `wide` holds every value of the universe that `narrow` does, and more.
+internal fn Domain.is_tighter(
+  self,
+  narrow: Entry<Value, Summary>,
+  wide: Entry<Value, Summary>,
+) -> Bool {
+  narrow.members.size < wide.members.size and @holds_all(wide.summary, narrow.members)
+}
+
+fn Domain.holds_all(self, summary: Summary, values: [Value]) -> Bool {
+  values.all(value => @membership(summary, value))
+}
+
+// Returns a member of `entry` that `summary` rules out.
+internal fn Domain.ruled_out(self, entry: Entry<Value, Summary>, summary: Summary) -> Value? {
+  entry.members.first_where(value => not @membership(summary, value))
+}
+
+// Of the supplied summaries that are strictly tighter than the answer and hold all the results,
+// returns the one with the fewest members.
+internal fn Domain.tighten(
+  self,
+  answer: Entry<Value, Summary>,
+  results: [Value],
+) -> read Entry<Value, Summary>? {
+  @entries.first_where(entry => @is_tighter(entry, answer) and @holds_all(entry.summary, results))
 }
 
 pub Domain<V: Owned + Copy, S: Owned + Copy> is Inputs {

@@ -9,16 +9,29 @@ pub data Escape<Value, Summary, Result, Answer> {
   result: Result,
 }
 
+// An answer that's safe but needlessly wide. `tighter` is a supplied summary that also holds every
+// real result, and has `surplus` fewer of the universe's values. `needless` is one of those values.
+pub data Loose<Summary, Result, Answer> {
+  summaries: Summary,
+  answer: Answer,
+  tighter: Answer,
+  needless: Result,
+  surplus: Int,
+}
+
 pub type Verdict = safe | unsafe | inconclusive
 
 pub data Report<Value, Summary, Result, Answer> {
   // There's one for each combination of summaries whose answer was found to be too narrow.
   escapes: List<Escape<Value, Summary, Result, Answer>> = [],
+  loose: List<Loose<Summary, Result, Answer>> = [],
   // How many combinations of summaries there are, and how many the budget covered in full.
   combinations: Int,
   combinations_checked: Int = 0,
   // How many real results were compared with answers that nothing escaped.
   results_held: Int = 0,
+  // The universe's values in each safe answer that was checked in full, added up.
+  values_allowed: Int = 0,
 }
 
 pub fn Report.is_complete(self) -> Bool { @combinations_checked == @combinations }
@@ -28,4 +41,11 @@ pub fn Report.is_complete(self) -> Bool { @combinations_checked == @combinations
 pub fn Report.verdict(self) -> Verdict {
   if not @escapes.is_empty() { return :unsafe }
   if @is_complete() and @results_held > 0 { :safe } else { :inconclusive }
+}
+
+// The share of `values_allowed`, from 0 to 1, that tighter summaries would have ruled out. It's
+// none if there was nothing to measure.
+pub fn Report.precision_lost(self) -> F64? {
+  if @values_allowed == 0 { return none }
+  F64(@loose.sum(each => each.surplus)) / F64(@values_allowed)
 }

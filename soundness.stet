@@ -4,7 +4,7 @@
 pub module
 
 import ./compare { compare }
-import ./domain
+import ./domain { Entry }
 import ./inputs { Inputs }
 import ./plan { plan }
 import ./report
@@ -13,6 +13,7 @@ pub type Domain<Value: Owned + Copy, Summary: Owned + Copy> = domain.Domain<Valu
 pub type Pair<Left: Inputs + Owned, Right: Inputs + Owned> = inputs.Pair<Left, Right>
 pub type Report<Value, Summary, Result, Answer> = report.Report<Value, Summary, Result, Answer>
 pub type Escape<Value, Summary, Result, Answer> = report.Escape<Value, Summary, Result, Answer>
+pub type Loose<Summary, Result, Answer> = report.Loose<Summary, Result, Answer>
 pub type Verdict = report.Verdict
 pub type TooManyCombinations = inputs.TooManyCombinations
 
@@ -34,15 +35,38 @@ pub fn check<In: Inputs, Result: Owned + Copy, Answer: Owned + Copy>(
   var found = Report<In.Value, In.Summary, Result, Answer> { combinations: inputs.summary_count() }
   for visit in plan(inputs, budget, seed) {
     summaries = inputs.summary(visit.index)
-    answer = summarized(summaries)
+    answer = outputs.entry_for(summarized(summaries))
     if visit.is_full { found.combinations_checked += 1 }
-    match compare(inputs, outputs, real, answer, visit, seed) {
+    match compare(inputs, outputs, real, answer.summary, visit, seed) {
       :escaped(values, result) => {
-        found.escapes.push(Escape { summaries, answer, inputs: values, result })
+        found.escapes.push(Escape { summaries, answer: answer.summary, inputs: values, result })
       }
-      :held(results) => found.results_held += results.size
+      :held(results) => {
+        found.results_held += results.size
+
+        // After a sample, a result that wasn't seen might need the whole answer.
+        if visit.is_full {
+          found.values_allowed += answer.members.size
+          if looseness(outputs, summaries, answer, results) is some(loose) {
+            found.loose.push(loose)
+          }
+        }
+      }
     }
   }
 
   found
+}
+
+fn looseness<Summary: Owned + Copy, Result: Owned + Copy, Answer: Owned + Copy>(
+  outputs: Domain<Result, Answer>,
+  summaries: Summary,
+  answer: Entry<Result, Answer>,
+  results: [Result],
+) -> Loose<Summary, Result, Answer>? {
+  tighter = try outputs.tighten(answer, results)
+  needless =
+    outputs.ruled_out(answer, tighter.summary) else panic("a tighter summary lacks a value")
+  surplus = answer.members.size - tighter.members.size
+  Loose { summaries, answer: answer.summary, tighter: tighter.summary, needless, surplus }
 }
