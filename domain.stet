@@ -7,6 +7,8 @@ pub type Domain<Value: Owned + Copy, Summary: Owned + Copy> {
   // Those with the fewest members come first.
   entries: List<Entry<Value, Summary>>,
   membership: fn(Summary, Value) -> Bool,
+  // For each entry, the indexes of those that are one step vaguer.
+  steps_up: List<List<Int>>,
 }
 
 // A summary, and the values of the universe that it holds.
@@ -27,7 +29,23 @@ pub fn Domain.new(
   })
 
   entries.sort_by(entry => entry.members.size)
-  Domain { values: copy values, entries, membership: holds }
+  var domain = Domain { values: copy values, entries, membership: holds, steps_up: [] }
+  domain.steps_up = domain.entries.map(entry => domain.find_steps_up(entry))
+  domain
+}
+
+// Finds the entries that are vaguer than this one with no other in between. Those steps lead to
+// every vaguer entry, so a check needn't compare all the pairs.
+fn Domain.find_steps_up(self, entry: Entry<Value, Summary>) -> List<Int> {
+  var steps = List<Int>()
+  for index, wide in @entries {
+    // An entry in between has fewer members than `wide`, so it has already been seen.
+    if @is_tighter(entry, wide) and not steps.any(step => @is_tighter(@entries[step], wide)) {
+      steps.push(index)
+    }
+  }
+
+  steps
 }
 
 // Pairs any summary, supplied or computed, with its members.
@@ -73,4 +91,5 @@ pub Domain<V: Owned + Copy, S: Owned + Copy> is Inputs {
   fn summary(self, index: Int) -> S { @entries[index].summary }
   fn member_count(self, index: Int) -> Int { @entries[index].members.size }
   fn member(self, index: Int, position: Int) -> V { @entries[index].members[position] }
+  fn vaguer(self, index: Int) -> List<Int> { @steps_up[index] }
 }

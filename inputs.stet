@@ -12,6 +12,9 @@ pub trait Inputs {
   summary(self, index: Int) -> Self.Summary
   member_count(self, index: Int) -> Int
   member(self, index: Int, position: Int) -> Self.Value
+
+  // The indexes of the summaries that are one step vaguer, in one input.
+  vaguer(self, index: Int) -> List<Int>
 }
 
 // The inputs of an operation on two things. Its summaries and values are tuples.
@@ -39,6 +42,8 @@ fn Pair.split(self, index: Int) -> (Int, Int) {
   (index / @right.summary_count(), index % @right.summary_count())
 }
 
+fn Pair.join(self, left: Int, right: Int) -> Int { left * @right.summary_count() + right }
+
 pub Pair<Left: Inputs + Owned, Right: Inputs + Owned> is Inputs {
   Value = (Left.Value, Right.Value)
   Summary = (Left.Summary, Right.Summary)
@@ -64,5 +69,11 @@ pub Pair<Left: Inputs + Owned, Right: Inputs + Owned> is Inputs {
     (left, right) = @split(index)
     width = @right.member_count(right)
     (@left.member(left, position / width), @right.member(right, position % width))
+  }
+
+  fn vaguer(self, index: Int) -> List<Int> {
+    (left, right) = @split(index)
+    on_left = @left.vaguer(left).map(step => @join(step, right))
+    on_left + @right.vaguer(right).map(step => @join(left, step))
   }
 }

@@ -3,10 +3,11 @@ import random
 import ./inputs { Inputs }
 import ./shuffle { Shuffle }
 
-// The work to do for one combination: a call of the summary form, and some of the real form.
-pub data Visit { index: Int, real_calls: Int, is_full: Bool }
+// The work to do for one combination: a call of the summary form, some of the real form, and some
+// more of the summary form on vaguer inputs.
+pub data Visit { index: Int, real_calls: Int, vaguer_calls: Int, is_full: Bool }
 
-pub fn Visit.calls(self) -> Int { 1 + @real_calls }
+pub fn Visit.calls(self) -> Int { 1 + @real_calls + @vaguer_calls }
 
 // Covers every combination in full if the budget allows, and otherwise a random sample. The
 // cheapest visits come first, so that the simplest findings do too.
@@ -17,7 +18,12 @@ pub fn plan(inputs: any Inputs, budget: Size, seed: Int) -> List<Visit> {
 }
 
 fn full_visit(inputs: any Inputs, index: Int) -> Visit {
-  Visit { index, real_calls: inputs.member_count(index), is_full: true }
+  Visit {
+    index,
+    real_calls: inputs.member_count(index),
+    vaguer_calls: inputs.vaguer(index).size,
+    is_full: true,
+  }
 }
 
 // Draws combinations until they would use up the budget. It draws at least the budget's square
@@ -51,7 +57,10 @@ fn share(wanted: [Visit], budget: Size) -> List<Visit> {
   visits
 }
 
+// When there isn't enough for both kinds of call, real inputs get at least half.
 fn Visit.cut_to(self, calls: Int) -> Visit {
   if @calls() <= calls { return self }
-  Visit { index: @index, real_calls: calls - 1, is_full: false }
+  spare = calls - 1
+  real_calls = min(@real_calls, spare - min(@vaguer_calls, spare / 2))
+  Visit { index: @index, real_calls, vaguer_calls: spare - real_calls, is_full: false }
 }

@@ -19,12 +19,24 @@ pub data Loose<Summary, Result, Answer> {
   surplus: Int,
 }
 
+// A vaguer input that gave a sharper output: `vaguer_answer` rules out `dropped`, which `answer`
+// allows. It's strictly sharper unless it also allows something that `answer` rules out.
+pub data Reversal<Summary, Result, Answer> {
+  summaries: Summary,
+  answer: Answer,
+  vaguer: Summary,
+  vaguer_answer: Answer,
+  dropped: Result,
+  is_strictly_sharper: Bool,
+}
+
 pub type Verdict = safe | unsafe | inconclusive
 
 pub data Report<Value, Summary, Result, Answer> {
   // There's one for each combination of summaries whose answer was found to be too narrow.
   escapes: List<Escape<Value, Summary, Result, Answer>> = [],
   loose: List<Loose<Summary, Result, Answer>> = [],
+  reversals: List<Reversal<Summary, Result, Answer>> = [],
   // How many combinations of summaries there are, and how many the budget covered in full.
   combinations: Int,
   combinations_checked: Int = 0,

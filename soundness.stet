@@ -14,6 +14,7 @@ pub type Pair<Left: Inputs + Owned, Right: Inputs + Owned> = inputs.Pair<Left, R
 pub type Report<Value, Summary, Result, Answer> = report.Report<Value, Summary, Result, Answer>
 pub type Escape<Value, Summary, Result, Answer> = report.Escape<Value, Summary, Result, Answer>
 pub type Loose<Summary, Result, Answer> = report.Loose<Summary, Result, Answer>
+pub type Reversal<Summary, Result, Answer> = report.Reversal<Summary, Result, Answer>
 pub type Verdict = report.Verdict
 pub type TooManyCombinations = inputs.TooManyCombinations
 
@@ -53,6 +54,13 @@ pub fn check<In: Inputs, Result: Owned + Copy, Answer: Owned + Copy>(
         }
       }
     }
+
+    for step in inputs.vaguer(visit.index)[..visit.vaguer_calls] {
+      vaguer = inputs.summary(step)
+      if reversal(outputs, summaries, answer, vaguer, summarized(vaguer)) is some(each) {
+        found.reversals.push(each)
+      }
+    }
   }
 
   found
@@ -69,4 +77,23 @@ fn looseness<Summary: Owned + Copy, Result: Owned + Copy, Answer: Owned + Copy>(
     outputs.ruled_out(answer, tighter.summary) else panic("a tighter summary lacks a value")
   surplus = answer.members.size - tighter.members.size
   Loose { summaries, answer: answer.summary, tighter: tighter.summary, needless, surplus }
+}
+
+fn reversal<Summary: Owned + Copy, Result: Owned + Copy, Answer: Owned + Copy>(
+  outputs: Domain<Result, Answer>,
+  summaries: Summary,
+  answer: Entry<Result, Answer>,
+  vaguer: Summary,
+  vaguer_answer: Answer,
+) -> Reversal<Summary, Result, Answer>? {
+  dropped = try outputs.ruled_out(answer, vaguer_answer)
+  is_strictly_sharper = outputs.is_tighter(outputs.entry_for(vaguer_answer), answer)
+  Reversal {
+    summaries,
+    answer: answer.summary,
+    vaguer,
+    vaguer_answer,
+    dropped,
+    is_strictly_sharper,
+  }
 }

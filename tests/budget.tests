@@ -24,8 +24,8 @@ fn check_addition(budget: Size, seed: Int) -> (soundness.Verdict, Int) {
 }
 
 test "a check spends its budget and no more, and is safe once that's enough" {
-  // There are 6 ranges, with 10 members in all.
-  needed = 6 * 6 + 10 * 10
+  // There are 6 ranges, with 10 members and 6 steps to a vaguer range in all.
+  needed = 6 * 6 + 10 * 10 + 2 * 6 * 6
   budget = each(0..=needed + 2)
   (verdict, calls) = check_addition(budget, each(0, -7))
   expect calls == min(budget, needed)
