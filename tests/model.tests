@@ -1,0 +1,205 @@
+// Compares `check` with the spec's own words, on random operations. A value is a number from 0 to
+// 5, and a summary is any set of those, written as a mask.
+import random
+import soundness { Domain, Pair, Report, check }
+
+const value_count = 6
+const mask_count = 1 << value_count
+
+type Two = (Int, Int)
+type Findings = Report<Two, Two, Int, Int>
+
+// Each universe leaves out some values, which results and summaries may still have.
+data Side { values: List<Int>, masks: List<Int> }
+
+data World {
+  left: Side,
+  right: Side,
+  output: Side,
+  results: Map<Two, List<Int>>,
+  answers: Map<Two, Int>,
+}
+
+fn in_mask(mask: Int, value: Int) -> Bool { ((mask >> value) & 1) == 1 }
+
+fn random_side(edit rng: random.Rng, most_masks: Int) -> Side {
+  values = rng.sample(List.filled_by(value_count, i => i), 2 + rng.below(4))
+  masks = rng.sample(List.filled_by(mask_count, i => i), 1 + rng.below(most_masks))
+  Side { values, masks }
+}
+
+fn Side.domain(self) -> Domain<Int, Int> { Domain.new(@values, @masks, in_mask) }
+fn Side.members(self, mask: Int) -> List<Int> { @values.filter(value => in_mask(mask, value)) }
+fn Side.is_within(self, a: Int, b: Int) -> Bool { @members(a).all(value => in_mask(b, value)) }
+fn Side.is_tighter(self, a: Int, b: Int) -> Bool { @is_within(a, b) and not @is_within(b, a) }
+
+fn Side.is_one_step(self, a: Int, b: Int) -> Bool {
+  @is_tighter(a, b) and not @masks.any(mask => @is_tighter(a, mask) and @is_tighter(mask, b))
+}
+
+fn product(xs: [Int], ys: [Int]) -> List<Two> { xs.flat_map(x => ys.map(y => (x, y))) }
+
+// Its answers start out exact. Some worlds then widen a few of them, and some narrow a few.
+fn random_world(seed: Int) -> World {
+  var rng = random.new(seed)
+  var world = World {
+    left: random_side(edit rng, 6),
+    right: random_side(edit rng, 6),
+    output: random_side(edit rng, 30),
+    results: Map(),
+    answers: Map(),
+  }
+
+  for values in product(world.left.values, world.right.values) {
+    world.results[values] = List.filled_by(rng.below(3), _ => rng.below(value_count))
+  }
+
+  widening = 0.2 * F64(rng.below(3))
+  narrowing = 0.1 * F64(rng.below(2))
+  for masks in world.combinations() {
+    var answer = 0
+    for result in world.real_results(masks) { answer |= 1 << result }
+    if rng.chance(widening) { answer |= rng.below(mask_count) }
+    if rng.chance(narrowing) { answer &= rng.below(mask_count) }
+    world.answers[masks] = answer
+  }
+
+  world
+}
+
+fn World.combinations(self) -> List<Two> { product(@left.masks, @right.masks) }
+fn World.real(self, values: Two) -> List<Int> { @results.get(values) else panic("not an input") }
+fn World.answer(self, masks: Two) -> Int { @answers.get(masks) else panic("not a combination") }
+
+fn World.real_inputs(self, masks: Two) -> List<Two> {
+  product(@left.members(masks.0), @right.members(masks.1))
+}
+
+fn World.real_results(self, masks: Two) -> List<Int> {
+  @real_inputs(masks).flat_map(values => @real(values))
+}
+
+fn World.is_safe(self, masks: Two, answer: Int) -> Bool {
+  @real_results(masks).all(result => in_mask(answer, result))
+}
+
+fn World.tighter_answers(self, masks: Two) -> List<Int> {
+  if not @is_safe(masks, @answer(masks)) { return [] }
+  @output.masks.filter(mask => @output.is_tighter(mask, @answer(masks)) and @is_safe(masks, mask))
+}
+
+fn World.is_one_step(self, a: Two, b: Two) -> Bool {
+  (a.1 == b.1 and @left.is_one_step(a.0, b.0)) or (a.0 == b.0 and @right.is_one_step(a.1, b.1))
+}
+
+fn World.is_vaguer(self, a: Two, b: Two) -> Bool {
+  a != b
+    and (a.0 == b.0 or @left.is_tighter(a.0, b.0))
+    and (a.1 == b.1 or @right.is_tighter(a.1, b.1))
+}
+
+// Every pair of combinations in which the vaguer one's answer lacks something of the other's.
+fn World.reversals(self) -> List<(Two, Two)> {
+  pairs = @combinations().flat_map(a => @combinations().map(b => (a, b)))
+  pairs.filter(((a, b)) => @is_vaguer(a, b) and not @output.is_within(@answer(a), @answer(b)))
+}
+
+// Returns the report, and how often the operation was called.
+fn World.run(self, budget: Size, seed: Int) -> (Findings, Int) {
+  var real_calls = 0, summary_calls = 0
+  report = check(
+    Pair(@left.domain(), @right.domain()),
+    @output.domain(),
+    values => {
+      real_calls += 1
+      @real(values)
+    },
+    masks => {
+      summary_calls += 1
+      @answer(masks)
+    },
+    budget,
+    seed,
+  )
+
+  (report, real_calls + summary_calls)
+}
+
+fn expect_true_findings(world: World, report: Findings) {
+  for escape in report.escapes {
+    expect escape.answer == world.answer(escape.summaries)
+    expect world.real_inputs(escape.summaries).has(escape.inputs)
+    expect world.real(escape.inputs).has(escape.result)
+    expect not in_mask(escape.answer, escape.result)
+  }
+
+  output = world.output
+  for loose in report.loose {
+    tighter = world.tighter_answers(loose.summaries)
+    fewest = output.members(loose.tighter).size
+    expect loose.answer == world.answer(loose.summaries) and tighter.has(loose.tighter)
+    expect tighter.all(mask => output.members(mask).size >= fewest)
+    expect loose.surplus == output.members(loose.answer).size - fewest
+    expect in_mask(loose.answer, loose.needless) and not in_mask(loose.tighter, loose.needless)
+  }
+
+  for found in report.reversals {
+    expect world.is_vaguer(found.summaries, found.vaguer)
+    expect found.answer == world.answer(found.summaries)
+    expect found.vaguer_answer == world.answer(found.vaguer)
+    expect in_mask(found.answer, found.dropped) and not in_mask(found.vaguer_answer, found.dropped)
+    expect found.is_strictly_sharper == output.is_tighter(found.vaguer_answer, found.answer)
+  }
+}
+
+fn expect_nothing_missed(world: World, report: Findings) {
+  all = world.combinations().sorted()
+  safe = all.filter(masks => world.is_safe(masks, world.answer(masks)))
+  expect report.combinations == all.size
+  expect report.escapes.map(escape => escape.summaries).sorted()
+    == all.filter(masks => not safe.has(masks))
+
+  expect report.loose.map(loose => loose.summaries).sorted()
+    == all.filter(masks => not world.tighter_answers(masks).is_empty())
+
+  reversals = world.reversals()
+  expect report.reversals.is_empty() == reversals.is_empty()
+  expect report.reversals.map(found => (found.summaries, found.vaguer)).sorted()
+    == reversals.filter(((a, b)) => world.is_one_step(a, b)).sorted()
+
+  results = safe.sum(masks => world.real_results(masks).size)
+  expect report.results_held == results
+  expect report.values_allowed == safe.sum(masks => world.output.members(world.answer(masks)).size)
+  expect report.verdict()
+    == if safe != all { :unsafe } else if results > 0 { :safe } else { :inconclusive }
+}
+
+test "with budget to spare, the findings are exactly the model's" (seed: Int) {
+  world = random_world(seed)
+  (report, _) = world.run(soundness.default_budget, seed)
+  expect report.is_complete()
+  expect_true_findings(world, report)
+  expect_nothing_missed(world, report)
+  expect world.run(soundness.default_budget, 0).0 == report
+}
+
+test "with any budget, each finding is true and no call is over it" (seed: Int, budget: u8) {
+  world = random_world(seed)
+  (report, calls) = world.run(budget, seed)
+  expect calls <= budget
+  expect_true_findings(world, report)
+  if report.is_complete() {
+    expect_nothing_missed(world, report)
+  } else {
+    expect report.verdict() != :safe
+  }
+}
+
+// Without this, a change to random_world could leave the tests above with nothing to compare.
+test "the random worlds have every kind of outcome" {
+  reports = List.filled_by(50, seed => random_world(seed).run(soundness.default_budget, 0).0)
+  expect reports.any(report => report.verdict() == :unsafe)
+  expect reports.any(report => report.verdict() == :safe and not report.loose.is_empty())
+  expect reports.any(report => report.reversals.any(found => found.is_strictly_sharper))
+  expect reports.any(report => report.reversals.any(found => not found.is_strictly_sharper))
+}
