@@ -6,7 +6,8 @@
 - **What is a "sharper" output?** Here it's one that rules out a value which the narrower input's
   answer allows, even if it also allows others. Each finding says whether it's strictly sharper.
 - **How is "tighter" judged, given only a membership test?** By the values of the universe that each
-  summary holds.
+  summary holds. That misjudges summaries that differ outside the universe, so the author may also
+  supply her own order, which then has to agree.
 - **What does the budget count?** Calls of the operation, in either form.
 
 ## Rules that must always hold

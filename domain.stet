@@ -7,6 +7,7 @@ pub type Domain<Value: Owned + Copy, Summary: Owned + Copy> {
   // Those with the fewest members come first.
   entries: List<Entry<Value, Summary>>,
   membership: fn(Summary, Value) -> Bool,
+  order: (fn(Summary, Summary) -> Bool)?,
   // For each entry, the indexes of those that are one step vaguer.
   steps_up: List<List<Int>>,
 }
@@ -19,17 +20,29 @@ internal data Entry<Value: Owned + Copy, Summary: Owned + Copy> {
 
 // `holds` says whether a summary stands for a value. It's also asked about real results and
 // computed summaries, which needn't be in these lists.
+//
+// One summary is tighter than another if it holds only some of the other's members of `values`.
+// That can mislead if summaries reach beyond those values, as [0, infinity) does. For such
+// summaries, pass `is_within(narrow, wide)`, which then has to agree too.
 pub fn Domain.new(
   values: [Value],
   summaries: [Summary],
   take holds: fn(Summary, Value) -> Bool,
+  take is_within: (fn(Summary, Summary) -> Bool)? = none,
 ) -> Domain<Value, Summary> {
   var entries = summaries.map(summary => {
     Entry { summary, members: values.filter(value => holds(summary, value)) }
   })
 
   entries.sort_by(entry => entry.members.size)
-  var domain = Domain { values: copy values, entries, membership: holds, steps_up: [] }
+  var domain = Domain {
+    values: copy values,
+    entries,
+    membership: holds,
+    order: is_within,
+    steps_up: [],
+  }
+
   domain.steps_up = domain.entries.map(entry => domain.find_steps_up(entry))
   domain
 }
@@ -53,13 +66,20 @@ internal fn Domain.entry_for(self, summary: Summary) -> Entry<Value, Summary> {
   Entry { summary, members: @values.filter(value => @membership(summary, value)) }
 }
 
-// Whether `wide` holds every value of the universe that `narrow` does, and more.
+// Whether `wide` holds every value of the universe that `narrow` does, and more, and the author's
+// order agrees.
 internal fn Domain.is_tighter(
   self,
   narrow: Entry<Value, Summary>,
   wide: Entry<Value, Summary>,
 ) -> Bool {
-  narrow.members.size < wide.members.size and @holds_all(wide.summary, narrow.members)
+  narrow.members.size < wide.members.size
+    and @order_allows(narrow.summary, wide.summary)
+    and @holds_all(wide.summary, narrow.members)
+}
+
+fn Domain.order_allows(self, narrow: Summary, wide: Summary) -> Bool {
+  if @order is some(is_within) { is_within(narrow, wide) } else { true }
 }
 
 fn Domain.holds_all(self, summary: Summary, values: [Value]) -> Bool {
