@@ -61,3 +61,44 @@ pub fn Report.precision_lost(self) -> F64? {
   if @values_allowed == 0 { return none }
   F64(@loose.sum(each => each.surplus)) / F64(@values_allowed)
 }
+
+// Gives the verdict, the totals and the first few findings of each kind, on separate lines.
+pub fn Report.describe<Value: Shown, Summary: Shown, Result: Shown, Answer: Shown>(
+  self,
+  examples: Size = 3,
+) -> Text {
+  coverage = "{@combinations_checked.with_commas()} of {@combinations.with_commas()}"
+  var lines: List<Text> = ["{@verdict()}: checked {coverage} combinations in full"]
+  if @escapes.is_empty() and @results_held == 0 { lines.push("no real result was compared") }
+  lines.append(section("escaped results", @escapes, examples))
+  lines.append(section("loose answers", @loose, examples))
+  lines.append(section("vaguer inputs with sharper outputs", @reversals, examples))
+  if @precision_lost() is some(share) { lines.push("precision lost: {(100 * share).to_fixed(1)}%") }
+  lines.join("\n")
+}
+
+fn section(title: Str, findings: [any Shown], examples: Size) -> List<Text> {
+  if findings.is_empty() { return [] }
+  var lines: List<Text> = ["{title}: {findings.size.with_commas()}"]
+  for finding in findings.first_items(examples) { lines.push("  {finding}") }
+  lines
+}
+
+Escape<Value: Shown, Summary: Shown, Result: Shown, Answer: Shown> is Shown {
+  fn text(self) -> Text {
+    "{@summaries} gives {@answer}, but {@inputs} really gives {@result}"
+  }
+}
+
+Loose<Summary: Shown, Result: Shown, Answer: Shown> is Shown {
+  fn text(self) -> Text {
+    "{@summaries} gives {@answer}, but {@tighter} would do, which rules out {@needless}"
+  }
+}
+
+Reversal<Summary: Shown, Result: Shown, Answer: Shown> is Shown {
+  fn text(self) -> Text {
+    "{@summaries} gives {@answer}, but the vaguer {@vaguer} gives {@vaguer_answer}"
+      + ", which rules out {@dropped}"
+  }
+}
