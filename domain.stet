@@ -11,6 +11,9 @@ pub type Domain<Value: Owned + Copy, Summary: Owned + Copy> {
   // For each entry, the indexes of those that are one step vaguer.
   steps_up: List<List<Int>>,
 }
+  claim every entry in @entries {
+    identical(entry.members, @values.filter(value => @membership(entry.summary, value)))
+  }
 
 // A summary, and the values of the universe that it holds.
 internal data Entry<Value: Owned + Copy, Summary: Owned + Copy> {

@@ -51,6 +51,11 @@ pub fn Report.is_complete(self) -> Bool { @combinations_checked == @combinations
 // A check is inconclusive if the budget ran out, or if it had no results to compare, since it would
 // then pass whatever the answers were.
 pub fn Report.verdict(self) -> Verdict {
+  // Only an escape fails the check, and the other findings have no say in whether it passes.
+  claim (result == :unsafe) == (@escapes.size > 0)
+  claim (result == :safe)
+    == (@escapes.size == 0 and @combinations_checked == @combinations and @results_held > 0)
+
   if not @escapes.is_empty() { return :unsafe }
   if @is_complete() and @results_held > 0 { :safe } else { :inconclusive }
 }

@@ -33,6 +33,14 @@ pub fn check<In: Inputs, Result: Owned + Copy, Answer: Owned + Copy>(
   budget: Size = default_budget,
   seed: Int = 0,
 ) -> Report<In.Value, In.Summary, Result, Answer> {
+  // Every safety failure is real.
+  claim every escape in result.escapes {
+    inputs.holds(escape.summaries, escape.inputs)
+      and identical(escape.answer, summarized(escape.summaries))
+      and real(escape.inputs).any(each => identical(each, escape.result))
+      and not outputs.holds(escape.answer, escape.result)
+  }
+
   var found = Report<In.Value, In.Summary, Result, Answer> { combinations: inputs.summary_count() }
   for visit in plan(inputs, budget, seed) {
     summaries = inputs.summary(visit.index)
