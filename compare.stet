@@ -16,13 +16,37 @@ pub fn compare<In: Inputs, Result: Owned + Copy, Answer: Owned + Copy>(
   visit: Visit,
   seed: Int,
 ) -> Comparison<In.Value, Result> {
-  var results = List<Result>()
-  for position in positions(inputs.member_count(visit.index), visit, seed) {
-    values = inputs.member(visit.index, position)
-    for result in take real(values) {
-      if not outputs.holds(answer, result) { return :escaped(values, result) }
-      results.push(result)
+  claim if result is :held(held) and visit.is_full {
+    every value: In.Value {
+      if inputs.position_of(visit.index, value) is not none {
+        every each in real(value) { held.any(kept => identical(kept, each)) }
+      }
     }
+  }
+
+  claim if result is :escaped(values, escaped) {
+    inputs.holds(inputs.summary(visit.index), values)
+      and real(values).any(each => identical(each, escaped))
+      and not outputs.holds(answer, escaped)
+  }
+
+  var results = List<Result>()
+  for at, position in positions(inputs.member_count(visit.index), visit, seed) {
+    invariant if visit.is_full {
+      every value: In.Value {
+        if inputs.position_of(visit.index, value) is some(done) and done < at {
+          every each in real(value) { results.any(kept => identical(kept, each)) }
+        }
+      }
+    }
+
+    values = inputs.member(visit.index, position)
+    batch = real(values)
+    if batch.first_where(each => not outputs.holds(answer, each)) is some(escaped) {
+      return :escaped(values, escaped)
+    }
+
+    results.append(batch)
   }
 
   :held(results)
@@ -30,7 +54,11 @@ pub fn compare<In: Inputs, Result: Owned + Copy, Answer: Owned + Copy>(
 
 // Chooses which members to try: all of them in order, or a sample if the visit was cut short.
 fn positions(member_count: Int, visit: Visit, seed: Int) -> List<Int> {
-  if visit.real_calls == member_count { return List.filled_by(member_count, position => position) }
+  claim if visit.is_full {
+    result.size == member_count and every at, position in result { position == at }
+  }
+
+  if visit.is_full { return List.filled_by(member_count, position => position) }
 
   var shuffle = Shuffle(member_count, random.stream(seed, visit.index))
   List.filled_by(visit.real_calls, _ => shuffle.draw() else panic("a visit has a member per call"))

@@ -7,12 +7,15 @@ pub type Domain<Value: Owned + Copy, Summary: Owned + Copy> {
   // Those with the fewest members come first.
   entries: List<Entry<Value, Summary>>,
   membership: fn(Summary, Value) -> Bool,
-  order: (fn(Summary, Summary) -> Bool)?,
+  order: fn(Summary, Summary) -> Bool,
   // For each entry, the indexes of those that are one step vaguer.
   steps_up: List<List<Int>>,
 }
   claim every entry in @entries {
-    identical(entry.members, @values.filter(value => @membership(entry.summary, value)))
+    (every member in entry.members { @membership(entry.summary, member) })
+      and every value in @values {
+        if @membership(entry.summary, value) { entry.members.any(each => identical(each, value)) }
+      }
   }
 
 // A summary, and the values of the universe that it holds.
@@ -31,7 +34,7 @@ pub fn Domain.new(
   values: [Value],
   summaries: [Summary],
   take holds: fn(Summary, Value) -> Bool,
-  take is_within: (fn(Summary, Summary) -> Bool)? = none,
+  take is_within: fn(Summary, Summary) -> Bool = no_objection,
 ) -> Domain<Value, Summary> {
   var entries = summaries.map(summary => {
     Entry { summary, members: values.filter(value => holds(summary, value)) }
@@ -66,6 +69,9 @@ fn Domain.find_steps_up(self, entry: Entry<Value, Summary>) -> List<Int> {
 
 // Pairs any summary, supplied or computed, with its members.
 internal fn Domain.entry_for(self, summary: Summary) -> Entry<Value, Summary> {
+  claim identical(result.summary, summary)
+  claim every member in result.members { @has_value(member) and @holds(summary, member) }
+
   Entry { summary, members: @values.filter(value => @membership(summary, value)) }
 }
 
@@ -77,13 +83,12 @@ internal fn Domain.is_tighter(
   wide: Entry<Value, Summary>,
 ) -> Bool {
   narrow.members.size < wide.members.size
-    and @order_allows(narrow.summary, wide.summary)
+    and @order(narrow.summary, wide.summary)
     and @holds_all(wide.summary, narrow.members)
 }
 
-fn Domain.order_allows(self, narrow: Summary, wide: Summary) -> Bool {
-  if @order is some(is_within) { is_within(narrow, wide) } else { true }
-}
+// The default order, which leaves the decision to the membership test.
+fn no_objection<Summary>(_narrow: Summary, _wide: Summary) -> Bool { true }
 
 fn Domain.holds_all(self, summary: Summary, values: [Value]) -> Bool {
   values.all(value => @membership(summary, value))
@@ -101,7 +106,23 @@ internal fn Domain.tighten(
   answer: Entry<Value, Summary>,
   results: [Value],
 ) -> read Entry<Value, Summary>? {
+  claim if result is some(found) {
+    @supplies(found.summary)
+      and @order(found.summary, answer.summary)
+      and (every each in results { @holds(found.summary, each) })
+      and every value: Value {
+        if @has_value(value) and @holds(found.summary, value) { @holds(answer.summary, value) }
+      }
+  }
+
   @entries.first_where(entry => @is_tighter(entry, answer) and @holds_all(entry.summary, results))
+}
+
+// Whether a summary is one of those that the author supplied.
+internal spec fn Domain.supplies(self, summary: Summary) -> Bool {
+  claim if result { @entries.size > 0 }
+
+  @entries.any(entry => identical(entry.summary, summary))
 }
 
 pub Domain<V: Owned + Copy, S: Owned + Copy> is Inputs {
@@ -115,4 +136,19 @@ pub Domain<V: Owned + Copy, S: Owned + Copy> is Inputs {
   fn member_count(self, index: Int) -> Int { @entries[index].members.size }
   fn member(self, index: Int, position: Int) -> V { @entries[index].members[position] }
   fn vaguer(self, index: Int) -> List<Int> { @steps_up[index] }
+
+  // These two have claims so that they're only proved for the types in use. For any other types,
+  // there's no membership test to reason about.
+  spec fn has_value(self, value: V) -> Bool {
+    claim if result { @values.size > 0 }
+
+    @values.any(each => identical(each, value))
+  }
+
+  spec fn position_of(self, index: Int, value: V) -> Int? {
+    claim if result is some(found) { found >= 0 }
+
+    entry = try @entries.get(index)
+    entry.members.find_where(each => identical(each, value))
+  }
 }

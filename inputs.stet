@@ -15,6 +15,10 @@ pub trait Inputs {
 
   // The indexes of the summaries that are one step vaguer, in one input.
   vaguer(self, index: Int) -> List<Int>
+
+  // Whether a value is in the universe.
+  spec has_value(self, value: Self.Value) -> Bool
+  spec position_of(self, index: Int, value: Self.Value) -> Int?
 }
 
 // The inputs of an operation on two things. Its summaries and values are tuples.
@@ -56,16 +60,30 @@ pub Pair<Left: Inputs + Owned, Right: Inputs + Owned> is Inputs {
   fn summary_count(self) -> Int { @left.summary_count() * @right.summary_count() }
 
   fn summary(self, index: Int) -> (Left.Summary, Right.Summary) {
+    claim every value: (Left.Value, Right.Value) {
+      if @has_value(value) and @holds(result, value) { @position_of(index, value) is not none }
+    }
+
     (left, right) = @split(index)
     (@left.summary(left), @right.summary(right))
   }
 
   fn member_count(self, index: Int) -> Int {
+    claim every value: (Left.Value, Right.Value) {
+      if @position_of(index, value) is some(found) { 0 <= found < result }
+    }
+
     (left, right) = @split(index)
     @left.member_count(left) * @right.member_count(right)
   }
 
   fn member(self, index: Int, position: Int) -> (Left.Value, Right.Value) {
+    claim every value: (Left.Value, Right.Value) {
+      if @position_of(index, value) is some(found) and found == position {
+        identical(result, value)
+      }
+    }
+
     (left, right) = @split(index)
     width = @right.member_count(right)
     (@left.member(left, position / width), @right.member(right, position % width))
@@ -75,5 +93,16 @@ pub Pair<Left: Inputs + Owned, Right: Inputs + Owned> is Inputs {
     (left, right) = @split(index)
     on_left = @left.vaguer(left).map(step => @join(step, right))
     on_left + @right.vaguer(right).map(step => @join(left, step))
+  }
+
+  spec fn has_value(self, value: (Left.Value, Right.Value)) -> Bool {
+    @left.has_value(value.0) and @right.has_value(value.1)
+  }
+
+  spec fn position_of(self, index: Int, value: (Left.Value, Right.Value)) -> Int? {
+    (left, right) = @split(index)
+    row = try @left.position_of(left, value.0)
+    column = try @right.position_of(right, value.1)
+    row * @right.member_count(right) + column
   }
 }

@@ -41,6 +41,31 @@ pub fn check<In: Inputs, Result: Owned + Copy, Answer: Owned + Copy>(
       and not outputs.holds(escape.answer, escape.result)
   }
 
+  // An answer is only loose if a supplied summary is strictly tighter and holds every real result.
+  claim every loose in result.loose {
+    identical(loose.answer, summarized(loose.summaries))
+      and outputs.supplies(loose.tighter)
+      and outputs.has_value(loose.needless)
+      and outputs.holds(loose.answer, loose.needless)
+      and not outputs.holds(loose.tighter, loose.needless)
+  }
+
+  claim every loose in result.loose {
+    every value: Result {
+      if outputs.has_value(value) and outputs.holds(loose.tighter, value) {
+        outputs.holds(loose.answer, value)
+      }
+    }
+  }
+
+  claim every loose in result.loose {
+    every values: In.Value {
+      if inputs.has_value(values) and inputs.holds(loose.summaries, values) {
+        every each in real(values) { outputs.holds(loose.tighter, each) }
+      }
+    }
+  }
+
   var found = Report<In.Value, In.Summary, Result, Answer> { combinations: inputs.summary_count() }
   for visit in plan(inputs, budget, seed) {
     summaries = inputs.summary(visit.index)
