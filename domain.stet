@@ -18,6 +18,14 @@ pub type Domain<Value: Owned + Copy, Summary: Owned + Copy> {
       }
   }
 
+  claim every index, steps in @steps_up {
+    every step in steps {
+      index < @entries.size
+        and 0 <= step < @entries.size
+        and every member in @entries[index].members { @membership(@entries[step].summary, member) }
+    }
+  }
+
 // A summary, and the values of the universe that it holds.
 internal data Entry<Value: Owned + Copy, Summary: Owned + Copy> {
   summary: Summary,
@@ -56,6 +64,11 @@ pub fn Domain.new(
 // Finds the entries that are vaguer than this one with no other in between. Those steps lead to
 // every vaguer entry, so a check needn't compare all the pairs.
 fn Domain.find_steps_up(self, entry: Entry<Value, Summary>) -> List<Int> {
+  claim every step in result {
+    0 <= step < @entries.size
+      and every member in entry.members { @membership(@entries[step].summary, member) }
+  }
+
   var steps = List<Int>()
   for index, wide in @entries {
     // An entry in between has fewer members than `wide`, so it has already been seen.

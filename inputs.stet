@@ -46,7 +46,11 @@ fn Pair.split(self, index: Int) -> (Int, Int) {
   (index / @right.summary_count(), index % @right.summary_count())
 }
 
-fn Pair.join(self, left: Int, right: Int) -> Int { left * @right.summary_count() + right }
+fn Pair.join(self, left: Int, right: Int) -> Int {
+  claim if left >= 0 and 0 <= right < @right.summary_count() { @split(result) == (left, right) }
+
+  left * @right.summary_count() + right
+}
 
 pub Pair<Left: Inputs + Owned, Right: Inputs + Owned> is Inputs {
   Value = (Left.Value, Right.Value)
@@ -90,6 +94,12 @@ pub Pair<Left: Inputs + Owned, Right: Inputs + Owned> is Inputs {
   }
 
   fn vaguer(self, index: Int) -> List<Int> {
+    claim every step in result {
+      every value: (Left.Value, Right.Value) {
+        if @position_of(index, value) is not none { @holds(@summary(step), value) }
+      }
+    }
+
     (left, right) = @split(index)
     on_left = @left.vaguer(left).map(step => @join(step, right))
     on_left + @right.vaguer(right).map(step => @join(left, step))

@@ -66,6 +66,22 @@ pub fn check<In: Inputs, Result: Owned + Copy, Answer: Owned + Copy>(
     }
   }
 
+  // A vaguer input really is one, and its answer really rules out something.
+  claim every reversed in result.reversals {
+    identical(reversed.answer, summarized(reversed.summaries))
+      and identical(reversed.vaguer_answer, summarized(reversed.vaguer))
+      and outputs.holds(reversed.answer, reversed.dropped)
+      and not outputs.holds(reversed.vaguer_answer, reversed.dropped)
+  }
+
+  claim every reversed in result.reversals {
+    every values: In.Value {
+      if inputs.has_value(values) and inputs.holds(reversed.summaries, values) {
+        inputs.holds(reversed.vaguer, values)
+      }
+    }
+  }
+
   var found = Report<In.Value, In.Summary, Result, Answer> { combinations: inputs.summary_count() }
   for visit in plan(inputs, budget, seed) {
     summaries = inputs.summary(visit.index)
@@ -90,6 +106,10 @@ pub fn check<In: Inputs, Result: Owned + Copy, Answer: Owned + Copy>(
 
     for step in inputs.vaguer(visit.index)[..visit.vaguer_calls] {
       vaguer = inputs.summary(step)
+      prove every values: In.Value {
+        if inputs.position_of(visit.index, values) is not none { inputs.holds(vaguer, values) }
+      }
+
       if reversal(outputs, summaries, answer, vaguer, summarized(vaguer)) is some(each) {
         found.reversals.push(each)
       }
