@@ -24,6 +24,10 @@ pub fn compare<In: Inputs, Result: Owned + Copy, Answer: Owned + Copy>(
     }
   }
 
+  claim if result is :held(held) {
+    every each in held { outputs.holds(answer, each) }
+  }
+
   claim if result is :escaped(values, escaped) {
     inputs.holds(inputs.summary(visit.index), values)
       and real(values).any(each => identical(each, escaped))

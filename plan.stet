@@ -12,6 +12,9 @@ pub fn Visit.calls(self) -> Int { 1 + @real_calls + @vaguer_calls }
 // Covers every combination in full if the budget allows, and otherwise a random sample. The
 // cheapest visits come first, so that the simplest findings do too.
 pub fn plan(inputs: any Inputs, budget: Size, seed: Int) -> List<Visit> {
+  claim result.sum(visit => 1 + visit.real_calls + visit.vaguer_calls) <= budget
+  claim result.size <= inputs.summary_count() and covers_if_enough(result, inputs.summary_count())
+
   var wanted = draw_visits(inputs, budget, seed)
   wanted.sort_by(visit => (visit.calls(), visit.index))
   share(wanted, budget)
@@ -29,10 +32,17 @@ fn full_visit(inputs: any Inputs, index: Int) -> Visit {
 // Draws combinations until they would use up the budget. It draws at least the budget's square
 // root, so that one combination with a great many real inputs can't crowd out all the others.
 fn draw_visits(inputs: any Inputs, budget: Size, seed: Int) -> List<Visit> {
+  claim result.size <= inputs.summary_count() and covers_if_enough(result, inputs.summary_count())
+
   var shuffle = Shuffle(inputs.summary_count(), random.new(seed))
   var visits = List<Visit>(), calls: i128 = 0
   fewest = budget.isqrt()
   while calls < budget or visits.size < fewest {
+    invariant shuffle.size == inputs.summary_count() and shuffle.drawn == visits.size
+    invariant every number in 0..shuffle.size {
+      shuffle.remains(number) or visits.any(each => each.index == number)
+    }
+
     index = shuffle.draw() else break
     visit = full_visit(inputs, index)
     calls += visit.calls()
@@ -46,9 +56,14 @@ fn draw_visits(inputs: any Inputs, budget: Size, seed: Int) -> List<Visit> {
 // need goes to the others, and none is cut short if the budget covers them all.
 fn share(wanted: [Visit], budget: Size) -> List<Visit> {
   require wanted.size <= budget
+  claim result.sum(visit => 1 + visit.real_calls + visit.vaguer_calls) <= budget
+  claim result.size == wanted.size and every at, visit in result { visit.index == wanted[at].index }
 
   var visits = List<Visit>(), left: Int = budget
   for at, full in wanted {
+    invariant left >= 0
+      and visits.sum(each => 1 + each.real_calls + each.vaguer_calls) + left == budget
+
     visit = full.cut_to(left / (wanted.size - at))
     left -= visit.calls()
     visits.push(visit)
@@ -63,4 +78,13 @@ fn Visit.cut_to(self, calls: Int) -> Visit {
   spare = calls - 1
   real_calls = min(@real_calls, spare - min(@vaguer_calls, spare / 2))
   Visit { index: @index, real_calls, vaguer_calls: spare - real_calls, is_full: false }
+}
+
+// If there are as many visits as combinations, then every combination has one.
+pub spec fn covers_if_enough(visits: [Visit], combinations: Int) -> Bool {
+  if visits.size >= combinations {
+    every index in 0..combinations { visits.any(visit => visit.index == index) }
+  } else {
+    true
+  }
 }

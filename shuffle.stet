@@ -2,14 +2,30 @@
 import random
 
 // A Fisher-Yates shuffle of 0..size that only stores the places whose number has been moved.
-pub type Shuffle { size: Int, drawn: Int, moved: Map<Int, Int>, rng: random.Rng }
+pub type Shuffle {
+  pub readonly size: Int,
+  pub readonly drawn: Int,
+  moved: Map<Int, Int>,
+  rng: random.Rng,
+}
 
 pub fn Shuffle.new(size: Int, take rng: random.Rng) -> Shuffle {
+  claim result.size == size and result.drawn == 0
+  claim every number in 0..size { result.remains(number) }
+
   Shuffle { size, drawn: 0, moved: Map(), rng }
 }
 
 // Returns a number that it hasn't returned before, or none once there aren't any.
 pub fn Shuffle.draw(edit self) -> Int? {
+  // No number goes missing.
+  claim every number: Int {
+    if (old self).remains(number) { result == number or @remains(number) }
+  }
+
+  claim (result is none) == (old @drawn >= @size)
+  claim @size == old @size and @drawn == old @drawn + (if result is none { 0 } else { 1 })
+
   if @drawn >= @size { return none }
   place = @drawn + @rng.below(@size - @drawn)
   number = @moved.get(place) else place
@@ -18,4 +34,8 @@ pub fn Shuffle.draw(edit self) -> Int? {
   _ = @moved.swap_remove(@drawn)
   @drawn += 1
   number
+}
+
+pub spec fn Shuffle.remains(self, number: Int) -> Bool {
+  any place in @drawn..@size { (@moved.get(place) else place) == number }
 }

@@ -33,6 +33,17 @@ pub fn check<In: Inputs, Result: Owned + Copy, Answer: Owned + Copy>(
   budget: Size = default_budget,
   seed: Int = 0,
 ) -> Report<In.Value, In.Summary, Result, Answer> {
+  // Safe means that no real result escapes, for any combination of summaries.
+  claim if result.verdict() == :safe {
+    every index in 0..inputs.summary_count() {
+      every values: In.Value {
+        if inputs.has_value(values) and inputs.holds(inputs.summary(index), values) {
+          every each in real(values) { outputs.holds(summarized(inputs.summary(index)), each) }
+        }
+      }
+    }
+  }
+
   // Every safety failure is real.
   claim every escape in result.escapes {
     inputs.holds(escape.summaries, escape.inputs)
@@ -83,7 +94,21 @@ pub fn check<In: Inputs, Result: Owned + Copy, Answer: Owned + Copy>(
   }
 
   var found = Report<In.Value, In.Summary, Result, Answer> { combinations: inputs.summary_count() }
-  for visit in plan(inputs, budget, seed) {
+  visits = plan(inputs, budget, seed)
+  for at, visit in visits {
+    invariant found.combinations == inputs.summary_count() and found.combinations_checked <= at
+    invariant if found.escapes.is_empty() and found.combinations_checked == at {
+      every done in visits[..at] {
+        every values: In.Value {
+          if inputs.has_value(values) and inputs.holds(inputs.summary(done.index), values) {
+            every each in real(values) {
+              outputs.holds(summarized(inputs.summary(done.index)), each)
+            }
+          }
+        }
+      }
+    }
+
     summaries = inputs.summary(visit.index)
     answer = outputs.entry_for(summarized(summaries))
     if visit.is_full { found.combinations_checked += 1 }
