@@ -44,6 +44,17 @@ pub fn Domain.new(
   take holds: fn(Summary, Value) -> Bool,
   take is_within: fn(Summary, Summary) -> Bool = no_objection,
 ) -> Domain<Value, Summary> {
+  // The claims about a check speak of a domain, so these tie it to what the author gave.
+  claim every value: Value {
+    result.has_value(value) == values.any(each => identical(each, value))
+  }
+
+  claim every summary: Summary {
+    result.supplies(summary) == summaries.any(each => identical(each, summary))
+  }
+
+  claim identical(result.membership, old holds)
+
   var entries = summaries.map(summary => {
     Entry { summary, members: values.filter(value => holds(summary, value)) }
   })

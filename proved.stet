@@ -1,5 +1,6 @@
 // This file is only here for the proofs. Generic code is proved for the types and functions that
 // it's given, so this gives it tables, which can stand for any membership test or operation.
+import ./inputs { Inputs }
 import ./soundness { Domain, Pair, Report, check }
 
 type Two = (Int, Int)
@@ -22,6 +23,9 @@ pub fn domain(
 // An operation in both forms. Inputs that it doesn't list have no results, and the answer 0.
 pub data Operation<Input: Key + Owned> { results: Map<Input, List<Int>>, answers: Map<Input, Int> }
 
+fn Operation.real(self, values: Input) -> List<Int> { @results.get(values) else [] }
+fn Operation.answer(self, summaries: Input) -> Int { @answers.get(summaries) else 0 }
+
 pub fn check_one(
   inputs: Domain<Int, Int>,
   outputs: Domain<Int, Int>,
@@ -29,15 +33,11 @@ pub fn check_one(
   budget: Size,
   seed: Int,
 ) -> Report<Int, Int, Int, Int> {
-  check(
-    inputs,
-    outputs,
-    x => operation.results.get(x) else [],
-    a => operation.answers.get(a) else 0,
-    budget,
-    seed,
-  )
+  check(inputs, outputs, x => operation.real(x), a => operation.answer(a), budget, seed)
 }
+
+// Two summaries, and a real input for each.
+pub data Case { a: Int, b: Int, x: Int, y: Int }
 
 pub fn check_two(
   left: Domain<Int, Int>,
@@ -47,12 +47,42 @@ pub fn check_two(
   budget: Size,
   seed: Int,
 ) -> Report<Two, Two, Int, Int> {
-  check(
-    Pair(left, right),
-    outputs,
-    x => operation.results.get(x) else [],
-    a => operation.answers.get(a) else 0,
-    budget,
-    seed,
-  )
+  // The claims on `check` take a Pair's word for what its combinations are. This one doesn't.
+  claim if succeeds and result.verdict() == :safe {
+    every case: Case {
+      if left.supplies(case.a)
+          and left.has_value(case.x)
+          and left.holds(case.a, case.x)
+          and right.supplies(case.b)
+          and right.has_value(case.y)
+          and right.holds(case.b, case.y) {
+        every each in operation.real((case.x, case.y)) {
+          outputs.holds(operation.answer((case.a, case.b)), each)
+        }
+      }
+    }
+  }
+
+  inputs = Pair(left, right)
+  prove every i in 0..left.summary_count() {
+    every j in 0..right.summary_count() {
+      0 <= i * right.summary_count() + j < inputs.summary_count()
+        and inputs.summary(i * right.summary_count() + j) == (left.summary(i), right.summary(j))
+    }
+  }
+
+  check(inputs, outputs, x => operation.real(x), a => operation.answer(a), budget, seed)
+}
+
+pub fn check_three(
+  first: Domain<Int, Int>,
+  second: Domain<Int, Int>,
+  third: Domain<Int, Int>,
+  outputs: Domain<Int, Int>,
+  operation: Operation<(Int, Two)>,
+  budget: Size,
+  seed: Int,
+) -> Report<(Int, Two), (Int, Two), Int, Int> {
+  inputs = Pair(first, Pair(second, third))
+  check(inputs, outputs, x => operation.real(x), a => operation.answer(a), budget, seed)
 }

@@ -4,9 +4,10 @@
 pub module
 
 import ./compare { compare }
-import ./domain { Entry }
+import ./domain
 import ./inputs { Inputs }
 import ./plan { plan }
+import ./precision { looseness, reversals }
 import ./report
 
 pub type Domain<Value: Owned + Copy, Summary: Owned + Copy> = domain.Domain<Value, Summary>
@@ -121,6 +122,13 @@ pub fn check<In: Inputs, Result: Owned + Copy, Answer: Owned + Copy>(
 
         // After a sample, a result that wasn't seen might need the whole answer.
         if visit.is_full {
+          prove every values: In.Value {
+            if inputs.has_value(values) and inputs.holds(summaries, values) {
+              inputs.position_of(visit.index, values) is not none
+                and every each in real(values) { results.any(kept => identical(kept, each)) }
+            }
+          }
+
           found.values_allowed += answer.members.size
           if looseness(outputs, summaries, answer, results) is some(loose) {
             found.loose.push(loose)
@@ -129,49 +137,8 @@ pub fn check<In: Inputs, Result: Owned + Copy, Answer: Owned + Copy>(
       }
     }
 
-    for step in inputs.vaguer(visit.index)[..visit.vaguer_calls] {
-      vaguer = inputs.summary(step)
-      prove every values: In.Value {
-        if inputs.position_of(visit.index, values) is not none { inputs.holds(vaguer, values) }
-      }
-
-      if reversal(outputs, summaries, answer, vaguer, summarized(vaguer)) is some(each) {
-        found.reversals.push(each)
-      }
-    }
+    found.reversals.append(reversals(inputs, outputs, summarized, summaries, answer, visit))
   }
 
   found
-}
-
-fn looseness<Summary: Owned + Copy, Result: Owned + Copy, Answer: Owned + Copy>(
-  outputs: Domain<Result, Answer>,
-  summaries: Summary,
-  answer: Entry<Result, Answer>,
-  results: [Result],
-) -> Loose<Summary, Result, Answer>? {
-  tighter = try outputs.tighten(answer, results)
-  needless =
-    outputs.ruled_out(answer, tighter.summary) else panic("a tighter summary lacks a value")
-  surplus = answer.members.size - tighter.members.size
-  Loose { summaries, answer: answer.summary, tighter: tighter.summary, needless, surplus }
-}
-
-fn reversal<Summary: Owned + Copy, Result: Owned + Copy, Answer: Owned + Copy>(
-  outputs: Domain<Result, Answer>,
-  summaries: Summary,
-  answer: Entry<Result, Answer>,
-  vaguer: Summary,
-  vaguer_answer: Answer,
-) -> Reversal<Summary, Result, Answer>? {
-  dropped = try outputs.ruled_out(answer, vaguer_answer)
-  is_strictly_sharper = outputs.is_tighter(outputs.entry_for(vaguer_answer), answer)
-  Reversal {
-    summaries,
-    answer: answer.summary,
-    vaguer,
-    vaguer_answer,
-    dropped,
-    is_strictly_sharper,
-  }
 }

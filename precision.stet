@@ -1,0 +1,63 @@
+// Finds the flaws in an answer that cost precision, and not safety.
+import ./domain { Domain, Entry }
+import ./inputs { Inputs }
+import ./plan { Visit }
+import ./report { Loose, Reversal }
+
+// `results` has to be all the real results for the summaries, and not a sample.
+pub fn looseness<Summary: Owned + Copy, Result: Owned + Copy, Answer: Owned + Copy>(
+  outputs: Domain<Result, Answer>,
+  summaries: Summary,
+  answer: Entry<Result, Answer>,
+  results: [Result],
+) -> Loose<Summary, Result, Answer>? {
+  tighter = try outputs.tighten(answer, results)
+  needless =
+    outputs.ruled_out(answer, tighter.summary) else panic("a tighter summary lacks a value")
+  surplus = answer.members.size - tighter.members.size
+  Loose { summaries, answer: answer.summary, tighter: tighter.summary, needless, surplus }
+}
+
+// Compares the answer for the visit's summaries with those for vaguer ones.
+pub fn reversals<In: Inputs, Result: Owned + Copy, Answer: Owned + Copy>(
+  inputs: In,
+  outputs: Domain<Result, Answer>,
+  summarized: fn(In.Summary) -> Answer,
+  summaries: In.Summary,
+  answer: Entry<Result, Answer>,
+  visit: Visit,
+) -> List<Reversal<In.Summary, Result, Answer>> {
+  claim every reversed in result {
+    identical(reversed.summaries, summaries)
+      and identical(reversed.answer, answer.summary)
+      and identical(reversed.vaguer_answer, summarized(reversed.vaguer))
+      and answer.members.any(member => identical(member, reversed.dropped))
+      and not outputs.holds(reversed.vaguer_answer, reversed.dropped)
+  }
+
+  claim every reversed in result {
+    every values: In.Value {
+      if inputs.position_of(visit.index, values) is not none {
+        inputs.holds(reversed.vaguer, values)
+      }
+    }
+  }
+
+  var found = List<Reversal<In.Summary, Result, Answer>>()
+  for step in inputs.vaguer(visit.index)[..visit.vaguer_calls] {
+    vaguer = inputs.summary(step)
+    vaguer_answer = summarized(vaguer)
+    dropped = outputs.ruled_out(answer, vaguer_answer) else continue
+    is_strictly_sharper = outputs.is_tighter(outputs.entry_for(vaguer_answer), answer)
+    found.push(Reversal {
+      summaries,
+      answer: answer.summary,
+      vaguer,
+      vaguer_answer,
+      dropped,
+      is_strictly_sharper,
+    })
+  }
+
+  found
+}
