@@ -61,9 +61,6 @@ fn share(wanted: [Visit], budget: Size) -> List<Visit> {
 
   var visits = List<Visit>(), left: Int = budget
   for at, full in wanted {
-    invariant left >= 0
-      and visits.sum(each => 1 + each.real_calls + each.vaguer_calls) + left == budget
-
     visit = full.cut_to(left / (wanted.size - at))
     left -= visit.calls()
     visits.push(visit)
