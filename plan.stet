@@ -38,6 +38,7 @@ fn draw_visits(inputs: any Inputs, budget: Size, seed: Int) -> List<Visit> {
   var visits = List<Visit>(), calls: i128 = 0
   fewest = budget.isqrt()
   while calls < budget or visits.size < fewest {
+    decreases shuffle.size - shuffle.drawn
     invariant shuffle.size == inputs.summary_count() and shuffle.drawn == visits.size
     invariant every number in 0..shuffle.size {
       shuffle.remains(number) or visits.any(each => each.index == number)

@@ -78,7 +78,7 @@ pub fn check<In: Inputs, Result: Owned + Copy, Answer: Owned + Copy>(
     }
   }
 
-  // A vaguer input really is one, and its answer really rules out something.
+  // A reversal's answer really rules out something, and its input loses none of the other's values.
   claim every reversed in result.reversals {
     identical(reversed.answer, summarized(reversed.summaries))
       and identical(reversed.vaguer_answer, summarized(reversed.vaguer))
