@@ -19,3 +19,12 @@
 4. Looseness alone never fails the check.
 5. I'm only told that a vaguer input gave a sharper output if it did.
 6. My operation is never called more often than the budget allows.
+
+## Other rules
+- An answer that a result escapes is never also called loose, and doesn't count toward precision.
+- A combination that the budget cut short can have an escape or a reversal, but is never called loose.
+- If a combination has no real results, any strictly tighter summary makes its answer loose.
+- Of equally tight summaries, a loose answer names the one that was supplied first.
+- Two summaries with the same members in the universe are neither tighter nor vaguer than each other.
+- A value or a summary that's listed twice is tried twice and counted twice.
+- A check that covers everything gives the same report whatever its seed.
