@@ -7,7 +7,8 @@ import ./shuffle { Shuffle }
 // more of the summary form on vaguer inputs.
 pub data Visit { index: Int, real_calls: Int, vaguer_calls: Int, is_full: Bool }
 
-pub fn Visit.calls(self) -> Int { 1 + @real_calls + @vaguer_calls }
+// One combination can have as many real inputs as an Int can count.
+pub fn Visit.calls(self) -> i128 { 1 + i128(@real_calls) + @vaguer_calls }
 
 // Covers every combination in full if the budget allows, and otherwise a random sample. The
 // cheapest visits come first, so that the simplest findings do too.
@@ -63,7 +64,7 @@ fn share(wanted: [Visit], budget: Size) -> List<Visit> {
   var visits = List<Visit>(), left: Int = budget
   for at, full in wanted {
     visit = full.cut_to(left / (wanted.size - at))
-    left -= visit.calls()
+    left -= Int(visit.calls())
     visits.push(visit)
   }
 

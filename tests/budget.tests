@@ -82,3 +82,15 @@ test "inputs whose combinations can't be numbered are refused" {
   four = Pair(two, two)
   expect Pair(four, four) fails TooManyCombinations {}
 }
+
+fn one_range(size: Int) -> Domain<Int, Range> {
+  Domain.new(List.filled_by(size, i => i), [range(0, size - 1)], in_range)
+}
+
+test "the most combinations of values that a Pair accepts can be sampled" {
+  // These sizes multiply to 2^63 - 1.
+  small = Pair(Pair(one_range(49), one_range(73)), Pair(one_range(127), one_range(337)))
+  large = Pair(one_range(92_737), one_range(649_657))
+  report = check(Pair(small, large), one_range(49), v => [v.0.0.0], s => s.0.0.0, budget: 100)
+  expect report.verdict() == :inconclusive and report.results_held == 99
+}
