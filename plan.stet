@@ -73,6 +73,8 @@ fn share(wanted: [Visit], budget: Size) -> List<Visit> {
 
 // When there isn't enough for both kinds of call, real inputs get at least half.
 fn Visit.cut_to(self, calls: Int) -> Visit {
+  claim if calls > 0 { result.real_calls >= min(@real_calls, calls / 2) }
+
   if @calls() <= calls { return self }
   spare = calls - 1
   real_calls = min(@real_calls, spare - min(@vaguer_calls, spare / 2))

@@ -48,6 +48,46 @@ test "a seed repeats its sample, and another seed takes another" {
   expect reports.all(report => report.verdict() == :unsafe and not report.is_complete())
 }
 
+// Returns the real inputs that a check tries, in the order that it tries them.
+fn inputs_tried(inputs: Domain<Int, Range>, budget: Size, seed: Int) -> List<Int> {
+  var tried = List<Int>()
+  _ = check(
+    inputs,
+    inputs,
+    x => {
+      tried.push(x)
+      [x]
+    },
+    a => a,
+    budget,
+    seed,
+  )
+
+  tried
+}
+
+fn one_range(size: Int) -> Domain<Int, Range> {
+  Domain.new(List.filled_by(size, i => i), [range(0, size - 1)], in_range)
+}
+
+test "another seed draws other real inputs for the same combination" {
+  samples = [1, 1, 2].map(seed => Set.of(inputs_tried(one_range(1000), 21, seed)))
+  expect samples.all(sample => sample.size == 20)
+  expect samples[0] == samples[1] and samples[0] != samples[2]
+}
+
+test "combinations with the same members don't all draw the same ones" {
+  inputs = Domain.new(List.filled_by(1000, i => i), [range(0, 999), range(-1, 999)], in_range)
+  tried = inputs_tried(inputs, 42, each(0..3))
+  expect tried.size == 40 and Set.of(tried[..20]) != Set.of(tried[20..])
+}
+
+test "a combination with one call to spare spends it on a real input, and not on a vaguer one" {
+  inputs = Domain.new(List.filled_by(10, i => i), [range(0, 8), range(0, 9)], in_range)
+  report = check(inputs, inputs, x => [x], _ => range(1, 0), budget: 4, seed: each(0..3))
+  expect report.escapes.size == 2
+}
+
 test "wide summaries share a small budget, and are sampled all the way along" {
   values = List.filled_by(2000, i => i)
   wide = Domain.new(values, [range(0, 999), range(1000, 1999), range(0, 1999)], in_range)
@@ -81,10 +121,6 @@ test "inputs whose combinations can't be numbered are refused" {
   two = Pair(one, one)
   four = Pair(two, two)
   expect Pair(four, four) fails TooManyCombinations {}
-}
-
-fn one_range(size: Int) -> Domain<Int, Range> {
-  Domain.new(List.filled_by(size, i => i), [range(0, size - 1)], in_range)
 }
 
 test "the most combinations of values that a Pair accepts can be sampled" {
