@@ -20,7 +20,8 @@ pub data Loose<Summary, Result, Answer> {
 }
 
 // A vaguer input that gave a sharper output: `vaguer_answer` rules out `dropped`, which `answer`
-// allows. It's strictly sharper unless it also allows something that `answer` rules out.
+// allows. It's strictly sharper unless it also allows a value of the universe that `answer` rules
+// out, or the author's order says that it isn't within `answer`.
 pub data Reversal<Summary, Result, Answer> {
   summaries: Summary,
   answer: Answer,

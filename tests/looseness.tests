@@ -1,3 +1,4 @@
+import random
 import soundness { Domain, Loose, Pair, check }
 import ./ranges { Range, add, in_range, range, ranges }
 
@@ -21,6 +22,18 @@ test "a loose answer names the tightest summary, and is still safe" {
       surplus: 2,
     },
   ]
+}
+
+test "of equally tight summaries, a loose answer names the first that was supplied" (seed: Int) {
+  // Those that tie differ in their members too. There are enough that an unstable sort would show.
+  tied = List.filled_by(20, i => range(-i, 2)) + List.filled_by(20, i => range(2, 4 + i))
+  var rng = random.new(seed)
+  var summaries = tied + List.filled_by(20, i => range(-i, 3)) + [range(0, 0), range(3, 4)]
+  rng.shuffle(edit summaries)
+
+  outputs = Domain<Int, Range>.new([0, 1, 2, 3, 4], summaries, in_range)
+  report = check(ranges(2, 2), outputs, x => [x], _ => range(0, 4))
+  expect report.loose is [loose] and summaries.first_where(each => tied.has(each)) == loose.tighter
 }
 
 test "the precision lost is the share of allowed values that weren't needed" {

@@ -23,6 +23,18 @@ test "an input isn't vaguer than one that reaches past it, if the author's order
   expect check(by_order(), ranges(-1, 5), x => [x], a => a).reversals.is_empty()
 }
 
+// The vaguer input's answer drops -1, but gains values outside the universe.
+fn slide(a: Range) -> Range {
+  if a.low == a.high { range(-1, 1) } else { range(0, 99) }
+}
+
+test "an output that reaches past the other isn't strictly sharper, if the author's order says so" {
+  unordered = check(ranges(0, 1), by_members(), x => [x], slide)
+  ordered = check(ranges(0, 1), by_order(), x => [x], slide)
+  expect unordered.reversals.map(each => each.is_strictly_sharper) == [true, true]
+  expect ordered.reversals.map(each => each.is_strictly_sharper) == [false, false]
+}
+
 fn always_within(_narrow: Range, _wide: Range) -> Bool { true }
 
 test "a mistaken order can't overrule the membership test" {
