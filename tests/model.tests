@@ -1,23 +1,32 @@
 // Compares `check` with the spec's own words, on random operations. A value is a number from 0 to
 // 5, and a summary is any set of those, written as a mask.
 import random
-import soundness { Domain, Pair, Report, check }
+import soundness { Domain, Escape, Loose, Pair, Report, Reversal, check }
 
 const value_count = 6
 const mask_count = 1 << value_count
 
-type Two = (Int, Int)
-type Findings = Report<Two, Two, Int, Int>
+// A value for each input, or a mask for each.
+type Row = List<Int>
+type Findings = Report<Row, Row, Int, Int>
+
+// Three inputs have a Pair on the right, and four have one on each side.
+table Shape | inputs: Int | most_masks: Int {
+  one       | 1           | 20
+  two       | 2           | 6
+  three     | 3           | 4
+  four      | 4           | 3
+}
 
 // Each universe leaves out some values, which results and summaries may still have.
 data Side { values: List<Int>, masks: List<Int> }
 
 data World {
-  left: Side,
-  right: Side,
+  shape: Shape,
+  inputs: List<Side>,
   output: Side,
-  results: Map<Two, List<Int>>,
-  answers: Map<Two, Int>,
+  results: Map<Row, List<Int>>,
+  answers: Map<Row, Int>,
 }
 
 fn in_mask(mask: Int, value: Int) -> Bool { ((mask >> value) & 1) == 1 }
@@ -37,20 +46,25 @@ fn Side.is_one_step(self, a: Int, b: Int) -> Bool {
   @is_tighter(a, b) and not @masks.any(mask => @is_tighter(a, mask) and @is_tighter(mask, b))
 }
 
-fn product(xs: [Int], ys: [Int]) -> List<Two> { xs.flat_map(x => ys.map(y => (x, y))) }
+// Every way to choose one item from each list.
+fn product(lists: [List<Int>]) -> List<Row> {
+  var rows: List<Row> = [[]]
+  for list in lists { rows = rows.flat_map(row => list.map(item => row + [item])) }
+  rows
+}
 
 // Its answers start out exact. Some worlds then widen a few of them, and some narrow a few.
-fn random_world(seed: Int) -> World {
+fn random_world(shape: Shape, seed: Int) -> World {
   var rng = random.new(seed)
   var world = World {
-    left: random_side(edit rng, 6),
-    right: random_side(edit rng, 6),
+    shape,
+    inputs: List.filled_by(shape.inputs, _ => random_side(edit rng, shape.most_masks)),
     output: random_side(edit rng, 30),
     results: Map(),
     answers: Map(),
   }
 
-  for values in product(world.left.values, world.right.values) {
+  for values in product(world.inputs.map(side => side.values)) {
     world.results[values] = List.filled_by(rng.below(3), _ => rng.below(value_count))
   }
 
@@ -67,62 +81,145 @@ fn random_world(seed: Int) -> World {
   world
 }
 
-fn World.combinations(self) -> List<Two> { product(@left.masks, @right.masks) }
-fn World.real(self, values: Two) -> List<Int> { @results.get(values) else panic("not an input") }
-fn World.answer(self, masks: Two) -> Int { @answers.get(masks) else panic("not a combination") }
+fn World.combinations(self) -> List<Row> { product(@inputs.map(side => side.masks)) }
+fn World.real(self, values: Row) -> List<Int> { @results.get(values) else panic("not an input") }
+fn World.answer(self, masks: Row) -> Int { @answers.get(masks) else panic("not a combination") }
 
-fn World.real_inputs(self, masks: Two) -> List<Two> {
-  product(@left.members(masks.0), @right.members(masks.1))
+fn World.real_inputs(self, masks: Row) -> List<Row> {
+  product(List.filled_by(masks.size, at => @inputs[at].members(masks[at])))
 }
 
-fn World.real_results(self, masks: Two) -> List<Int> {
+fn World.real_results(self, masks: Row) -> List<Int> {
   @real_inputs(masks).flat_map(values => @real(values))
 }
 
-fn World.is_safe(self, masks: Two, answer: Int) -> Bool {
+fn World.is_safe(self, masks: Row, answer: Int) -> Bool {
   @real_results(masks).all(result => in_mask(answer, result))
 }
 
-fn World.tighter_answers(self, masks: Two) -> List<Int> {
+fn World.tighter_answers(self, masks: Row) -> List<Int> {
   if not @is_safe(masks, @answer(masks)) { return [] }
   @output.masks.filter(mask => @output.is_tighter(mask, @answer(masks)) and @is_safe(masks, mask))
 }
 
-fn World.is_one_step(self, a: Two, b: Two) -> Bool {
-  (a.1 == b.1 and @left.is_one_step(a.0, b.0)) or (a.0 == b.0 and @right.is_one_step(a.1, b.1))
+fn differences(a: Row, b: Row) -> List<Int> {
+  List.filled_by(a.size, at => at).filter(at => a[at] != b[at])
 }
 
-fn World.is_vaguer(self, a: Two, b: Two) -> Bool {
-  a != b
-    and (a.0 == b.0 or @left.is_tighter(a.0, b.0))
-    and (a.1 == b.1 or @right.is_tighter(a.1, b.1))
+fn World.is_one_step(self, a: Row, b: Row) -> Bool {
+  differences(a, b) is [at] and @inputs[at].is_one_step(a[at], b[at])
+}
+
+fn World.is_vaguer(self, a: Row, b: Row) -> Bool {
+  a != b and differences(a, b).all(at => @inputs[at].is_tighter(a[at], b[at]))
 }
 
 // Every pair of combinations in which the vaguer one's answer lacks something of the other's.
-fn World.reversals(self) -> List<(Two, Two)> {
+fn World.reversals(self) -> List<(Row, Row)> {
   pairs = @combinations().flat_map(a => @combinations().map(b => (a, b)))
   pairs.filter(((a, b)) => @is_vaguer(a, b) and not @output.is_within(@answer(a), @answer(b)))
 }
 
+// One form of the operation, which counts its calls.
+type Form<Output: Owned + Copy> { outputs: Map<Row, Output>, calls: Int = 0 }
+
+fn Form.call(edit self, row: Row) -> Output {
+  @calls += 1
+  @outputs.get(row) else panic("not an input")
+}
+
 // Returns the report, and how often the operation was called.
 fn World.run(self, budget: Size, seed: Int) -> (Findings, Int) {
-  var real_calls = 0, summary_calls = 0
-  report = check(
-    Pair(@left.domain(), @right.domain()),
-    @output.domain(),
-    values => {
-      real_calls += 1
-      @real(values)
-    },
-    masks => {
-      summary_calls += 1
-      @answer(masks)
-    },
-    budget,
-    seed,
-  )
+  sides = @inputs.map(side => side.domain())
+  output = @output.domain()
+  var real = Form { outputs: @results }, summarized = Form { outputs: @answers }
+  report = match @shape {
+    :one => {
+      inputs = sides[0]
+      found = check(
+        inputs,
+        output,
+        values => real.call(row_of_one(values)),
+        masks => summarized.call(row_of_one(masks)),
+        budget,
+        seed,
+      )
+      in_rows(found, row_of_one)
+    }
+    :two => {
+      inputs = Pair(sides[0], sides[1])
+      found = check(
+        inputs,
+        output,
+        values => real.call(row_of_two(values)),
+        masks => summarized.call(row_of_two(masks)),
+        budget,
+        seed,
+      )
+      in_rows(found, row_of_two)
+    }
+    :three => {
+      inputs = Pair(sides[0], Pair(sides[1], sides[2]))
+      found = check(
+        inputs,
+        output,
+        values => real.call(row_of_three(values)),
+        masks => summarized.call(row_of_three(masks)),
+        budget,
+        seed,
+      )
+      in_rows(found, row_of_three)
+    }
+    :four => {
+      inputs = Pair(Pair(sides[0], sides[1]), Pair(sides[2], sides[3]))
+      found = check(
+        inputs,
+        output,
+        values => real.call(row_of_four(values)),
+        masks => summarized.call(row_of_four(masks)),
+        budget,
+        seed,
+      )
+      in_rows(found, row_of_four)
+    }
+  }
 
-  (report, real_calls + summary_calls)
+  (report, real.calls + summarized.calls)
+}
+
+fn row_of_one(x: Int) -> Row { [x] }
+fn row_of_two(x: (Int, Int)) -> Row { [x.0, x.1] }
+fn row_of_three(x: (Int, (Int, Int))) -> Row { [x.0, x.1.0, x.1.1] }
+fn row_of_four(x: ((Int, Int), (Int, Int))) -> Row { [x.0.0, x.0.1, x.1.0, x.1.1] }
+
+fn in_rows<Tuple>(report: Report<Tuple, Tuple, Int, Int>, row: fn(Tuple) -> Row) -> Findings {
+  Findings {
+    escapes: report.escapes.map(each => Escape {
+      summaries: row(each.summaries),
+      answer: each.answer,
+      inputs: row(each.inputs),
+      result: each.result,
+    }),
+    loose: report.loose.map(each => Loose {
+      summaries: row(each.summaries),
+      answer: each.answer,
+      tighter: each.tighter,
+      needless: each.needless,
+      surplus: each.surplus,
+    }),
+    reversals: report.reversals.map(each => Reversal {
+      summaries: row(each.summaries),
+      answer: each.answer,
+      vaguer: row(each.vaguer),
+      vaguer_answer: each.vaguer_answer,
+      dropped: each.dropped,
+      is_strictly_sharper: each.is_strictly_sharper,
+    }),
+    combinations: report.combinations,
+    combinations_checked: report.combinations_checked,
+    results_held: report.results_held,
+    values_allowed: report.values_allowed,
+  }
 }
 
 fn expect_true_findings(world: World, report: Findings) {
@@ -175,7 +272,7 @@ fn expect_nothing_missed(world: World, report: Findings) {
 }
 
 test "with budget to spare, the findings are exactly the model's" (seed: Int) {
-  world = random_world(seed)
+  world = random_world(each(Shape.all), seed)
   (report, _) = world.run(soundness.default_budget, seed)
   expect report.is_complete()
   expect_true_findings(world, report)
@@ -184,7 +281,7 @@ test "with budget to spare, the findings are exactly the model's" (seed: Int) {
 }
 
 test "with any budget, each finding is true and no call is over it" (seed: Int, budget: u8) {
-  world = random_world(seed)
+  world = random_world(each(Shape.all), seed)
   (report, calls) = world.run(budget, seed)
   expect calls <= budget
   expect_true_findings(world, report)
@@ -197,7 +294,8 @@ test "with any budget, each finding is true and no call is over it" (seed: Int, 
 
 // Without this, a change to random_world could leave the tests above with nothing to compare.
 test "the random worlds have every kind of outcome" {
-  reports = List.filled_by(50, seed => random_world(seed).run(soundness.default_budget, 0).0)
+  shape = each(Shape.all)
+  reports = List.filled_by(50, seed => random_world(shape, seed).run(soundness.default_budget, 0).0)
   expect reports.any(report => report.verdict() == :unsafe)
   expect reports.any(report => report.verdict() == :safe and not report.loose.is_empty())
   expect reports.any(report => report.reversals.any(found => found.is_strictly_sharper))
