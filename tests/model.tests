@@ -18,8 +18,23 @@ table Shape | inputs: Int | most_masks: Int {
   four      | 4           | 3
 }
 
+// The author's `is_within`. Only `subset` is right, and `erratic` isn't even transitive.
+type Order = absent | subset | ranked(Int) | erratic(Int)
+
+fn agrees(order: Order, narrow: Int, wide: Int) -> Bool {
+  match order {
+    :absent => true
+    :subset => (narrow & ~wide) == 0
+    :ranked(salt) => (narrow ^ salt) <= (wide ^ salt)
+    :erratic(salt) => {
+      var rng = random.stream(salt, narrow * mask_count + wide)
+      rng.chance(0.7)
+    }
+  }
+}
+
 // Each universe leaves out some values, which results and summaries may still have.
-data Side { values: List<Int>, masks: List<Int> }
+data Side { values: List<Int>, masks: List<Int>, order: Order }
 
 data World {
   shape: Shape,
@@ -32,15 +47,26 @@ data World {
 fn in_mask(mask: Int, value: Int) -> Bool { ((mask >> value) & 1) == 1 }
 
 fn random_side(edit rng: random.Rng, most_masks: Int) -> Side {
-  values = rng.sample(List.filled_by(value_count, i => i), 2 + rng.below(4))
-  masks = rng.sample(List.filled_by(mask_count, i => i), 1 + rng.below(most_masks))
-  Side { values, masks }
+  var values = rng.sample(List.filled_by(value_count, i => i), 2 + rng.below(4))
+  var masks = rng.sample(List.filled_by(mask_count, i => i), 1 + rng.below(most_masks))
+  if rng.chance(0.2) { values.push(values[rng.below(values.size)]) }
+  if rng.chance(0.2) { masks.push(masks[rng.below(masks.size)]) }
+  salt = rng.below(mask_count)
+  orders = [Order.absent, :absent, :subset, :ranked(salt), :erratic(salt)]
+  Side { values, masks, order: orders[rng.below(orders.size)] }
 }
 
-fn Side.domain(self) -> Domain<Int, Int> { Domain.new(@values, @masks, in_mask) }
+fn Side.domain(self) -> Domain<Int, Int> {
+  if @order is :absent { return Domain.new(@values, @masks, in_mask) }
+  Domain.new(@values, @masks, in_mask, agrees(@order, _, _))
+}
+
 fn Side.members(self, mask: Int) -> List<Int> { @values.filter(value => in_mask(mask, value)) }
 fn Side.is_within(self, a: Int, b: Int) -> Bool { @members(a).all(value => in_mask(b, value)) }
-fn Side.is_tighter(self, a: Int, b: Int) -> Bool { @is_within(a, b) and not @is_within(b, a) }
+
+fn Side.is_tighter(self, a: Int, b: Int) -> Bool {
+  @is_within(a, b) and not @is_within(b, a) and agrees(@order, a, b)
+}
 
 fn Side.is_one_step(self, a: Int, b: Int) -> Bool {
   @is_tighter(a, b) and not @masks.any(mask => @is_tighter(a, mask) and @is_tighter(mask, b))
@@ -112,6 +138,26 @@ fn World.is_one_step(self, a: Row, b: Row) -> Bool {
 
 fn World.is_vaguer(self, a: Row, b: Row) -> Bool {
   a != b and differences(a, b).all(at => @inputs[at].is_tighter(a[at], b[at]))
+}
+
+// The combinations that are one step vaguer. Only a repeat in the input that changes adds to them.
+fn World.steps_from(self, masks: Row) -> List<Row> {
+  var steps = List<Row>()
+  for at, side in @inputs {
+    for mask in side.masks.filter(mask => side.is_one_step(masks[at], mask)) {
+      steps.push(masks[..at] + [mask] + masks[at + 1..])
+    }
+  }
+
+  steps
+}
+
+// Without that, a check may also compare inputs that are more than one step apart.
+fn World.has_transitive_orders(self) -> Bool { @inputs.all(side => side.order is not :erratic(_)) }
+
+// A combination takes a call for its answer, for each real input, and for each vaguer input.
+fn World.calls_for(self, masks: Row) -> Int {
+  1 + @real_inputs(masks).size + @steps_from(masks).size
 }
 
 // Every pair of combinations in which the vaguer one's answer lacks something of the other's.
@@ -236,12 +282,14 @@ fn expect_true_findings(world: World, report: Findings) {
     fewest = output.members(loose.tighter).size
     expect loose.answer == world.answer(loose.summaries) and tighter.has(loose.tighter)
     expect tighter.all(mask => output.members(mask).size >= fewest)
+    expect tighter.first_where(mask => output.members(mask).size == fewest) == loose.tighter
     expect loose.surplus == output.members(loose.answer).size - fewest
     expect in_mask(loose.answer, loose.needless) and not in_mask(loose.tighter, loose.needless)
   }
 
   for found in report.reversals {
     expect world.is_vaguer(found.summaries, found.vaguer)
+    if world.has_transitive_orders() { expect world.is_one_step(found.summaries, found.vaguer) }
     expect found.answer == world.answer(found.summaries)
     expect found.vaguer_answer == world.answer(found.vaguer)
     expect in_mask(found.answer, found.dropped) and not in_mask(found.vaguer_answer, found.dropped)
@@ -260,9 +308,11 @@ fn expect_nothing_missed(world: World, report: Findings) {
     == all.filter(masks => not world.tighter_answers(masks).is_empty())
 
   reversals = world.reversals()
-  expect report.reversals.is_empty() == reversals.is_empty()
-  expect report.reversals.map(found => (found.summaries, found.vaguer)).sorted()
-    == reversals.filter(((a, b)) => world.is_one_step(a, b)).sorted()
+  reported = report.reversals.map(found => (found.summaries, found.vaguer))
+  steps = all.flat_map(a => world.steps_from(a).map(b => (a, b)))
+  expect reported.is_empty() == reversals.is_empty()
+  expect reported.filter(((a, b)) => world.is_one_step(a, b)).sorted()
+    == steps.filter(step => reversals.has(step)).sorted()
 
   results = safe.sum(masks => world.real_results(masks).size)
   expect report.results_held == results
@@ -292,6 +342,17 @@ test "with any budget, each finding is true and no call is over it" (seed: Int, 
   }
 }
 
+test "a check is complete as soon as its budget covers every combination" (seed: Int) {
+  world = random_world(each(Shape.all), seed)
+  needed = world.combinations().sum(masks => world.calls_for(masks))
+  (short, calls) = world.run(needed - 1, seed)
+  expect not short.is_complete() and calls < needed
+
+  // A combination stops trying real inputs at its first escape.
+  if short.escapes.is_empty() { expect calls == needed - 1 }
+  if world.has_transitive_orders() { expect world.run(needed, seed).0.is_complete() }
+}
+
 // Without this, a change to random_world could leave the tests above with nothing to compare.
 test "the random worlds have every kind of outcome" {
   shape = each(Shape.all)
@@ -300,4 +361,23 @@ test "the random worlds have every kind of outcome" {
   expect reports.any(report => report.verdict() == :safe and not report.loose.is_empty())
   expect reports.any(report => report.reversals.any(found => found.is_strictly_sharper))
   expect reports.any(report => report.reversals.any(found => not found.is_strictly_sharper))
+}
+
+test "in some random worlds, the author's order changes each kind of finding" {
+  shape = each(Shape.all)
+  var changed = Set<Text>()
+  for seed in 0..50 {
+    var world = random_world(shape, seed)
+    (with_both, _) = world.run(soundness.default_budget, 0)
+    world.output.order = :absent
+    (with_inputs, _) = world.run(soundness.default_budget, 0)
+    for edit side in world.inputs { side.order = :absent }
+    (with_neither, _) = world.run(soundness.default_budget, 0)
+
+    if with_both.loose != with_inputs.loose { changed.add("tighter") }
+    if with_both.reversals != with_inputs.reversals { changed.add("sharper") }
+    if with_inputs.reversals != with_neither.reversals { changed.add("vaguer") }
+  }
+
+  expect changed.keys().sorted() == ["sharper", "tighter", "vaguer"]
 }
