@@ -18,6 +18,10 @@ pub type Domain<Value: Owned + Copy, Summary: Owned + Copy> {
       }
   }
 
+  claim every entry in @entries {
+    identical(entry.members, @values.filter(value => @membership(entry.summary, value)))
+  }
+
   claim every index, steps in @steps_up {
     every step in steps {
       index < @entries.size
@@ -54,6 +58,7 @@ pub fn Domain.new(
   }
 
   claim identical(result.membership, old holds)
+  claim identical(result.order, old is_within)
 
   var entries = summaries.map(summary => {
     Entry { summary, members: values.filter(value => holds(summary, value)) }
@@ -94,6 +99,7 @@ fn Domain.find_steps_up(self, entry: Entry<Value, Summary>) -> List<Int> {
 // Pairs any summary, supplied or computed, with its members.
 internal fn Domain.entry_for(self, summary: Summary) -> Entry<Value, Summary> {
   claim identical(result.summary, summary)
+  claim @has_right_members(result)
   claim every member in result.members { @has_value(member) and @holds(summary, member) }
 
   Entry { summary, members: @values.filter(value => @membership(summary, value)) }
@@ -106,6 +112,10 @@ internal fn Domain.is_tighter(
   narrow: Entry<Value, Summary>,
   wide: Entry<Value, Summary>,
 ) -> Bool {
+  claim if @has_right_members(narrow) and @has_right_members(wide) {
+    result == @is_strictly_within(narrow.summary, wide.summary)
+  }
+
   narrow.members.size < wide.members.size
     and @order(narrow.summary, wide.summary)
     and @holds_all(wide.summary, narrow.members)
@@ -142,6 +152,13 @@ internal fn Domain.tighten(
   @entries.first_where(entry => @is_tighter(entry, answer) and @holds_all(entry.summary, results))
 }
 
+// Whether an entry lists just the values of the universe that its summary holds.
+internal spec fn Domain.has_right_members(self, entry: Entry<Value, Summary>) -> Bool {
+  claim if result { entry.members.size <= @values.size }
+
+  identical(entry.members, @values.filter(value => @membership(entry.summary, value)))
+}
+
 // Whether a summary is one of those that the author supplied.
 internal spec fn Domain.supplies(self, summary: Summary) -> Bool {
   claim if result { @entries.size > 0 }
@@ -161,12 +178,22 @@ pub Domain<V: Owned + Copy, S: Owned + Copy> is Inputs {
   fn member(self, index: Int, position: Int) -> V { @entries[index].members[position] }
   fn vaguer(self, index: Int) -> List<Int> { @steps_up[index] }
 
-  // These two have claims so that they're only proved for the types in use. For any other types,
+  // These have claims so that they're only proved for the types in use. For any other types,
   // there's no membership test to reason about.
   spec fn has_value(self, value: V) -> Bool {
     claim if result { @values.size > 0 }
 
     @values.any(each => identical(each, value))
+  }
+
+  spec fn is_strictly_within(self, narrow: S, wide: S) -> Bool {
+    claim if result { not identical(narrow, wide) }
+
+    @order(narrow, wide)
+      and (every value in @values {
+        if @membership(narrow, value) { @membership(wide, value) }
+      })
+      and any value in @values { @membership(wide, value) and not @membership(narrow, value) }
   }
 
   spec fn position_of(self, index: Int, value: V) -> Int? {

@@ -19,6 +19,10 @@ pub trait Inputs {
   // Whether a value is in the universe.
   spec has_value(self, value: Self.Value) -> Bool
   spec position_of(self, index: Int, value: Self.Value) -> Int?
+
+  // Whether the two differ in just one input, where `wide` holds all of `narrow`'s values of the
+  // universe and at least one more, and the author's order agrees.
+  spec is_strictly_within(self, narrow: Self.Summary, wide: Self.Summary) -> Bool
 }
 
 // The inputs of an operation on two things. Its summaries and values are tuples.
@@ -107,6 +111,15 @@ pub Pair<Left: Inputs + Owned, Right: Inputs + Owned> is Inputs {
 
   spec fn has_value(self, value: (Left.Value, Right.Value)) -> Bool {
     @left.has_value(value.0) and @right.has_value(value.1)
+  }
+
+  spec fn is_strictly_within(
+    self,
+    narrow: (Left.Summary, Right.Summary),
+    wide: (Left.Summary, Right.Summary),
+  ) -> Bool {
+    (@left.is_strictly_within(narrow.0, wide.0) and identical(narrow.1, wide.1))
+      or (identical(narrow.0, wide.0) and @right.is_strictly_within(narrow.1, wide.1))
   }
 
   spec fn position_of(self, index: Int, value: (Left.Value, Right.Value)) -> Int? {

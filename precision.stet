@@ -43,6 +43,13 @@ pub fn reversals<In: Inputs, Result: Owned + Copy, Answer: Owned + Copy>(
     }
   }
 
+  claim if outputs.has_right_members(answer) {
+    every reversed in result {
+      reversed.is_strictly_sharper
+        == outputs.is_strictly_within(reversed.vaguer_answer, reversed.answer)
+    }
+  }
+
   var found = List<Reversal<In.Summary, Result, Answer>>()
   for step in inputs.vaguer(visit.index)[..visit.vaguer_calls] {
     vaguer = inputs.summary(step)

@@ -78,6 +78,9 @@ pub fn check<In: Inputs, Result: Owned + Copy, Answer: Owned + Copy>(
     }
   }
 
+  // The author's order has to agree that it's tighter.
+  claim every loose in result.loose { outputs.is_strictly_within(loose.tighter, loose.answer) }
+
   // A reversal's answer really rules out something, and its input loses none of the other's values.
   claim every reversed in result.reversals {
     identical(reversed.answer, summarized(reversed.summaries))
@@ -92,6 +95,11 @@ pub fn check<In: Inputs, Result: Owned + Copy, Answer: Owned + Copy>(
         inputs.holds(reversed.vaguer, values)
       }
     }
+  }
+
+  claim every reversed in result.reversals {
+    reversed.is_strictly_sharper
+      == outputs.is_strictly_within(reversed.vaguer_answer, reversed.answer)
   }
 
   var found = Report<In.Value, In.Summary, Result, Answer> { combinations: inputs.summary_count() }
