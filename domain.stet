@@ -26,6 +26,7 @@ pub type Domain<Value: Owned + Copy, Summary: Owned + Copy> {
     every step in steps {
       index < @entries.size
         and 0 <= step < @entries.size
+        and @is_strictly_within(@entries[index].summary, @entries[step].summary)
         and every member in @entries[index].members { @membership(@entries[step].summary, member) }
     }
   }
@@ -83,6 +84,10 @@ fn Domain.find_steps_up(self, entry: Entry<Value, Summary>) -> List<Int> {
   claim every step in result {
     0 <= step < @entries.size
       and every member in entry.members { @membership(@entries[step].summary, member) }
+  }
+
+  claim if @has_right_members(entry) {
+    every step in result { @is_strictly_within(entry.summary, @entries[step].summary) }
   }
 
   var steps = List<Int>()

@@ -104,6 +104,10 @@ pub Pair<Left: Inputs + Owned, Right: Inputs + Owned> is Inputs {
       }
     }
 
+    claim if @summary(index) returns narrow {
+      every step in result { @is_strictly_within(narrow, @summary(step)) }
+    }
+
     (left, right) = @split(index)
     on_left = @left.vaguer(left).map(step => @join(step, right))
     on_left + @right.vaguer(right).map(step => @join(left, step))

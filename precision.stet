@@ -43,6 +43,10 @@ pub fn reversals<In: Inputs, Result: Owned + Copy, Answer: Owned + Copy>(
     }
   }
 
+  claim if inputs.summary(visit.index) returns narrow {
+    every reversed in result { inputs.is_strictly_within(narrow, reversed.vaguer) }
+  }
+
   claim if outputs.has_right_members(answer) {
     every reversed in result {
       reversed.is_strictly_sharper

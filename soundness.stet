@@ -97,6 +97,12 @@ pub fn check<In: Inputs, Result: Owned + Copy, Answer: Owned + Copy>(
     }
   }
 
+  // Just one input differs, and that one is strictly vaguer.
+  claim every reversed in result.reversals {
+    inputs.is_strictly_within(reversed.summaries, reversed.vaguer)
+      and not identical(reversed.summaries, reversed.vaguer)
+  }
+
   claim every reversed in result.reversals {
     reversed.is_strictly_sharper
       == outputs.is_strictly_within(reversed.vaguer_answer, reversed.answer)
