@@ -2,7 +2,7 @@
 import random
 import ./domain { Domain }
 import ./inputs { Inputs }
-import ./plan { Visit }
+import ./plan { Visit, spend_call }
 import ./shuffle { Shuffle }
 
 pub type Comparison<Value, Result> = held(List<Result>) | escaped(Value, Result)
@@ -34,6 +34,9 @@ pub fn compare<In: Inputs, Result: Owned + Copy, Answer: Owned + Copy>(
       and not outputs.holds(answer, escaped)
   }
 
+  claim spend_call.calls.size
+    <= if visit.is_full { inputs.member_count(visit.index) } else { visit.real_calls }
+
   var results = List<Result>()
   for at, position in positions(inputs.member_count(visit.index), visit, seed) {
     invariant if visit.is_full {
@@ -45,7 +48,7 @@ pub fn compare<In: Inputs, Result: Owned + Copy, Answer: Owned + Copy>(
     }
 
     values = inputs.member(visit.index, position)
-    batch = real(values)
+    batch = spend_call(real, values)
     if batch.first_where(each => not outputs.holds(answer, each)) is some(escaped) {
       return :escaped(values, escaped)
     }
@@ -61,6 +64,8 @@ fn positions(member_count: Int, visit: Visit, seed: Int) -> List<Int> {
   claim if visit.is_full {
     result.size == member_count and every at, position in result { position == at }
   }
+
+  claim if not visit.is_full { result.size == visit.real_calls }
 
   if visit.is_full { return List.filled_by(member_count, position => position) }
 

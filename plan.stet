@@ -6,15 +6,24 @@ import ./shuffle { Shuffle }
 // The work to do for one combination: a call of the summary form, some of the real form, and some
 // more of the summary form on vaguer inputs.
 pub data Visit { index: Int, real_calls: Int, vaguer_calls: Int, is_full: Bool }
+  where real_calls >= 0 and vaguer_calls >= 0
 
 // One combination can have as many real inputs as an Int can count.
 pub fn Visit.calls(self) -> i128 { 1 + i128(@real_calls) + @vaguer_calls }
+
+// Every call of the author's operation goes through here, so that claims can count them.
+pub fn spend_call<Input, Output: Owned>(form: fn(Input) -> Output, input: Input) -> Output {
+  form(input)
+}
 
 // Covers every combination in full if the budget allows, and otherwise a random sample. The
 // cheapest visits come first, so that the simplest findings do too.
 pub fn plan(inputs: any Inputs, budget: Size, seed: Int) -> List<Visit> {
   claim result.sum(visit => 1 + visit.real_calls + visit.vaguer_calls) <= budget
   claim result.size <= inputs.summary_count() and covers_if_enough(result, inputs.summary_count())
+  claim every visit in result {
+    if visit.is_full { visit.real_calls == inputs.member_count(visit.index) }
+  }
 
   var wanted = draw_visits(inputs, budget, seed)
   wanted.sort_by(visit => (visit.calls(), visit.index))
@@ -34,6 +43,7 @@ fn full_visit(inputs: any Inputs, index: Int) -> Visit {
 // root, so that one combination with a great many real inputs can't crowd out all the others.
 fn draw_visits(inputs: any Inputs, budget: Size, seed: Int) -> List<Visit> {
   claim result.size <= inputs.summary_count() and covers_if_enough(result, inputs.summary_count())
+  claim every visit in result { visit.real_calls == inputs.member_count(visit.index) }
 
   var shuffle = Shuffle(inputs.summary_count(), random.new(seed))
   var visits = List<Visit>(), calls: i128 = 0
@@ -60,6 +70,9 @@ fn share(wanted: [Visit], budget: Size) -> List<Visit> {
   require wanted.size <= budget
   claim result.sum(visit => 1 + visit.real_calls + visit.vaguer_calls) <= budget
   claim result.size == wanted.size and every at, visit in result { visit.index == wanted[at].index }
+  claim every at, visit in result {
+    if visit.is_full { visit == wanted[at] }
+  }
 
   var visits = List<Visit>(), left: Int = budget
   for at, full in wanted {

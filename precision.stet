@@ -1,7 +1,7 @@
 // Finds the flaws in an answer that cost precision, and not safety.
 import ./domain { Domain, Entry }
 import ./inputs { Inputs }
-import ./plan { Visit }
+import ./plan { Visit, spend_call }
 import ./report { Loose, Reversal }
 
 // `results` has to be all the real results for the summaries, and not a sample.
@@ -54,10 +54,12 @@ pub fn reversals<In: Inputs, Result: Owned + Copy, Answer: Owned + Copy>(
     }
   }
 
+  claim spend_call.calls.size <= visit.vaguer_calls
+
   var found = List<Reversal<In.Summary, Result, Answer>>()
   for step in inputs.vaguer(visit.index)[..visit.vaguer_calls] {
     vaguer = inputs.summary(step)
-    vaguer_answer = summarized(vaguer)
+    vaguer_answer = spend_call(summarized, vaguer)
     dropped = outputs.ruled_out(answer, vaguer_answer) else continue
     is_strictly_sharper = outputs.is_tighter(outputs.entry_for(vaguer_answer), answer)
     found.push(Reversal {

@@ -6,7 +6,7 @@ pub module
 import ./compare { compare }
 import ./domain
 import ./inputs { Inputs }
-import ./plan { plan }
+import ./plan { plan, spend_call }
 import ./precision { looseness, reversals }
 import ./report
 
@@ -108,9 +108,14 @@ pub fn check<In: Inputs, Result: Owned + Copy, Answer: Owned + Copy>(
       == outputs.is_strictly_within(reversed.vaguer_answer, reversed.answer)
   }
 
+  // The two forms together are never called more often than the budget allows.
+  claim spend_call.calls.size <= budget
+
   var found = Report<In.Value, In.Summary, Result, Answer> { combinations: inputs.summary_count() }
   visits = plan(inputs, budget, seed)
   for at, visit in visits {
+    invariant spend_call.calls.size
+      <= visits[..at].sum(each => 1 + each.real_calls + each.vaguer_calls)
     invariant found.combinations == inputs.summary_count() and found.combinations_checked <= at
     invariant if found.escapes.is_empty() and found.combinations_checked == at {
       every done in visits[..at] {
@@ -125,7 +130,7 @@ pub fn check<In: Inputs, Result: Owned + Copy, Answer: Owned + Copy>(
     }
 
     summaries = inputs.summary(visit.index)
-    answer = outputs.entry_for(summarized(summaries))
+    answer = outputs.entry_for(spend_call(summarized, summaries))
     if visit.is_full { found.combinations_checked += 1 }
     match compare(inputs, outputs, real, answer.summary, visit, seed) {
       :escaped(values, result) => {
