@@ -1,6 +1,7 @@
 // This file is only here for the proofs. Generic code is proved for the types and functions that
 // it's given, so this gives it tables, which can stand for any membership test or operation.
 import ./inputs { Inputs }
+import ./plan { spend_call }
 import ./soundness { Domain, Pair, Report, check }
 
 type Two = (Int, Int)
@@ -26,6 +27,12 @@ pub data Operation<Input: Key + Owned> { results: Map<Input, List<Int>>, answers
 fn Operation.real(self, values: Input) -> List<Int> { @results.get(values) else [] }
 fn Operation.answer(self, summaries: Input) -> Int { @answers.get(summaries) else 0 }
 
+// The claim on `check` only counts the calls that go through `spend_call`. This counts them all.
+spec fn kept_to(budget: Int) -> Bool {
+  calls = Operation.real.calls.size + Operation.answer.calls.size
+  calls == spend_call.calls.size and calls <= budget
+}
+
 pub fn check_one(
   inputs: Domain<Int, Int>,
   outputs: Domain<Int, Int>,
@@ -33,6 +40,8 @@ pub fn check_one(
   budget: Size,
   seed: Int,
 ) -> Report<Int, Int, Int, Int> {
+  claim if succeeds { kept_to(budget) }
+
   check(inputs, outputs, x => operation.real(x), a => operation.answer(a), budget, seed)
 }
 
@@ -47,6 +56,8 @@ pub fn check_two(
   budget: Size,
   seed: Int,
 ) -> Report<Two, Two, Int, Int> {
+  claim if succeeds { kept_to(budget) }
+
   // The claims on `check` take a Pair's word for what its combinations are. This one doesn't.
   claim if succeeds and result.verdict() == :safe {
     every case: Case {
@@ -83,6 +94,8 @@ pub fn check_three(
   budget: Size,
   seed: Int,
 ) -> Report<(Int, Two), (Int, Two), Int, Int> {
+  claim if succeeds { kept_to(budget) }
+
   inputs = Pair(first, Pair(second, third))
   check(inputs, outputs, x => operation.real(x), a => operation.answer(a), budget, seed)
 }
