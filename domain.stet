@@ -164,13 +164,6 @@ internal spec fn Domain.has_right_members(self, entry: Entry<Value, Summary>) ->
   identical(entry.members, @values.filter(value => @membership(entry.summary, value)))
 }
 
-// Whether a summary is one of those that the author supplied.
-internal spec fn Domain.supplies(self, summary: Summary) -> Bool {
-  claim if result { @entries.size > 0 }
-
-  @entries.any(entry => identical(entry.summary, summary))
-}
-
 pub Domain<V: Owned + Copy, S: Owned + Copy> is Inputs {
   Value = V
   Summary = S
@@ -189,6 +182,18 @@ pub Domain<V: Owned + Copy, S: Owned + Copy> is Inputs {
     claim if result { @values.size > 0 }
 
     @values.any(each => identical(each, value))
+  }
+
+  spec fn supplies(self, summary: S) -> Bool {
+    claim if result { @entries.size > 0 }
+
+    @entries.any(entry => identical(entry.summary, summary))
+  }
+
+  spec fn index_of(self, summary: S) -> Int? {
+    claim (result is not none) == @supplies(summary)
+
+    @entries.find_where(entry => identical(entry.summary, summary))
   }
 
   spec fn is_strictly_within(self, narrow: S, wide: S) -> Bool {

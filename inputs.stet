@@ -20,6 +20,10 @@ pub trait Inputs {
   spec has_value(self, value: Self.Value) -> Bool
   spec position_of(self, index: Int, value: Self.Value) -> Int?
 
+  // Whether the author supplied a summary, or each part of a combination.
+  spec supplies(self, summary: Self.Summary) -> Bool
+  spec index_of(self, summary: Self.Summary) -> Int?
+
   // Whether the two differ in just one input, where `wide` holds all of `narrow`'s values of the
   // universe and at least one more, and the author's order agrees.
   spec is_strictly_within(self, narrow: Self.Summary, wide: Self.Summary) -> Bool
@@ -65,11 +69,22 @@ pub Pair<Left: Inputs + Owned, Right: Inputs + Owned> is Inputs {
   }
 
   fn value_count(self) -> Int { @left.value_count() * @right.value_count() }
-  fn summary_count(self) -> Int { @left.summary_count() * @right.summary_count() }
+
+  fn summary_count(self) -> Int {
+    claim every summary: (Left.Summary, Right.Summary) {
+      if @index_of(summary) is some(found) { 0 <= found < result }
+    }
+
+    @left.summary_count() * @right.summary_count()
+  }
 
   fn summary(self, index: Int) -> (Left.Summary, Right.Summary) {
     claim every value: (Left.Value, Right.Value) {
       if @has_value(value) and @holds(result, value) { @position_of(index, value) is not none }
+    }
+
+    claim every summary: (Left.Summary, Right.Summary) {
+      if @index_of(summary) is some(found) and found == index { identical(result, summary) }
     }
 
     (left, right) = @split(index)
@@ -115,6 +130,16 @@ pub Pair<Left: Inputs + Owned, Right: Inputs + Owned> is Inputs {
 
   spec fn has_value(self, value: (Left.Value, Right.Value)) -> Bool {
     @left.has_value(value.0) and @right.has_value(value.1)
+  }
+
+  spec fn supplies(self, summary: (Left.Summary, Right.Summary)) -> Bool {
+    @left.supplies(summary.0) and @right.supplies(summary.1)
+  }
+
+  spec fn index_of(self, summary: (Left.Summary, Right.Summary)) -> Int? {
+    row = try @left.index_of(summary.0)
+    column = try @right.index_of(summary.1)
+    row * @right.summary_count() + column
   }
 
   spec fn is_strictly_within(

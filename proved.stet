@@ -45,6 +45,11 @@ pub fn check_one(
   check(inputs, outputs, x => operation.real(x), a => operation.answer(a), budget, seed)
 }
 
+// Whether the author listed both the summary and the value, and the one holds the other.
+spec fn offers(input: Domain<Int, Int>, summary: Int, value: Int) -> Bool {
+  input.supplies(summary) and input.has_value(value) and input.holds(summary, value)
+}
+
 // Two summaries, and a real input for each.
 pub data Case { a: Int, b: Int, x: Int, y: Int }
 
@@ -58,15 +63,10 @@ pub fn check_two(
 ) -> Report<Two, Two, Int, Int> {
   claim if succeeds { kept_to(budget) }
 
-  // The claims on `check` take a Pair's word for what its combinations are. This one doesn't.
+  // The claims on `check` take a Pair's word for what it supplies and holds. This one doesn't.
   claim if succeeds and result.verdict() == :safe {
     every case: Case {
-      if left.supplies(case.a)
-          and left.has_value(case.x)
-          and left.holds(case.a, case.x)
-          and right.supplies(case.b)
-          and right.has_value(case.y)
-          and right.holds(case.b, case.y) {
+      if offers(left, case.a, case.x) and offers(right, case.b, case.y) {
         every each in operation.real((case.x, case.y)) {
           outputs.holds(operation.answer((case.a, case.b)), each)
         }
@@ -75,13 +75,6 @@ pub fn check_two(
   }
 
   inputs = Pair(left, right)
-  prove every i in 0..left.summary_count() {
-    every j in 0..right.summary_count() {
-      0 <= i * right.summary_count() + j < inputs.summary_count()
-        and inputs.summary(i * right.summary_count() + j) == (left.summary(i), right.summary(j))
-    }
-  }
-
   check(inputs, outputs, x => operation.real(x), a => operation.answer(a), budget, seed)
 }
 
@@ -95,6 +88,18 @@ pub fn check_three(
   seed: Int,
 ) -> Report<(Int, Two), (Int, Two), Int, Int> {
   claim if succeeds { kept_to(budget) }
+
+  claim if succeeds and result.verdict() == :safe {
+    every summaries: (Int, Two) {
+      every values: (Int, Two) {
+        if offers(first, summaries.0, values.0)
+            and offers(second, summaries.1.0, values.1.0)
+            and offers(third, summaries.1.1, values.1.1) {
+          every each in operation.real(values) { outputs.holds(operation.answer(summaries), each) }
+        }
+      }
+    }
+  }
 
   inputs = Pair(first, Pair(second, third))
   check(inputs, outputs, x => operation.real(x), a => operation.answer(a), budget, seed)

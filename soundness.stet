@@ -45,6 +45,28 @@ pub fn check<In: Inputs, Result: Owned + Copy, Answer: Owned + Copy>(
     }
   }
 
+  // The numbering leaves out no combination of the summaries that were supplied.
+  claim every summaries: In.Summary {
+    if inputs.supplies(summaries) {
+      inputs.index_of(summaries) is some(index)
+        and 0 <= index < inputs.summary_count()
+        and identical(inputs.summary(index), summaries)
+    }
+  }
+
+  // So safe covers them all.
+  claim if result.verdict() == :safe {
+    every summaries: In.Summary {
+      every values: In.Value {
+        if inputs.supplies(summaries)
+            and inputs.has_value(values)
+            and inputs.holds(summaries, values) {
+          every each in real(values) { outputs.holds(summarized(summaries), each) }
+        }
+      }
+    }
+  }
+
   // Every safety failure is real.
   claim every escape in result.escapes {
     inputs.holds(escape.summaries, escape.inputs)
