@@ -104,3 +104,30 @@ pub fn check_three(
   inputs = Pair(first, Pair(second, third))
   check(inputs, outputs, x => operation.real(x), a => operation.answer(a), budget, seed)
 }
+
+// This is the only one with a Pair on the left.
+pub fn check_four(
+  sides: [Domain<Int, Int>; 4],
+  outputs: Domain<Int, Int>,
+  operation: Operation<(Two, Two)>,
+  budget: Size,
+  seed: Int,
+) -> Report<(Two, Two), (Two, Two), Int, Int> {
+  claim if succeeds { kept_to(budget) }
+
+  claim if succeeds and result.verdict() == :safe {
+    every summaries: (Two, Two) {
+      every values: (Two, Two) {
+        if offers(sides[0], summaries.0.0, values.0.0)
+            and offers(sides[1], summaries.0.1, values.0.1)
+            and offers(sides[2], summaries.1.0, values.1.0)
+            and offers(sides[3], summaries.1.1, values.1.1) {
+          every each in operation.real(values) { outputs.holds(operation.answer(summaries), each) }
+        }
+      }
+    }
+  }
+
+  inputs = Pair(Pair(sides[0], sides[1]), Pair(sides[2], sides[3]))
+  check(inputs, outputs, x => operation.real(x), a => operation.answer(a), budget, seed)
+}

@@ -172,6 +172,13 @@ pub fn check<In: Inputs, Result: Owned + Copy, Answer: Owned + Copy>(
 
           found.values_allowed += answer.members.size
           if looseness(outputs, summaries, answer, results) is some(loose) {
+            // Without this step, the search reaches its limit for four inputs.
+            prove every values: In.Value {
+              if inputs.has_value(values) and inputs.holds(loose.summaries, values) {
+                every each in real(values) { outputs.holds(loose.tighter, each) }
+              }
+            }
+
             found.loose.push(loose)
           }
         }
