@@ -1,3 +1,4 @@
+import arrays
 import soundness { Domain, Pair, TooManyCombinations, check }
 import ./ranges { Range, add, in_range, range, ranges }
 
@@ -129,4 +130,27 @@ test "the most combinations of values that a Pair accepts can be sampled" {
   large = Pair(one_range(92_737), one_range(649_657))
   report = check(Pair(small, large), one_range(49), v => [v.0.0.0], s => s.0.0.0, budget: 100)
   expect report.verdict() == :inconclusive and report.results_held == 99
+}
+
+test "the default budget is a million calls" {
+  inputs = Pair(one_range(1000), one_range(1001))
+  report = check(inputs, one_range(1000), ((x, _)) => [x], ((a, _)) => a)
+  expect report.results_held == 999_999
+}
+
+test "a Pair of unequal sides is refused from 2^63 combinations, and no sooner" {
+  is_values = each(true, false)
+  [under, at, side] = arrays.map([127, 128, 256], size => {
+    if is_values { return one_range(size) }
+    Domain<Int, Range>.new([0], List.filled_by(size, i => range(0, i)), in_range)
+  })
+
+  three = Pair(side, Pair(side, side))
+  seven = Pair(side, Pair(three, three))
+  expect Pair(seven, under) succeeds
+  expect Pair(under, seven) succeeds
+  expect Pair(seven, at) fails TooManyCombinations {}
+  expect Pair(at, seven) fails TooManyCombinations {}
+  expect "{TooManyCombinations {}}"
+    == "the inputs have 2^63 or more combinations of values or of summaries"
 }

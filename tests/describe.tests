@@ -27,6 +27,11 @@ test "a description counts every finding, and shows only as many as it's asked t
     """
 }
 
+test "a description shows three findings of a kind by default" {
+  report = check(ranges(0, 2), ranges(0, 2), x => [x], _ => range(9, 9))
+  expect report.escapes.size == 6 and report.describe() == report.describe(examples: 3)
+}
+
 test "a description says why a check is inconclusive" {
   expect check(ranges(0, 0), ranges(0, 0), _ => [], _ => range(1, 0)).describe()
     == "inconclusive: checked 1 of 1 combinations in full\nno real result was compared"
