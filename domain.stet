@@ -58,6 +58,12 @@ pub fn Domain.new(
     result.supplies(summary) == summaries.any(each => identical(each, summary))
   }
 
+  claim every summary: Summary {
+    every value: Value {
+      result.holds(summary, value) == result.membership(summary, value)
+    }
+  }
+
   claim identical(result.membership, old holds)
   claim identical(result.order, old is_within)
 
