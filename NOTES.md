@@ -22,7 +22,11 @@
 
 ## Other rules
 - An answer that a result escapes is never also called loose, and doesn't count toward precision.
-- A combination that the budget cut short can have an escape or a reversal, but is never called loose.
+- A combination that the budget cut short can have an escape or a reversal, but is never called loose,
+  and doesn't count toward precision.
+- After the call for its answer, such a combination splits its calls evenly between real inputs and
+  vaguer ones, until either runs out. Real inputs get the odd call, and the seed chooses them.
+- If the author's order isn't transitive, a reversal may be more than one step vaguer.
 - If a combination has no real results, any strictly tighter summary makes its answer loose.
 - Of equally tight summaries, a loose answer names the one that was supplied first.
 - Two summaries with the same members in the universe are neither tighter nor vaguer than each other.

@@ -64,14 +64,27 @@ Summaries are compared by which of those values they hold, which has two consequ
 In an optimized build, a million calls of a simple operation take a tenth of a second or less. That covers every pair of ranges over 16 values. `Domain.new` is outside the budget, and compares every pair of summaries, which takes about 0.2 s for 5,000 of them and 6 s for 20,000.
 
 ## What's proved
-- Every escape is real: its inputs are inside their summaries, the real form gives that result for them, and the summary form's answer doesn't hold it.
-- If the verdict is `:safe`, no real result escapes, for any combination of summaries and any of the universe's values inside them.
-- An answer is only called loose if a supplied summary holds every real result, and a strict subset of the answer's values in the universe.
-- The verdict is `:unsafe` exactly when there's an escape, and `verdict()` doesn't look at loose answers or reversals.
-- In a reversal, the vaguer input holds all of the other's values in the universe, and its answer rules out a value that the other's allows.
-- The calls that a check plans fit in its budget.
+Here one summary is *tighter* than another if it holds a strict subset of the other's values in the universe, and your `is_within` agrees, if you gave one.
 
-The proofs are for calls that return. They're checked for operations on one, two and three inputs, with Ints as the values and summaries and arbitrary tables as the functions (proved.stet), and for the demo's types. That a `Pair` leaves out no combination of its two sides is proved for two inputs.
+- Every escape is real: its inputs are inside their summaries, the real form gives that result for them, and the summary form's answer doesn't hold it.
+- If the verdict is `:safe`, no real result escapes, for any combination of your summaries and any of the universe's values inside them. A `Pair` leaves none out.
+- An answer is only called loose if a supplied summary is tighter and holds every real result.
+- The verdict is `:unsafe` exactly when there's an escape, and `verdict()` doesn't look at loose answers or reversals.
+- In a reversal, just one input differs, and the original is tighter than the `vaguer` one. The vaguer input's answer rules out a value that the other's allows, and it `is_strictly_sharper` exactly when it's tighter.
+- A check never calls the two forms, added together, more often than its budget allows.
+
+### Where the proofs stop
+- They're for calls that return, so they don't rule out a panic.
+- They're checked for the demo's types, and for Ints as the values and summaries, with arbitrary tables as the membership test, the order and the operation (proved.stet). There the inputs are `a`, `Pair(a, b)`, `Pair(a, Pair(b, c))` and `Pair(Pair(a, b), Pair(c, d))`. Other types and nestings run the same code, but have no proof of their own.
+- They say that what's reported is true. A check that found nothing and was always `:inconclusive` would satisfy them, and only tests rule that out.
 
 ## What's only tested
-A plain model (tests/model.tests) checks on random operations that a check makes no more calls than its budget, that it finishes if the budget is ample, that it then misses no loose answer or reversal, that it names the tightest summary, that a reversal's input is strictly vaguer, and that its counts are right. Examples cover `is_within`, `precision_lost()`, the order of findings, sampling and the text.
+A plain model (tests/model.tests) is compared with `check` on random operations of one to four inputs. Their lists may have repeats, and their `is_within` may be absent, right or mistaken. It shows that:
+- A check is complete as soon as its budget covers every combination, and its report then doesn't depend on the seed.
+- A complete check lists an escape for every unsafe answer, misses no loose answer or one-step reversal, and has the right counts.
+- A loose answer names the tightest summary, and the first that was supplied if there's a tie.
+
+Examples cover sampling and the seed, what an incomplete report holds, `precision_lost()`, the order of findings, the defaults, the text, and just when a `Pair` is refused.
+
+## What's checked at run time
+`Pair` checks that its combinations can be numbered. Some of the package's own indexes and arithmetic are checked as they run, and would panic if they were wrong.
