@@ -58,12 +58,6 @@ pub fn Domain.new(
     result.supplies(summary) == summaries.any(each => identical(each, summary))
   }
 
-  claim every summary: Summary {
-    every value: Value {
-      result.holds(summary, value) == result.membership(summary, value)
-    }
-  }
-
   claim identical(result.membership, old holds)
   claim identical(result.order, old is_within)
 
@@ -174,7 +168,13 @@ pub Domain<V: Owned + Copy, S: Owned + Copy> is Inputs {
   Value = V
   Summary = S
 
-  fn holds(self, summary: S, value: V) -> Bool { @membership(summary, value) }
+  fn holds(self, summary: S, value: V) -> Bool {
+    // A check and its claims both call this, so they'd agree about any mistake in it.
+    claim result == @membership(summary, value)
+
+    @membership(summary, value)
+  }
+
   fn value_count(self) -> Int { @values.size }
   fn summary_count(self) -> Int { @entries.size }
   fn summary(self, index: Int) -> S { @entries[index].summary }
