@@ -1,4 +1,3 @@
-import arrays
 import soundness { Domain, Pair, TooManyCombinations, check }
 import ./ranges { Range, add, in_range, range, ranges }
 
@@ -138,13 +137,15 @@ test "the default budget is a million calls" {
   expect report.results_held == 999_999
 }
 
+// A domain with that many values, or else that many summaries.
+fn sized(size: Int, is_values: Bool) -> Domain<Int, Range> {
+  if is_values { return one_range(size) }
+  Domain<Int, Range>.new([0], List.filled_by(size, i => range(0, i)), in_range)
+}
+
 test "a Pair of unequal sides is refused from 2^63 combinations, and no sooner" {
   is_values = each(true, false)
-  [under, at, side] = arrays.map([127, 128, 256], size => {
-    if is_values { return one_range(size) }
-    Domain<Int, Range>.new([0], List.filled_by(size, i => range(0, i)), in_range)
-  })
-
+  (under, at, side) = (sized(127, is_values), sized(128, is_values), sized(256, is_values))
   three = Pair(side, Pair(side, side))
   seven = Pair(side, Pair(three, three))
   expect Pair(seven, under) succeeds
