@@ -18,7 +18,7 @@ pub fn compare<In: Inputs, Result: Owned + Copy, Answer: Owned + Copy>(
 ) -> Comparison<In.Value, Result> {
   claim if result is :held(held) and visit.is_full {
     every value: In.Value {
-      if inputs.position_of(visit.index, value) is not none {
+      if inputs.has_value(value) and inputs.holds(inputs.summary(visit.index), value) {
         every each in real(value) { held.any(kept => identical(kept, each)) }
       }
     }

@@ -163,13 +163,6 @@ pub fn check<In: Inputs, Result: Owned + Copy, Answer: Owned + Copy>(
 
         // After a sample, a result that wasn't seen might need the whole answer.
         if visit.is_full {
-          prove every values: In.Value {
-            if inputs.has_value(values) and inputs.holds(summaries, values) {
-              inputs.position_of(visit.index, values) is not none
-                and every each in real(values) { results.any(kept => identical(kept, each)) }
-            }
-          }
-
           found.values_allowed += answer.members.size
           if looseness(outputs, summaries, answer, results) is some(loose) {
             // Without this step, the search reaches its limit for four inputs.
