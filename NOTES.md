@@ -25,7 +25,7 @@
 - A combination that the budget cut short can have an escape or a reversal, but is never called loose,
   and doesn't count toward precision.
 - After the call for its answer, such a combination splits its calls evenly between real inputs and
-  vaguer ones, until either runs out. Real inputs get the odd call, and the seed chooses them.
+  vaguer ones, until either runs out. Real inputs get the odd call, and the seed chooses both kinds.
 - If the author's order isn't transitive, a reversal may be more than one step vaguer.
 - If a combination has no real results, any strictly tighter summary makes its answer loose.
 - Of equally tight summaries, a loose answer names the one that was supplied first.

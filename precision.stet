@@ -1,4 +1,5 @@
 // Finds the flaws in an answer that cost precision, and not safety.
+import random
 import ./domain { Domain, Entry }
 import ./inputs { Inputs }
 import ./plan { Visit, spend_call }
@@ -26,6 +27,7 @@ pub fn reversals<In: Inputs, Result: Owned + Copy, Answer: Owned + Copy>(
   summaries: In.Summary,
   answer: Entry<Result, Answer>,
   visit: Visit,
+  seed: Int,
 ) -> List<Reversal<In.Summary, Result, Answer>> {
   claim every reversed in result {
     identical(reversed.summaries, summaries)
@@ -57,7 +59,7 @@ pub fn reversals<In: Inputs, Result: Owned + Copy, Answer: Owned + Copy>(
   claim spend_call.calls.size <= visit.vaguer_calls
 
   var found = List<Reversal<In.Summary, Result, Answer>>()
-  for step in inputs.vaguer(visit.index)[..visit.vaguer_calls] {
+  for step in steps_to_try(inputs.vaguer(visit.index), visit, seed) {
     vaguer = inputs.summary(step)
     vaguer_answer = spend_call(summarized, vaguer)
     dropped = outputs.ruled_out(answer, vaguer_answer) else continue
@@ -73,4 +75,15 @@ pub fn reversals<In: Inputs, Result: Owned + Copy, Answer: Owned + Copy>(
   }
 
   found
+}
+
+// Chooses which vaguer inputs to try: all of them in order, or a sample if the visit can't afford
+// them all.
+fn steps_to_try(take steps: List<Int>, visit: Visit, seed: Int) -> List<Int> {
+  claim result.size <= visit.vaguer_calls
+  claim every step in result { (old steps).has(step) }
+
+  if visit.vaguer_calls == steps.size { return steps }
+  var rng = random.stream(seed, visit.index)
+  rng.sample(steps, visit.vaguer_calls)
 }

@@ -178,7 +178,7 @@ pub fn check<In: Inputs, Result: Owned + Copy, Answer: Owned + Copy>(
       }
     }
 
-    found.reversals.append(reversals(inputs, outputs, summarized, summaries, answer, visit))
+    found.reversals.append(reversals(inputs, outputs, summarized, summaries, answer, visit, seed))
   }
 
   found
