@@ -155,3 +155,9 @@ test "a Pair of unequal sides is refused from 2^63 combinations, and no sooner" 
   expect "{TooManyCombinations {}}"
     == "the inputs have 2^63 or more combinations of values or of summaries"
 }
+
+test "the largest budget finds an escape at the first of a trillion real inputs" {
+  inputs = Pair(one_range(10_000), Pair(one_range(10_000), one_range(10_000)))
+  report = check(inputs, one_range(2), v => [v.0], _ => range(1, 1), budget: 1 << 56)
+  expect report.escapes.map(escape => escape.inputs) == [(0, (0, 0))]
+}
