@@ -161,3 +161,23 @@ test "the largest budget finds an escape at the first of a trillion real inputs"
   report = check(inputs, one_range(2), v => [v.0], _ => range(1, 1), budget: 1 << 56)
   expect report.escapes.map(escape => escape.inputs) == [(0, (0, 0))]
 }
+
+test "a check spends nothing on the real inputs after an escape" (safe_calls: u8, seed: Int) {
+  two = Pair(one_range(1000), one_range(1000))
+  var calls = 0
+
+  // The smaller budget takes a sample of the trillion inputs, and the larger covers them all.
+  report = check(
+    Pair(two, two),
+    one_range(2),
+    _ => {
+      calls += 1
+      [calls]
+    },
+    _ => range(0, safe_calls),
+    each(1 << 39, 1 << 56),
+    seed,
+  )
+
+  expect report.verdict() == :unsafe and calls == Int(safe_calls) + 1
+}
