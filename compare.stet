@@ -37,8 +37,12 @@ pub fn compare<In: Inputs, Result: Owned + Copy, Answer: Owned + Copy>(
   claim spend_call.calls.size
     <= if visit.is_full { inputs.member_count(visit.index) } else { visit.real_calls }
 
+  // There may be too many positions to list, so each is chosen when it's needed.
+  member_count = inputs.member_count(visit.index)
+  calls = if visit.is_full { member_count } else { visit.real_calls }
+  var shuffle = Shuffle(member_count, random.stream(seed, visit.index))
   var results = List<Result>()
-  for at, position in positions(inputs.member_count(visit.index), visit, seed) {
+  for at in 0..calls {
     invariant if visit.is_full {
       every value: In.Value {
         if inputs.position_of(visit.index, value) is some(done) and done < at {
@@ -47,6 +51,7 @@ pub fn compare<In: Inputs, Result: Owned + Copy, Answer: Owned + Copy>(
       }
     }
 
+    position = if visit.is_full { at } else { shuffle.draw() else panic("each call has a member") }
     values = inputs.member(visit.index, position)
     batch = spend_call(real, values)
     if batch.first_where(each => not outputs.holds(answer, each)) is some(escaped) {
@@ -57,18 +62,4 @@ pub fn compare<In: Inputs, Result: Owned + Copy, Answer: Owned + Copy>(
   }
 
   :held(results)
-}
-
-// Chooses which members to try: all of them in order, or a sample if the visit was cut short.
-fn positions(member_count: Int, visit: Visit, seed: Int) -> List<Int> {
-  claim if visit.is_full {
-    result.size == member_count and every at, position in result { position == at }
-  }
-
-  claim if not visit.is_full { result.size == visit.real_calls }
-
-  if visit.is_full { return List.filled_by(member_count, position => position) }
-
-  var shuffle = Shuffle(member_count, random.stream(seed, visit.index))
-  List.filled_by(visit.real_calls, _ => shuffle.draw() else panic("a visit has a member per call"))
 }
