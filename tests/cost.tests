@@ -1,7 +1,7 @@
 // The budget only counts calls of the operation, so these tests limit the rest of the work.
 import soundness { Domain, Pair, check }
 import tasks
-import ./ranges { in_range, range, ranges }
+import ./ranges { Range, in_range, range, ranges }
 
 // A test measures this in steps, so it doesn't depend on the machine.
 const limits = tasks.Limits { cpu: :total(500ms) }
@@ -19,4 +19,41 @@ test "a rare result outside the universe doesn't slow a check down" {
   })
 
   expect report.verdict() == :safe and report.loose.is_empty()
+}
+
+// The values from 0 to `top`, and the ranges from 0 to each multiple of `stride`.
+fn nested(top: Int, stride: Int) -> Domain<Int, Range> {
+  summaries = List.filled_by(top / stride, i => range(0, (i + 1) * stride))
+  Domain.new(List.filled_by(top + 1, i => i), summaries, in_range)
+}
+
+test "summaries that one result rules out don't each cost a pass over the results" {
+  (inputs, outputs) = (nested(100_000, 100_000), nested(400, 1))
+  (late, rare) = (each(80_000, 100_000), each(400, 401))
+  report = tasks.isolated(limits: limits, () => {
+    check(inputs, outputs, x => [if x == late { rare } else { 0 }], _ => range(0, rare))
+  })
+
+  expect report.verdict() == :safe and report.loose.is_empty()
+}
+
+test "results that rule out one summary after another aren't gone through for each" {
+  (inputs, outputs) = (nested(100_000, 100_000), nested(400, 1))
+  report = tasks.isolated(limits: limits, () => {
+    check(inputs, outputs, x => [x / 250], _ => range(0, 400))
+  })
+
+  expect report.verdict() == :safe and report.loose.is_empty()
+}
+
+test "summaries that one result rules out don't each cost a pass over their members" {
+  (inputs, outputs) = (ranges(0, 19), nested(4000, 40))
+  result = each(3960, 4000)
+  report = tasks.isolated(limits: limits, () => {
+    check(inputs, outputs, _ => [result], _ => range(0, 4000))
+  })
+
+  expect report.verdict() == :safe
+  expect report.loose.size == if result < 4000 { report.combinations } else { 0 }
+  expect report.loose.all(loose => loose.tighter == range(0, result))
 }
