@@ -22,6 +22,10 @@ pub type Domain<Value: Owned + Copy, Summary: Owned + Copy> {
     identical(entry.members, @values.filter(value => @membership(entry.summary, value)))
   }
 
+  claim every index, entry in @entries {
+    every earlier in @entries[..index] { earlier.members.size <= entry.members.size }
+  }
+
   claim every index, steps in @steps_up {
     every step in steps {
       index < @entries.size
@@ -154,7 +158,41 @@ internal fn Domain.tighten(
       }
   }
 
-  @entries.first_where(entry => @is_tighter(entry, answer) and @holds_all(entry.summary, results))
+  claim if @has_right_members(answer) and result is some(found) {
+    @is_strictly_within(found.summary, answer.summary)
+  }
+
+  // No summary that would do is overlooked.
+  claim every entry in @entries {
+    if @is_tighter(entry, answer) and @holds_all(entry.summary, results) {
+      result is some(found) and found.members.size <= entry.members.size
+    }
+  }
+
+  // A result that rules out one summary tends to rule out many, so those are tried first. Results
+  // often come in order too, so each search for another starts where the last one ended.
+  var missed = List<Value>(), at = 0
+  for index, entry in @entries {
+    invariant every value in missed { results.any(each => identical(each, value)) }
+    invariant every done in @entries[..index] {
+      not (@is_tighter(done, answer) and @holds_all(done.summary, results))
+    }
+
+    if not @holds_all(entry.summary, missed) or not @is_tighter(entry, answer) { continue }
+    at = @find_missed(entry.summary, results, at) else return entry
+    missed.insert(0, results[at])
+  }
+
+  none
+}
+
+// Returns the position of a value that `summary` rules out, from `start` on if there's one there.
+fn Domain.find_missed(self, summary: Summary, values: [Value], start: Int) -> Int? {
+  if values[start..].find_where(value => not @membership(summary, value)) is some(offset) {
+    return start + offset
+  }
+
+  values[..start].find_where(value => not @membership(summary, value))
 }
 
 // Whether an entry lists just the values of the universe that its summary holds.
