@@ -57,3 +57,8 @@ test "summaries that one result rules out don't each cost a pass over their memb
   expect report.loose.size == if result < 4000 { report.combinations } else { 0 }
   expect report.loose.all(loose => loose.tighter == range(0, result))
 }
+
+test "a domain of nested summaries is quick to build" {
+  bounds = tasks.isolated(limits: limits, () => nested(600, 1))
+  expect check(ranges(7, 7), bounds, x => [x], _ => range(0, 9)).loose[0].tighter == range(0, 7)
+}
