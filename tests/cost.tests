@@ -62,3 +62,21 @@ test "a domain of nested summaries is quick to build" {
   bounds = tasks.isolated(limits: limits, () => nested(600, 1))
   expect check(ranges(7, 7), bounds, x => [x], _ => range(0, 9)).loose[0].tighter == range(0, 7)
 }
+
+type Overlap = nested | sliding | repeated
+
+// Each of these holds at least 1,500 values.
+fn overlapping(overlap: Overlap, index: Int) -> Range {
+  match overlap {
+    :nested => range(0, 1500 + index)
+    :sliding => range(400 - 2 * index, 1999 - index)
+    :repeated => range(0, 1500 + index % 5)
+  }
+}
+
+test "building a domain doesn't go through the members that each two summaries share" {
+  overlap = each(Overlap.all)
+  summaries = List.filled_by(200, index => overlapping(overlap, index))
+  values = List.filled_by(2000, i => i)
+  expect tasks.isolated(limits: limits, () => Domain.new(values, summaries, in_range)) succeeds
+}
