@@ -1,4 +1,5 @@
 // An author's summaries, and the values that each of them stands for.
+import bitset { BitSet }
 import ./inputs { Inputs }
 
 // A universe of values, the summaries that stand for sets of them, and the test that links the two.
@@ -78,31 +79,65 @@ pub fn Domain.new(
     steps_up: [],
   }
 
-  domain.steps_up = domain.entries.map(entry => domain.find_steps_up(entry))
+  held = domain.entries.map(entry => domain.positions_held(entry.summary))
+  domain.steps_up = List.filled_by(held.size, index => domain.find_steps_up(held, index))
   domain
 }
 
-// Finds the entries that are vaguer than this one with no other in between. Those steps lead to
-// every vaguer entry, so a check needn't compare all the pairs.
-fn Domain.find_steps_up(self, entry: Entry<Value, Summary>) -> List<Int> {
-  claim every step in result {
-    0 <= step < @entries.size
-      and every member in entry.members { @membership(@entries[step].summary, member) }
+// The positions in the universe of the values that a summary holds.
+fn Domain.positions_held(self, summary: Summary) -> BitSet {
+  claim @are_positions_held(summary, result)
+
+  var positions = BitSet.new()
+  for at, value in @values {
+    if @membership(summary, value) { positions.add(at) }
   }
 
-  claim if @has_right_members(entry) {
-    every step in result { @is_strictly_within(entry.summary, @entries[step].summary) }
+  positions
+}
+
+spec fn Domain.are_positions_held(self, summary: Summary, positions: BitSet) -> Bool {
+  // Like the spec functions below, this has a claim so that it's only proved for the types in use.
+  claim if result { not positions.has(@values.size) }
+
+  every at: Int {
+    positions.has(at) == (0 <= at < @values.size and @membership(summary, @values[at]))
+  }
+}
+
+// Finds the entries that are vaguer than the one at `narrow` with no other in between. Those steps
+// lead to every vaguer entry, so a check needn't compare all the pairs.
+fn Domain.find_steps_up(self, held: [BitSet], narrow: Int) -> List<Int> {
+  proved require held.size == @entries.size and 0 <= narrow < @entries.size
+  proved require every index, entry in @entries { @are_positions_held(entry.summary, held[index]) }
+  claim every step in result {
+    0 <= step < @entries.size
+      and @is_strictly_within(@entries[narrow].summary, @entries[step].summary)
+      and every member in @entries[narrow].members { @membership(@entries[step].summary, member) }
   }
 
   var steps = List<Int>()
-  for index, wide in @entries {
+  for wide in narrow + 1..@entries.size {
     // An entry in between has fewer members than `wide`, so it has already been seen.
-    if @is_tighter(entry, wide) and not steps.any(step => @is_tighter(@entries[step], wide)) {
-      steps.push(index)
+    if @is_below(held, narrow, wide) and not steps.any(step => @is_below(held, step, wide)) {
+      steps.push(wide)
     }
   }
 
   steps
+}
+
+// This is `is_tighter` for the entries at two indexes, without a pass over their members.
+fn Domain.is_below(self, held: [BitSet], narrow: Int, wide: Int) -> Bool {
+  proved require held.size == @entries.size and 0 <= narrow < wide < @entries.size
+  proved require every index, entry in @entries { @are_positions_held(entry.summary, held[index]) }
+  claim result == @is_tighter(@entries[narrow], @entries[wide])
+
+  prove held[wide].has_all(held[narrow])
+    == @holds_all(@entries[wide].summary, @entries[narrow].members)
+  @entries[narrow].members.size < @entries[wide].members.size
+    and @order(@entries[narrow].summary, @entries[wide].summary)
+    and held[wide].has_all(held[narrow])
 }
 
 // Pairs any summary, supplied or computed, with its members.
