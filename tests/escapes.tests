@@ -53,3 +53,18 @@ test "values can be floats, and a NaN can escape" {
   report = check(spans, spans, x => [x.sqrt()], a => Span { low: 0.0, high: a.high.sqrt() })
   expect report.escapes is [escape] and escape.inputs == -1.0 and escape.result.is_nan()
 }
+
+type Nullness = null | present | either
+
+fn has_nullness(nullness: Nullness, value: Int?) -> Bool {
+  nullness == :either or (nullness == :null) == (value is none)
+}
+
+test "values can be optional, and a null can escape or be needless" {
+  nullable = Domain<Int?, Nullness>.new([none, 1], Nullness.all, has_nullness)
+  narrow = check(nullable, nullable, x => [x], _ => :present)
+  expect narrow.escapes.size == 2 and narrow.escapes.all(escape => escape.result is none)
+
+  wide = check(nullable, nullable, x => [x], _ => :either)
+  expect wide.loose.map(loose => loose.needless) == [1, none]
+}

@@ -111,3 +111,19 @@ test "pairs nest, for three inputs of mixed kinds" {
   expect right.verdict() == :safe and right.results_held == 4 * 10 * 10
   expect swapped.verdict() == :unsafe
 }
+
+test "pairs nest on the left too, and each of five inputs is tried with every other" {
+  bit = ranges(0, 1)
+  inputs = Pair(Pair(Pair(Pair(bit, bit), bit), bit), bit)
+  odd_one = each(0..32)
+  report = check(
+    inputs,
+    bit,
+    (((((a, b), c), d), e)) => [if 16 * a + 8 * b + 4 * c + 2 * d + e == odd_one { 1 } else { 0 }],
+    _ => range(0, 0),
+  )
+
+  // Each of its bits is in two of the three ranges.
+  expect report.is_complete() and report.combinations == 3.pow(5)
+  expect Set.of(report.escapes.map(escape => escape.summaries)).size == 2.pow(5)
+}

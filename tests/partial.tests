@@ -32,3 +32,26 @@ test "a combination that's cut short can have a reversal, and doesn't count towa
   expect report.loose.map(loose => loose.summaries) == [range(0, 0)]
   expect report.values_allowed == 11
 }
+
+test "at most one combination gets a call for its answer and none for a real input" (seed: Int) {
+  values = List.filled_by(60, i => i)
+
+  // These hold one to three values, and none is vaguer than another.
+  inputs = Domain.new(values, List.filled_by(20, i => range(3 * i, 3 * i + i % 3)), in_range)
+  for budget in 0..=60 {
+    var answers = 0
+    report = check(
+      inputs,
+      inputs,
+      x => [x],
+      _ => {
+        answers += 1
+        range(1, 0)
+      },
+      budget,
+      seed,
+    )
+
+    expect report.escapes.size >= answers - 1
+  }
+}

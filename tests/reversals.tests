@@ -82,3 +82,13 @@ test "a combination that's cut short can try its last vaguer input too" {
 
   expect reports.any(report => not report.reversals.is_empty())
 }
+
+test "a reversal across two steps is reported at each, and judged there" {
+  summaries = [range(0, 0), range(0, 1), range(0, 2)]
+  inputs = Domain<Int, Range>.new([0, 1, 2], summaries, in_range)
+
+  // The last is strictly sharper than the first, but the middle one only overlaps them.
+  answers = [range(0, 2), range(2, 3), range(1, 2)]
+  report = check(inputs, ranges(0, 3), _ => [2], a => answers[a.high])
+  expect report.reversals.map(each => each.is_strictly_sharper) == [false, false]
+}

@@ -1,4 +1,4 @@
-// The example in README.md.
+// The examples in README.md.
 import soundness { Domain, Pair, check }
 
 type Sign = negative | zero | positive | unknown
@@ -24,4 +24,12 @@ test "adding signs never excludes a real sum" {
   // It's safe, but it could be sharper.
   expect "{report.loose[0]}"
     == "(zero, negative) gives unknown, but negative would do, which rules out 0"
+}
+
+test "a tighter summary only has to hold the results for the universe's inputs" {
+  signs = Domain<Int, Sign>.new([-1, 0, 1], Sign.all, holds)
+  report = check(Pair(signs, signs), signs, ((x, y)) => [x - y], _ => :unknown)
+  expect report.loose.any(
+    each => each.summaries == (:positive, :positive) and each.tighter == :zero
+  )
 }
