@@ -5,10 +5,18 @@
   doesn't. Here it doesn't either: only an escaped result fails.
 - **What is a "sharper" output?** Here it's one that rules out a value which the narrower input's
   answer allows, even if it also allows others. Each finding says whether it's strictly sharper.
+  Only inputs one step apart are compared, so an output that's strictly sharper two steps up may
+  only show as findings that aren't. Comparing every pair would take many more calls.
 - **How is "tighter" judged, given only a membership test?** By the values of the universe that each
   summary holds. That misjudges summaries that differ outside the universe, so the author may also
   supply her own order, which then has to agree.
+- **What is "every real result"?** Those for the universe's inputs. A summary that's named as tighter
+  may be unsafe for other inputs, even with the author's order.
 - **What does the budget count?** Calls of the operation, in either form.
+- **Should safety come first when the budget is short?** Here it doesn't: calls on vaguer inputs
+  share the budget, so a check can be inconclusive, and miss an escape, when the budget would have
+  covered every real input. The alternative is to look for reversals only with what's left over, so
+  that a small sample would find none.
 
 ## Rules that must always hold
 1. Every safety failure that I'm shown is real: its inputs are inside their summaries, and the

@@ -52,16 +52,24 @@ Both forms have to give the same output whenever they get the same input. A pani
 | `combinations_checked` | How many of the `combinations` the budget covered in full. |
 | `describe()` | All of this as text, with the first three findings of each kind. |
 
-Loose answers and reversals never fail the check. Findings that took the fewest calls come first, so the simplest tend to be at the top.
+Loose answers and reversals never fail the check. Findings for the combinations that need the fewest calls come first, so the simplest tend to be at the top.
 
 ## Choosing a universe
 The package only knows the values that you list, so `:safe` says nothing about other inputs. Include the awkward ones, such as zero and the ends of your type.
 
-Summaries are compared by which of those values they hold, which has two consequences:
-- Looseness outside the output's universe isn't seen. To measure it, pass a wider domain as `outputs`, as the demo does.
-- Among the values -1 to 1, [0, infinity) looks tighter than [-1, 1]. If your summaries reach beyond the universe, pass your own order as well, as in `Domain.new(values, summaries, holds, is_within)`. A summary is then only tighter than another if `is_within(narrow, wide)` agrees.
+Nor does a loose answer. Among the values -1 to 1, one positive number minus another is always 0, so a report says that `zero` would do. Before you adopt a tighter summary, see that it's right for other inputs too.
 
-In an optimized build, a million calls of a simple operation take a tenth of a second or less. That covers every pair of ranges over 16 values. `Domain.new` is outside the budget, and compares every pair of summaries, which takes about 0.2 s for 5,000 of them and 6 s for 20,000.
+Summaries are compared by which of those values they hold, which has three consequences:
+- Looseness and reversals outside the output's universe aren't seen. To find them, pass a wider domain as `outputs`, as the demo does.
+- Among the values -1 to 1, [0, infinity) looks tighter than [-1, 1]. If your summaries reach beyond the universe, pass your own order as well, as in `Domain.new(values, summaries, holds, is_within)`. A summary is then only tighter than another if `is_within(narrow, wide)` agrees.
+- If many summaries hold the same values, each has many that are a step vaguer. Those can use up a budget that would easily have covered the real inputs, so list values that tell your summaries apart.
+
+## Time and memory
+These times are for a simple operation, in an optimized build.
+- A million calls take 0.1 to 0.2 s. That covers every pair of ranges over 16 values.
+- Each answer is also compared with the output's values and summaries, outside the budget. With 25,000 output ranges, the same check takes 2 s.
+- `Domain.new` is outside the budget too, and compares every pair of summaries. That takes 0.1 s for 5,000 ranges and 1 s for 20,000, but a few seconds for 5,000 if hundreds of them hold the same values.
+- A check keeps a list of the combinations that it will try, and the real results of one at a time. Allow up to 60 bytes for each call, besides the findings, and more if a result is larger than an Int.
 
 ## What's proved
 Here one summary is *tighter* than another if it holds a strict subset of the other's values in the universe, and your `is_within` agrees, if you gave one.
@@ -76,15 +84,16 @@ Here one summary is *tighter* than another if it holds a strict subset of the ot
 ### Where the proofs stop
 - They're for calls that return, so they don't rule out a panic.
 - They're checked for the demo's types, and for Ints as the values and summaries, with arbitrary tables as the membership test, the order and the operation (proved.stet). There the inputs are `a`, `Pair(a, b)`, `Pair(a, Pair(b, c))` and `Pair(Pair(a, b), Pair(c, d))`. Other types and nestings run the same code, but have no proof of their own.
-- They say that what's reported is true. A check that found nothing and was always `:inconclusive` would satisfy them, and only tests rule that out.
+- They say that what's reported is true, and not that everything is reported. A check that found nothing and was always `:inconclusive` would satisfy them, and only tests rule that out.
 
 ## What's only tested
 A plain model (tests/model.tests) is compared with `check` on random operations of one to four inputs. Their lists may have repeats, and their `is_within` may be absent, right or mistaken. It shows that:
 - A check is complete as soon as its budget covers every combination, and its report then doesn't depend on the seed.
 - A complete check lists an escape for every unsafe answer, misses no loose answer or one-step reversal, and has the right counts.
-- A loose answer names the tightest summary, and the first that was supplied if there's a tie.
+- A loose answer names the tightest summary, and the first that was supplied if there's a tie, and has the right `surplus`.
+- A finding's input summaries and real inputs come from your lists.
 
-Examples cover sampling and the seed, what an incomplete report holds, `precision_lost()`, the order of findings, the defaults, the text, and just when a `Pair` is refused.
+Examples cover sampling and the seed, what an incomplete report holds, `precision_lost()`, the order of findings, the defaults, the text, five inputs, the work that's outside the budget, and just when a `Pair` is refused.
 
 ## What's checked at run time
 `Pair` checks that its combinations can be numbered. Some of the package's own indexes and arithmetic are checked as they run, and would panic if they were wrong.
