@@ -133,8 +133,6 @@ fn Domain.is_below(self, held: [BitSet], narrow: Int, wide: Int) -> Bool {
   proved require every index, entry in @entries { @are_positions_held(entry.summary, held[index]) }
   claim result == @is_tighter(@entries[narrow], @entries[wide])
 
-  prove held[wide].has_all(held[narrow])
-    == @holds_all(@entries[wide].summary, @entries[narrow].members)
   @entries[narrow].members.size < @entries[wide].members.size
     and @order(@entries[narrow].summary, @entries[wide].summary)
     and held[wide].has_all(held[narrow])
