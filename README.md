@@ -57,7 +57,7 @@ Loose answers and reversals never fail the check. Findings for the combinations 
 ## Choosing a universe
 The package only knows the values that you list, so `:safe` says nothing about other inputs. Include the awkward ones, such as zero and the ends of your type.
 
-Nor does a loose answer. Among the values -1 to 1, one positive number minus another is always 0, so a report says that `zero` would do. Before you adopt a tighter summary, see that it's right for other inputs too.
+A loose answer only speaks for those inputs too. Among the values -1 to 1, one positive number minus another is always 0, so a report says that `zero` would do. Before you adopt a tighter summary, see that it's right for other inputs too.
 
 Summaries are compared by which of those values they hold, which has three consequences:
 - Looseness and reversals outside the output's universe aren't seen. To find them, pass a wider domain as `outputs`, as the demo does.
@@ -69,7 +69,7 @@ These times are for a simple operation, in an optimized build.
 - A million calls take 0.1 to 0.2 s. That covers every pair of ranges over 16 values.
 - Each answer is also compared with the output's values and summaries, outside the budget. With 25,000 output ranges, the same check takes 2 s.
 - `Domain.new` is outside the budget too, and compares every pair of summaries. That takes 0.1 s for 5,000 ranges and 1 s for 20,000, but a few seconds for 5,000 if hundreds of them hold the same values.
-- A check keeps a list of the combinations that it will try, and the real results of one at a time. Allow up to 60 bytes for each call, besides the findings, and more if a result is larger than an Int.
+- A check keeps a list of the combinations that it will try, and the real results of one at a time. With Ints as the results, that's typically 8 to 40 bytes for each call, besides the findings.
 
 ## What's proved
 Here one summary is *tighter* than another if it holds a strict subset of the other's values in the universe, and your `is_within` agrees, if you gave one.
