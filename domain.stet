@@ -251,7 +251,8 @@ pub Domain<V: Owned + Copy, S: Owned + Copy> is Inputs {
   fn summary(self, index: Int) -> S { @entries[index].summary }
   fn member_count(self, index: Int) -> Int { @entries[index].members.size }
   fn member(self, index: Int, position: Int) -> V { @entries[index].members[position] }
-  fn vaguer(self, index: Int) -> List<Int> { @steps_up[index] }
+  fn vaguer_count(self, index: Int) -> Int { @steps_up[index].size }
+  fn vaguer(self, index: Int, position: Int) -> Int { @steps_up[index][position] }
 
   // These have claims so that they're only proved for the types in use. For any other types,
   // there's no membership test to reason about.

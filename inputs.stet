@@ -13,8 +13,9 @@ pub trait Inputs {
   member_count(self, index: Int) -> Int
   member(self, index: Int, position: Int) -> Self.Value
 
-  // The indexes of the summaries that are one step vaguer, in one input.
-  vaguer(self, index: Int) -> List<Int>
+  // How many summaries are one step vaguer, in one input, and the index of each.
+  vaguer_count(self, index: Int) -> Int
+  vaguer(self, index: Int, position: Int) -> Int
 
   // Whether a value is in the universe.
   spec has_value(self, value: Self.Value) -> Bool
@@ -112,20 +113,22 @@ pub Pair<Left: Inputs + Owned, Right: Inputs + Owned> is Inputs {
     (@left.member(left, position / width), @right.member(right, position % width))
   }
 
-  fn vaguer(self, index: Int) -> List<Int> {
-    claim every step in result {
-      every value: (Left.Value, Right.Value) {
-        if @position_of(index, value) is not none { @holds(@summary(step), value) }
-      }
+  fn vaguer_count(self, index: Int) -> Int {
+    (left, right) = @split(index)
+    @left.vaguer_count(left) + @right.vaguer_count(right)
+  }
+
+  fn vaguer(self, index: Int, position: Int) -> Int {
+    claim every value: (Left.Value, Right.Value) {
+      if @position_of(index, value) is not none { @holds(@summary(result), value) }
     }
 
-    claim if @summary(index) returns narrow {
-      every step in result { @is_strictly_within(narrow, @summary(step)) }
-    }
+    claim if @summary(index) returns narrow { @is_strictly_within(narrow, @summary(result)) }
 
     (left, right) = @split(index)
-    on_left = @left.vaguer(left).map(step => @join(step, right))
-    on_left + @right.vaguer(right).map(step => @join(left, step))
+    on_left = @left.vaguer_count(left)
+    if position < on_left { return @join(@left.vaguer(left, position), right) }
+    @join(left, @right.vaguer(right, position - on_left))
   }
 
   spec fn has_value(self, value: (Left.Value, Right.Value)) -> Bool {

@@ -34,7 +34,7 @@ fn full_visit(inputs: any Inputs, index: Int) -> Visit {
   Visit {
     index,
     real_calls: inputs.member_count(index),
-    vaguer_calls: inputs.vaguer(index).size,
+    vaguer_calls: inputs.vaguer_count(index),
     is_full: true,
   }
 }

@@ -4,6 +4,7 @@ import ./domain { Domain, Entry }
 import ./inputs { Inputs }
 import ./plan { Visit, spend_call }
 import ./report { Loose, Reversal }
+import ./shuffle { Shuffle }
 
 // `results` has to be all the real results for the summaries, and not a sample.
 pub fn looseness<Summary: Owned + Copy, Result: Owned + Copy, Answer: Owned + Copy>(
@@ -19,7 +20,8 @@ pub fn looseness<Summary: Owned + Copy, Result: Owned + Copy, Answer: Owned + Co
   Loose { summaries, answer: answer.summary, tighter: tighter.summary, needless, surplus }
 }
 
-// Compares the answer for the visit's summaries with those for vaguer ones.
+// Compares the answer for the visit's summaries with those for vaguer ones: all of them in order,
+// or a sample if the visit can't afford them all.
 pub fn reversals<In: Inputs, Result: Owned + Copy, Answer: Owned + Copy>(
   inputs: In,
   outputs: Domain<Result, Answer>,
@@ -59,8 +61,11 @@ pub fn reversals<In: Inputs, Result: Owned + Copy, Answer: Owned + Copy>(
   claim spend_call.calls.size <= visit.vaguer_calls
 
   var found = List<Reversal<In.Summary, Result, Answer>>()
-  for step in steps_to_try(inputs.vaguer(visit.index), visit, seed) {
-    vaguer = inputs.summary(step)
+  var shuffle = Shuffle(inputs.vaguer_count(visit.index), random.stream(seed, visit.index))
+  tries_all = visit.vaguer_calls == shuffle.size
+  for at in 0..visit.vaguer_calls {
+    position = if tries_all { at } else { shuffle.draw() else panic("each call has an input") }
+    vaguer = inputs.summary(inputs.vaguer(visit.index, position))
     vaguer_answer = spend_call(summarized, vaguer)
     dropped = outputs.ruled_out(answer, vaguer_answer) else continue
     is_strictly_sharper = outputs.is_tighter(outputs.entry_for(vaguer_answer), answer)
@@ -75,15 +80,4 @@ pub fn reversals<In: Inputs, Result: Owned + Copy, Answer: Owned + Copy>(
   }
 
   found
-}
-
-// Chooses which vaguer inputs to try: all of them in order, or a sample if the visit can't afford
-// them all.
-fn steps_to_try(take steps: List<Int>, visit: Visit, seed: Int) -> List<Int> {
-  claim result.size <= visit.vaguer_calls
-  claim every step in result { (old steps).has(step) }
-
-  if visit.vaguer_calls == steps.size { return steps }
-  var rng = random.stream(seed, visit.index)
-  rng.sample(steps, visit.vaguer_calls)
 }
