@@ -253,6 +253,7 @@ pub Domain<V: Owned + Copy, S: Owned + Copy> is Inputs {
   fn member(self, index: Int, position: Int) -> V { @entries[index].members[position] }
   fn vaguer_count(self, index: Int) -> Int { @steps_up[index].size }
   fn vaguer(self, index: Int, position: Int) -> Int { @steps_up[index][position] }
+  fn vaguer_total(self) -> i128 { @steps_up.sum(steps => steps.size) }
 
   // These have claims so that they're only proved for the types in use. For any other types,
   // there's no membership test to reason about.

@@ -17,6 +17,9 @@ pub trait Inputs {
   vaguer_count(self, index: Int) -> Int
   vaguer(self, index: Int, position: Int) -> Int
 
+  // The sum of `vaguer_count` over every index.
+  vaguer_total(self) -> i128
+
   // Whether a value is in the universe.
   spec has_value(self, value: Self.Value) -> Bool
   spec position_of(self, index: Int, value: Self.Value) -> Int?
@@ -129,6 +132,10 @@ pub Pair<Left: Inputs + Owned, Right: Inputs + Owned> is Inputs {
     on_left = @left.vaguer_count(left)
     if position < on_left { return @join(@left.vaguer(left, position), right) }
     @join(left, @right.vaguer(right, position - on_left))
+  }
+
+  fn vaguer_total(self) -> i128 {
+    @left.vaguer_total() * @right.summary_count() + @right.vaguer_total() * @left.summary_count()
   }
 
   spec fn has_value(self, value: (Left.Value, Right.Value)) -> Bool {

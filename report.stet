@@ -45,6 +45,8 @@ pub data Report<Value, Summary, Result, Answer> {
   results_held: Int = 0,
   // The universe's values in each safe answer that was checked in full, added up.
   values_allowed: Int = 0,
+  // Whether every vaguer input of every combination was tried. If not, `reversals` may lack some.
+  tried_every_vaguer_input: Bool = false,
 }
 
 pub fn Report.is_complete(self) -> Bool { @combinations_checked == @combinations }

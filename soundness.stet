@@ -133,8 +133,12 @@ pub fn check<In: Inputs, Result: Owned + Copy, Answer: Owned + Copy>(
   // The two forms together are never called more often than the budget allows.
   claim spend_call.calls.size <= budget
 
-  var found = Report<In.Value, In.Summary, Result, Answer> { combinations: inputs.summary_count() }
   visits = plan(inputs, budget, seed)
+  var found = Report<In.Value, In.Summary, Result, Answer> {
+    combinations: inputs.summary_count(),
+    tried_every_vaguer_input: visits.sum(visit => visit.vaguer_calls) == inputs.vaguer_total(),
+  }
+
   for at, visit in visits {
     invariant spend_call.calls.size
       <= visits[..at].sum(each => 1 + each.real_calls + each.vaguer_calls)

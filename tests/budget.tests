@@ -112,6 +112,14 @@ test "a budget bounds the work on trillions of combinations" {
   four = Pair(two, two)
   report = check(Pair(four, four), ranges(0, 9), v => [v.0.0.0], s => s.0.0.0, budget: 3000)
   expect report.combinations == 55.pow(8) and report.verdict() == :inconclusive
+  expect not report.tried_every_vaguer_input
+}
+
+test "there can be more vaguer inputs than an Int can count" {
+  two = Pair(ranges(0, 19), ranges(0, 19))
+  four = Pair(two, two)
+  report = check(Pair(four, four), ranges(0, 19), v => [v.0.0.0], s => s.0.0.0, budget: 100)
+  expect report.combinations == 210.pow(8) and not report.tried_every_vaguer_input
 }
 
 test "inputs whose combinations can't be numbered are refused" {

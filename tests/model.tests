@@ -265,6 +265,7 @@ fn in_rows<Tuple>(report: Report<Tuple, Tuple, Int, Int>, row: fn(Tuple) -> Row)
     combinations_checked: report.combinations_checked,
     results_held: report.results_held,
     values_allowed: report.values_allowed,
+    tried_every_vaguer_input: report.tried_every_vaguer_input,
   }
 }
 
@@ -324,7 +325,7 @@ fn expect_nothing_missed(world: World, report: Findings) {
 test "with budget to spare, the findings are exactly the model's" (seed: Int) {
   world = random_world(each(Shape.all), seed)
   (report, _) = world.run(soundness.default_budget, seed)
-  expect report.is_complete()
+  expect report.is_complete() and report.tried_every_vaguer_input
   expect_true_findings(world, report)
   expect_nothing_missed(world, report)
   expect world.run(soundness.default_budget, 0).0 == report

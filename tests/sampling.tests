@@ -1,6 +1,6 @@
 // A budget may make a check miss something, but it mustn't hide the same thing from every seed.
 import soundness { Domain, Pair, check }
-import ./ranges { Range, in_range, range }
+import ./ranges { Range, in_range, range, ranges }
 
 type Two = (Range, Range)
 
@@ -41,4 +41,26 @@ test "each real or vaguer input that a complete check tries is in some seed's sa
   (real_inputs, steps) = tried(left, right, 16, 500)
   expect real_inputs == all_inputs
   expect steps == all_steps
+}
+
+// The values from 0 to 9, each with a summary of its own, and some other summaries.
+fn points_and(others: [Range]) -> Domain<Int, Range> {
+  values = List.filled_by(10, i => i)
+  Domain.new(values, values.map(i => range(i, i)) + others, in_range)
+}
+
+test "a sample says that every vaguer input was tried just when it was" {
+  // Only [0, 0] and [1, 1] have a vaguer input, and the whole check takes 25 calls.
+  inputs = Pair(points_and([range(0, 1)]), ranges(0, 0))
+  budget = each(12, 20)
+  reports = List.filled_by(50, seed => check(inputs, fan(5), _ => [9], shrinking, budget, seed))
+  expect reports.all(report => report.tried_every_vaguer_input == (report.reversals.size == 2))
+  expect reports.any(report => report.tried_every_vaguer_input)
+  expect reports.any(report => not report.tried_every_vaguer_input)
+}
+
+test "if nothing is vaguer than anything else, no budget leaves a vaguer input untried" {
+  inputs = Pair(points_and([]), points_and([]))
+  report = check(inputs, fan(5), _ => [9], shrinking, budget: each(0, 7, 200))
+  expect report.tried_every_vaguer_input
 }
