@@ -4,7 +4,7 @@ import ./inputs { Inputs }
 import ./shuffle { Shuffle }
 
 // The work to do for one combination: a call of the summary form, some of the real form, and some
-// more of the summary form on vaguer inputs.
+// more of the summary form on vaguer inputs. It's full if it covers every real input.
 pub data Visit { index: Int, real_calls: Int, vaguer_calls: Int, is_full: Bool }
   where real_calls >= 0 and vaguer_calls >= 0
 
@@ -16,8 +16,8 @@ pub fn spend_call<Input, Output: Owned>(form: fn(Input) -> Output, input: Input)
   form(input)
 }
 
-// Covers every combination in full if the budget allows, and otherwise a random sample. The
-// cheapest visits come first, so that the simplest findings do too.
+// Covers every combination in full if the budget allows, and otherwise a random sample. Those that
+// need the fewest calls come first, whatever the budget, so that the simplest findings do too.
 pub fn plan(inputs: any Inputs, budget: Size, seed: Int) -> List<Visit> {
   claim result.sum(visit => 1 + visit.real_calls + visit.vaguer_calls) <= budget
   claim result.size <= inputs.summary_count() and covers_if_enough(result, inputs.summary_count())
@@ -25,9 +25,43 @@ pub fn plan(inputs: any Inputs, budget: Size, seed: Int) -> List<Visit> {
     if visit.is_full { visit.real_calls == inputs.member_count(visit.index) }
   }
 
-  var wanted = draw_visits(inputs, budget, seed)
-  wanted.sort_by(visit => (visit.calls(), visit.index))
-  share(wanted, budget)
+  spare = left_after_safety(inputs, budget) else {
+    var wanted = draw_visits(inputs, budget, seed)
+    wanted.sort_by(visit => (visit.calls(), visit.index))
+    return share(wanted, budget)
+  }
+
+  var rng = random.new(seed)
+  var visits = List.filled_by(inputs.summary_count(), index => full_visit(inputs, index))
+  rng.shuffle(edit visits)
+  limit_vaguer_calls(edit visits, spare, edit rng)
+  visits.sort_by(visit => (full_visit(inputs, visit.index).calls(), visit.index))
+  visits
+}
+
+// The calls that are left after every answer and real input, or none if the budget doesn't cover
+// those.
+fn left_after_safety(inputs: any Inputs, budget: Size) -> Size? {
+  var left = budget
+  for index in 0..inputs.summary_count() {
+    left = try Size.of(left - 1 - inputs.member_count(index))
+  }
+
+  left
+}
+
+// Cuts the visits' vaguer calls in proportion, down to `limit` in all. Each fraction of a call is
+// carried to the next visit, from a random start, so every vaguer input is as likely to be tried.
+// The visits should be in a random order, or the calls would fall into a pattern.
+fn limit_vaguer_calls(edit visits: [Visit], limit: Int, edit rng: random.Rng) {
+  wanted = visits.sum(visit => visit.vaguer_calls)
+  if wanted <= limit { return }
+  var carry = i128(rng.below(wanted))
+  for edit visit in visits {
+    due = carry + i128(visit.vaguer_calls) * limit
+    visit.vaguer_calls = Int(due / wanted)
+    carry = due % wanted
+  }
 }
 
 fn full_visit(inputs: any Inputs, index: Int) -> Visit {
@@ -91,7 +125,8 @@ fn Visit.cut_to(self, calls: Int) -> Visit {
   if @calls() <= calls { return self }
   spare = calls - 1
   real_calls = min(@real_calls, spare - min(@vaguer_calls, spare / 2))
-  Visit { index: @index, real_calls, vaguer_calls: spare - real_calls, is_full: false }
+  is_full = real_calls == @real_calls
+  Visit { index: @index, real_calls, vaguer_calls: spare - real_calls, is_full }
 }
 
 // If there are as many visits as combinations, then every combination has one.

@@ -4,6 +4,7 @@ test "a visit that's cut short splits its calls evenly, and real inputs get the 
   // This deals out the calls one at a time.
   var dealt = Visit { index: 7, real_calls: 0, vaguer_calls: 0, is_full: false }
   for calls in 1..Int(full.calls()) {
+    dealt.is_full = dealt.real_calls == full.real_calls
     expect full.cut_to(calls) == dealt
     is_real_next = dealt.real_calls <= dealt.vaguer_calls or dealt.vaguer_calls == full.vaguer_calls
     if is_real_next and dealt.real_calls < full.real_calls {

@@ -38,7 +38,8 @@ pub data Report<Value, Summary, Result, Answer> {
   escapes: List<Escape<Value, Summary, Result, Answer>> = [],
   loose: List<Loose<Summary, Result, Answer>> = [],
   reversals: List<Reversal<Summary, Result, Answer>> = [],
-  // How many combinations of summaries there are, and how many the budget covered in full.
+  // How many combinations of summaries there are, and how many were checked in full, which means
+  // that the budget covered the answer and every real input.
   combinations: Int,
   combinations_checked: Int = 0,
   // How many real results were compared with answers that nothing escaped.
@@ -82,6 +83,10 @@ pub fn Report.describe<Value: Shown, Summary: Shown, Result: Shown, Answer: Show
   lines.append(section("loose answers", @loose, examples))
   lines.append(section("vaguer inputs with sharper outputs", @reversals, examples))
   if @precision_lost() is some(share) { lines.push("precision lost: {(100 * share).to_fixed(1)}%") }
+  if @is_complete() and not @tried_every_vaguer_input {
+    lines.push("not every vaguer input was tried")
+  }
+
   lines.join("\n")
 }
 

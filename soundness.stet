@@ -24,8 +24,9 @@ pub const default_budget = 1_000_000
 // Compares the two forms of an operation. `real` lists the results that it can have for real
 // inputs: usually one, but none for a division by zero, and both inputs for a union.
 //
-// `budget` limits the calls of the two forms, added together. If that's too few for every
-// combination, `seed` chooses a sample, and the verdict can't be :safe.
+// `budget` limits the calls of the two forms, added together. It goes first to each combination's
+// answer and real inputs, and then to vaguer inputs, which `seed` chooses if it can't cover them
+// all. If it can't even cover the first part, `seed` chooses a sample, and the verdict isn't :safe.
 pub fn check<In: Inputs, Result: Owned + Copy, Answer: Owned + Copy>(
   inputs: In,
   outputs: Domain<Result, Answer>,

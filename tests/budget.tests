@@ -25,11 +25,12 @@ fn check_addition(budget: Size, seed: Int) -> (soundness.Verdict, Int) {
 
 test "a check spends its budget and no more, and is safe once that's enough" {
   // There are 6 ranges, with 10 members and 6 steps to a vaguer range in all.
-  needed = 6 * 6 + 10 * 10 + 2 * 6 * 6
+  safety_cost = 6 * 6 + 10 * 10
+  needed = safety_cost + 2 * 6 * 6
   budget = each(0..=needed + 2)
   (verdict, calls) = check_addition(budget, each(0, -7))
   expect calls == min(budget, needed)
-  expect verdict == if budget >= needed { :safe } else { :inconclusive }
+  expect verdict == if budget >= safety_cost { :safe } else { :inconclusive }
 }
 
 test "the simplest escapes come first" {

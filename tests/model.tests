@@ -155,10 +155,10 @@ fn World.steps_from(self, masks: Row) -> List<Row> {
 // Without that, a check may also compare inputs that are more than one step apart.
 fn World.has_transitive_orders(self) -> Bool { @inputs.all(side => side.order is not :erratic(_)) }
 
-// A combination takes a call for its answer, for each real input, and for each vaguer input.
-fn World.calls_for(self, masks: Row) -> Int {
-  1 + @real_inputs(masks).size + @steps_from(masks).size
-}
+// A combination takes a call for its answer, and one for each real input.
+fn World.safety_cost(self) -> Int { @combinations().sum(masks => 1 + @real_inputs(masks).size) }
+
+fn World.vaguer_inputs(self) -> Int { @combinations().sum(masks => @steps_from(masks).size) }
 
 // Every pair of combinations in which the vaguer one's answer lacks something of the other's.
 fn World.reversals(self) -> List<(Row, Row)> {
@@ -298,22 +298,27 @@ fn expect_true_findings(world: World, report: Findings) {
   }
 }
 
+// A report misses no reversal if it says that it tried every vaguer input, and nothing else if it
+// says that it's complete.
 fn expect_nothing_missed(world: World, report: Findings) {
   all = world.combinations().sorted()
-  safe = all.filter(masks => world.is_safe(masks, world.answer(masks)))
   expect report.combinations == all.size
+  if report.tried_every_vaguer_input {
+    reversals = world.reversals()
+    reported = report.reversals.map(found => (found.summaries, found.vaguer))
+    steps = all.flat_map(a => world.steps_from(a).map(b => (a, b)))
+    expect reported.is_empty() == reversals.is_empty()
+    expect reported.filter(((a, b)) => world.is_one_step(a, b)).sorted()
+      == steps.filter(step => reversals.has(step)).sorted()
+  }
+
+  if not report.is_complete() { return }
+  safe = all.filter(masks => world.is_safe(masks, world.answer(masks)))
   expect report.escapes.map(escape => escape.summaries).sorted()
     == all.filter(masks => not safe.has(masks))
 
   expect report.loose.map(loose => loose.summaries).sorted()
     == all.filter(masks => not world.tighter_answers(masks).is_empty())
-
-  reversals = world.reversals()
-  reported = report.reversals.map(found => (found.summaries, found.vaguer))
-  steps = all.flat_map(a => world.steps_from(a).map(b => (a, b)))
-  expect reported.is_empty() == reversals.is_empty()
-  expect reported.filter(((a, b)) => world.is_one_step(a, b)).sorted()
-    == steps.filter(step => reversals.has(step)).sorted()
 
   results = safe.sum(masks => world.real_results(masks).size)
   expect report.results_held == results
@@ -336,22 +341,34 @@ test "with any budget, each finding is true and no call is over it" (seed: Int, 
   (report, calls) = world.run(budget, seed)
   expect calls <= budget
   expect_true_findings(world, report)
-  if report.is_complete() {
-    expect_nothing_missed(world, report)
-  } else {
-    expect report.verdict() != :safe
-  }
+  expect_nothing_missed(world, report)
+  expect report.is_complete() == (budget >= world.safety_cost())
+  if not report.is_complete() { expect report.verdict() != :safe }
 }
 
-test "a check is complete as soon as its budget covers every combination" (seed: Int) {
+test "a check is complete as soon as its budget covers the safety cost" (seed: Int) {
   world = random_world(each(Shape.all), seed)
-  needed = world.combinations().sum(masks => world.calls_for(masks))
+  needed = world.safety_cost()
   (short, calls) = world.run(needed - 1, seed)
   expect not short.is_complete() and calls < needed
 
   // A combination stops trying real inputs at its first escape.
   if short.escapes.is_empty() { expect calls == needed - 1 }
-  if world.has_transitive_orders() { expect world.run(needed, seed).0.is_complete() }
+  expect world.run(needed, seed).0.is_complete()
+}
+
+test "from the safety cost up, a budget only changes the search for reversals" (seed: Int) {
+  world = random_world(each(Shape.all), seed)
+  (unlimited, _) = world.run(soundness.default_budget, 0)
+  steps = world.vaguer_inputs()
+  spare = each(0, steps / 2, max(steps - 1, 0), steps)
+  (report, calls) = world.run(world.safety_cost() + spare, seed)
+  expect unlimited
+    == Findings { ..report, reversals: unlimited.reversals, tried_every_vaguer_input: true }
+
+  if report.escapes.is_empty() { expect calls == world.safety_cost() + spare }
+  if spare < steps { expect not report.tried_every_vaguer_input }
+  if spare == steps and world.has_transitive_orders() { expect report == unlimited }
 }
 
 // Without this, a change to random_world could leave the tests above with nothing to compare.

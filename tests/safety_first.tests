@@ -1,0 +1,101 @@
+// How a budget is divided between safety and vaguer inputs.
+import soundness { Domain, Pair, Report, check }
+import ./ranges { Range, add, in_range, range, ranges }
+
+// Checks a summary form of the identity on the six ranges over 0 to 2, and counts the calls. The
+// safety cost is 16, and there are 6 vaguer inputs.
+fn check_six(
+  summarized: fn(Range) -> Range,
+  budget: Size,
+  seed: Int,
+) -> (Report<Int, Range, Int, Range>, Int) {
+  var real_calls = 0, summary_calls = 0
+  report = check(
+    ranges(0, 2),
+    ranges(0, 2),
+    x => {
+      real_calls += 1
+      [x]
+    },
+    a => {
+      summary_calls += 1
+      summarized(a)
+    },
+    budget,
+    seed,
+  )
+
+  (report, real_calls + summary_calls)
+}
+
+test "a check is safe at the safety cost, and says if it left vaguer inputs untried" (seed: Int) {
+  budget = each(15..=22)
+  (report, calls) = check_six(a => a, budget, seed)
+  expect calls == budget and report.tried_every_vaguer_input == (budget == 22)
+  safe = "safe: checked 6 of 6 combinations in full\nprecision lost: 0.0%"
+  match budget {
+    15 => expect report.verdict() == :inconclusive and not report.describe().contains("vaguer")
+    22 => expect report.describe() == safe
+    else => expect report.describe() == "{safe}\nnot every vaguer input was tried"
+  }
+}
+
+test "an answer can be loose though its vaguer inputs weren't tried" (seed: Int) {
+  (report, _) = check_six(_ => range(0, 2), 16, seed)
+  expect report.verdict() == :safe and report.loose.size == 5
+  expect report.describe().contains("precision lost: 44.4%")
+}
+
+test "the seed chooses which vaguer inputs get the calls that are left over" {
+  budget = each(17, 22)
+  reports = List.filled_by(100, seed => {
+    check_six(a => if a == range(0, 0) { range(0, 2) } else { a }, budget, seed).0
+  })
+
+  for report in reports {
+    expect report.verdict() == :safe and report.loose.size == 1
+    expect report.describe().contains("precision lost: 16.7%")
+    expect report.reversals.all(each => (each.summaries, each.vaguer) == (range(0, 0), range(0, 1)))
+  }
+
+  found = reports.count(report => report.reversals.size == 1)
+  expect if budget == 22 { found == 100 } else { 0 < found < 100 }
+}
+
+test "the default budget shows that adding ranges over 17 values is safe" {
+  set_time_limit(120s)
+  (inputs, outputs) = (Pair(ranges(0, 16), ranges(0, 16)), ranges(0, 32))
+  safe = "safe: checked 23,409 of 23,409 combinations in full\nprecision lost: 0.0%"
+  expect check(inputs, outputs, ((x, y)) => [x + y], ((a, b)) => add(a, b)).describe()
+    == "{safe}\nnot every vaguer input was tried"
+
+  expect check(inputs, outputs, ((x, y)) => [x + y], ((a, b)) => add(a, b), 1_045_602).describe()
+    == safe
+}
+
+// Many of these 465 ranges hold the same values, so each has many vaguer ones.
+fn crowded() -> Domain<Int, Range> {
+  ends = List.filled_by(30, i => i)
+  summaries = ends.flat_map(low => ends[low..].map(high => range(low, high)))
+  Domain.new([6, 12, 18, 24], summaries, in_range)
+}
+
+fn wrong_at_six(a: Range) -> Range {
+  if a == range(6, 6) { range(7, 7) } else { a }
+}
+
+test "vaguer inputs can't crowd out an escape that the budget could find" {
+  domain = crowded()
+  budget = each(1245, 5000)
+  for seed in 0..20 {
+    report = check(domain, domain, x => [x], wrong_at_six, budget, seed)
+    expect report.describe().starts_with("unsafe: checked 465 of 465 combinations in full")
+    expect report.escapes.map(escape => "{escape}") == ["[6, 6] gives [7, 7], but 6 really gives 6"]
+  }
+}
+
+test "with nothing vaguer to try, the safety cost finishes the search" (seed: Int) {
+  points = Domain.new([0, 1, 2], [range(0, 0), range(1, 1), range(2, 2)], in_range)
+  report = check(points, ranges(0, 2), x => [x], a => a, 6, seed)
+  expect report.verdict() == :safe and report.tried_every_vaguer_input
+}
