@@ -3,6 +3,10 @@ import random
 import ./inputs { Inputs }
 import ./shuffle { Shuffle }
 
+// Each visit uses the seed's stream for its own index, so the plan's choices use these.
+const combination_stream = -1
+const vaguer_stream = -2
+
 // The work to do for one combination: a call of the summary form, some of the real form, and some
 // more of the summary form on vaguer inputs. It's full if it covers every real input.
 pub data Visit { index: Int, real_calls: Int, vaguer_calls: Int, is_full: Bool }
@@ -25,19 +29,20 @@ pub fn plan(inputs: any Inputs, budget: Size, seed: Int) -> List<Visit> {
     if visit.is_full { visit.real_calls == inputs.member_count(visit.index) }
   }
 
-  spare = left_after_safety(inputs, budget) else {
-    var wanted = draw_visits(inputs, budget, seed)
-    wanted.sort_by(visit => (visit.calls(), visit.index))
-    return share(wanted, budget)
+  var choice = if left_after_safety(inputs, budget) is some(left) {
+    Choice { visits: shuffled_visits(inputs, seed), vaguer_calls: left }
+  } else {
+    sample(inputs, budget, seed)
   }
 
-  var rng = random.new(seed)
-  var visits = List.filled_by(inputs.summary_count(), index => full_visit(inputs, index))
-  rng.shuffle(edit visits)
-  limit_vaguer_calls(edit visits, spare, edit rng)
+  var visits = take choice.visits
+  limit_vaguer_calls(edit visits, choice.vaguer_calls, seed)
   visits.sort_by(visit => (full_visit(inputs, visit.index).calls(), visit.index))
   visits
 }
+
+// Visits that still ask for all their vaguer inputs, and the calls that are set aside for those.
+data Choice { visits: List<Visit>, vaguer_calls: Int }
 
 // The calls that are left after every answer and real input, or none if the budget doesn't cover
 // those.
@@ -50,20 +55,6 @@ fn left_after_safety(inputs: any Inputs, budget: Size) -> Size? {
   left
 }
 
-// Cuts the visits' vaguer calls in proportion, down to `limit` in all. Each fraction of a call is
-// carried to the next visit, from a random start, so every vaguer input is as likely to be tried.
-// The visits should be in a random order, or the calls would fall into a pattern.
-fn limit_vaguer_calls(edit visits: [Visit], limit: Int, edit rng: random.Rng) {
-  wanted = visits.sum(visit => visit.vaguer_calls)
-  if wanted <= limit { return }
-  var carry = i128(rng.below(wanted))
-  for edit visit in visits {
-    due = carry + i128(visit.vaguer_calls) * limit
-    visit.vaguer_calls = Int(due / wanted)
-    carry = due % wanted
-  }
-}
-
 fn full_visit(inputs: any Inputs, index: Int) -> Visit {
   Visit {
     index,
@@ -73,60 +64,71 @@ fn full_visit(inputs: any Inputs, index: Int) -> Visit {
   }
 }
 
-// Draws combinations until they would use up the budget. It draws at least the budget's square
-// root, so that one combination with a great many real inputs can't crowd out all the others.
-fn draw_visits(inputs: any Inputs, budget: Size, seed: Int) -> List<Visit> {
-  claim result.size <= inputs.summary_count() and covers_if_enough(result, inputs.summary_count())
-  claim every visit in result { visit.real_calls == inputs.member_count(visit.index) }
+fn shuffled_visits(inputs: any Inputs, seed: Int) -> List<Visit> {
+  var visits = List.filled_by(inputs.summary_count(), index => full_visit(inputs, index))
+  var rng = random.stream(seed, combination_stream)
+  rng.shuffle(edit visits)
+  visits
+}
 
-  var shuffle = Shuffle(inputs.summary_count(), random.new(seed))
-  var visits = List<Visit>(), calls: i128 = 0
+// Draws combinations until they would use up the budget, of which their vaguer inputs get at most a
+// quarter. It draws at least the budget's square root, so that one combination with a great many
+// real inputs can't crowd out all the others.
+fn sample(inputs: any Inputs, budget: Size, seed: Int) -> Choice {
+  var shuffle = Shuffle(inputs.summary_count(), random.stream(seed, combination_stream))
+  var visits = List<Visit>(), safety_calls: i128 = 0, vaguer_calls = 0
   fewest = budget.isqrt()
-  while calls < budget or visits.size < fewest {
+  while safety_calls + vaguer_calls < budget or visits.size < fewest {
     decreases shuffle.size - shuffle.drawn
-    invariant shuffle.size == inputs.summary_count() and shuffle.drawn == visits.size
-    invariant every number in 0..shuffle.size {
-      shuffle.remains(number) or visits.any(each => each.index == number)
-    }
 
     index = shuffle.draw() else break
     visit = full_visit(inputs, index)
-    calls += visit.calls()
     visits.push(visit)
+    safety_calls += 1 + i128(visit.real_calls)
+
+    // The first few each keep a call for their answer and one for a real input. After those, vaguer
+    // inputs only take calls that safety has no use for yet, or a late draw could cut all short.
+    kept: i128 = if visits.size <= fewest { 2 * fewest } else { safety_calls }
+    room = Int(max(min(budget / 4, budget - kept), vaguer_calls))
+    vaguer_calls = min(vaguer_calls + visit.vaguer_calls, room)
   }
 
-  visits
+  // The sort is stable, so the order of the draw settles ties, and not the author's lists.
+  visits.sort_by(visit => visit.real_calls)
+  share(edit visits, budget - vaguer_calls)
+  Choice { visits, vaguer_calls }
 }
 
-// Offers each visit an equal share of what's left. Since the cheapest come first, what they don't
-// need goes to the others, and none is cut short if the budget covers them all.
-fn share(wanted: [Visit], budget: Size) -> List<Visit> {
-  require wanted.size <= budget
-  claim result.sum(visit => 1 + visit.real_calls + visit.vaguer_calls) <= budget
-  claim result.size == wanted.size and every at, visit in result { visit.index == wanted[at].index }
-  claim every at, visit in result {
-    if visit.is_full { visit == wanted[at] }
-  }
+// Offers each visit an equal share of what's left, for its answer and its real inputs. Since the
+// cheapest come first, what they don't need goes to the others.
+fn share(edit visits: [Visit], budget: Int) {
+  require visits.size <= budget
 
-  var visits = List<Visit>(), left: Int = budget
-  for at, full in wanted {
-    visit = full.cut_to(left / (wanted.size - at))
-    left -= Int(visit.calls())
-    visits.push(visit)
-  }
+  var left = budget, waiting = visits.size
+  for edit visit in visits {
+    offered = left / waiting - 1
+    if offered < visit.real_calls {
+      visit = Visit { ..visit, real_calls: offered, is_full: false }
+    }
 
-  visits
+    left -= 1 + visit.real_calls
+    waiting -= 1
+  }
 }
 
-// When there isn't enough for both kinds of call, real inputs get at least half.
-fn Visit.cut_to(self, calls: Int) -> Visit {
-  claim if calls > 0 { result.real_calls >= min(@real_calls, calls / 2) }
-
-  if @calls() <= calls { return self }
-  spare = calls - 1
-  real_calls = min(@real_calls, spare - min(@vaguer_calls, spare / 2))
-  is_full = real_calls == @real_calls
-  Visit { index: @index, real_calls, vaguer_calls: spare - real_calls, is_full }
+// Cuts the visits' vaguer calls in proportion, down to `limit` in all. Each fraction of a call is
+// carried to the next visit, from a random start, so every vaguer input is as likely to be tried.
+// The visits should be in a random order, or the calls would fall into a pattern.
+fn limit_vaguer_calls(edit visits: [Visit], limit: Int, seed: Int) {
+  wanted = visits.sum(visit => visit.vaguer_calls)
+  if wanted <= limit { return }
+  var rng = random.stream(seed, vaguer_stream)
+  var carry = i128(rng.below(wanted))
+  for edit visit in visits {
+    due = carry + i128(visit.vaguer_calls) * limit
+    visit.vaguer_calls = Int(due / wanted)
+    carry = due % wanted
+  }
 }
 
 // If there are as many visits as combinations, then every combination has one.

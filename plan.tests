@@ -1,18 +1,33 @@
-test "a visit that's cut short splits its calls evenly, and real inputs get the odd one" {
-  full = Visit { index: 7, real_calls: each(0..6), vaguer_calls: each(0..6), is_full: true }
+fn wanting(real_calls: Int, vaguer_calls: Int) -> Visit {
+  Visit { index: 7, real_calls, vaguer_calls, is_full: true }
+}
 
-  // This deals out the calls one at a time.
-  var dealt = Visit { index: 7, real_calls: 0, vaguer_calls: 0, is_full: false }
-  for calls in 1..Int(full.calls()) {
-    dealt.is_full = dealt.real_calls == full.real_calls
-    expect full.cut_to(calls) == dealt
-    is_real_next = dealt.real_calls <= dealt.vaguer_calls or dealt.vaguer_calls == full.vaguer_calls
-    if is_real_next and dealt.real_calls < full.real_calls {
-      dealt.real_calls += 1
-    } else {
-      dealt.vaguer_calls += 1
-    }
+test "visits share the calls for safety evenly, and are full if they get all that they want" {
+  wanted = [each(0..5), each(0..5), each(0..5)].sorted()
+
+  // This deals out the calls one at a time, to the last of those that have the fewest.
+  var dealt = List.filled(3, 0)
+  for budget in 3..=3 + wanted.sum() {
+    var visits = wanted.map(calls => wanting(calls, 2))
+    share(edit visits, budget)
+    expect visits.map(visit => visit.real_calls) == dealt
+    for at, visit in visits { expect visit.is_full == (dealt[at] == wanted[at]) }
+    next = [2, 1, 0].filter(at => dealt[at] < wanted[at]).min_by(at => dealt[at]) else break
+    dealt[next] += 1
   }
+}
 
-  expect full.cut_to(Int(full.calls()) + each(0, 1)) == full
+test "vaguer calls are cut in proportion, to exactly the limit" (
+  wanted: [u8],
+  limit: u8,
+  seed: Int,
+) {
+  var visits = wanted.map(calls => wanting(1, calls))
+  limit_vaguer_calls(edit visits, limit, seed)
+  total = wanted.sum(calls => Int(calls))
+  spent = min(total, Int(limit))
+  expect visits.sum(visit => visit.vaguer_calls) == spent
+  for at, visit in visits {
+    expect (visit.vaguer_calls * total - wanted[at] * spent).abs() < max(total, 1)
+  }
 }

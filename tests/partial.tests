@@ -25,7 +25,7 @@ test "a combination that's cut short can have a reversal, and doesn't count towa
   summaries = [range(0, 0), range(0, 8), range(0, 9)]
   inputs = Domain.new(List.filled_by(10, i => i), summaries, in_range)
 
-  // The first takes three calls, and the others get five each.
+  // Two calls go to vaguer inputs. The first takes two more, and the others get four and five.
   report = check(inputs, ranges(0, 10), x => [x], exact_if_widest, budget: 13, seed: each(0..5))
   expect report.combinations_checked == 1 and report.results_held == 1 + 3 + 4
   expect report.reversals.map(reversed => reversed.summaries) == [range(0, 8)]

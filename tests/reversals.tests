@@ -75,9 +75,9 @@ test "a combination that's cut short can try its last vaguer input too" {
   summaries = [range(10, 89)] + List.filled_by(11, i => range(i, 89 + i))
   inputs = Domain.new(List.filled_by(100, i => i), summaries, in_range)
 
-  // The narrowest range gets calls for 5 of its 11 vaguer ones.
-  reports = List.filled_by(20, seed => {
-    check(inputs, inputs, x => [x], a => if a.high == 99 { a } else { range(0, 99) }, 144, seed)
+  // The narrowest range is in a third of the samples, and gets calls for 5 of its 11 vaguer ones.
+  reports = List.filled_by(60, seed => {
+    check(inputs, inputs, x => [x], a => if a.high == 99 { a } else { range(0, 99) }, 20, seed)
   })
 
   expect reports.any(report => not report.reversals.is_empty())

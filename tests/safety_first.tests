@@ -99,3 +99,63 @@ test "with nothing vaguer to try, the safety cost finishes the search" (seed: In
   report = check(points, ranges(0, 2), x => [x], a => a, 6, seed)
   expect report.verdict() == :safe and report.tried_every_vaguer_input
 }
+
+test "vaguer inputs can't crowd safety out of a sample" {
+  domain = crowded()
+  for seed in 0..20 {
+    report = check(domain, domain, x => [x], wrong_at_six, 1000, seed)
+    expect report.combinations_checked >= 200 and report.verdict() != :safe
+  }
+}
+
+test "a sample still finds reversals" {
+  report = check(
+    Pair(ranges(0, 31), ranges(0, 31)),
+    ranges(0, 62),
+    ((x, y)) => [x + y],
+    ((a, b)) => if (a.high - a.low) % 2 == 0 { range(0, 62) } else { add(a, b) },
+    100_000,
+    each(0..5),
+  )
+
+  expect report.verdict() == :inconclusive and report.reversals.size >= 100
+}
+
+// This shrinks as its input grows, so each vaguer input that's tried is reported as a reversal.
+fn shrinking(a: Range) -> Range { range(a.high - a.low, 40) }
+
+test "a sample gives vaguer inputs up to a quarter of its budget, and safety the rest" (seed: Int) {
+  // Each narrow range has one real input and 30 vaguer ones. The safety cost is 180.
+  narrow = List.filled_by(30, _ => range(-1, 0))
+  wide = List.filled_by(30, _ => range(-1, 9))
+  inputs = Domain.new([-1, 5, 6], narrow + wide, in_range)
+  outputs = Domain.new(List.filled_by(41, i => i), [range(40, 40)], in_range)
+  for budget in 0..180 {
+    var calls = 0
+    report = check(
+      inputs,
+      outputs,
+      _ => [40],
+      a => {
+        calls += 1
+        shrinking(a)
+      },
+      budget,
+      seed,
+    )
+
+    expect calls + report.results_held == budget and report.reversals.size <= budget / 4
+    if budget >= 100 { expect report.reversals.size > 0 }
+  }
+}
+
+test "one combination with many vaguer inputs doesn't cut the rest of a sample short" {
+  // The empty range is one step from each of the others, which take four calls each.
+  summaries = List.filled_by(200, i => range(3 * i, 3 * i + 2)) + [range(1, 0)]
+  inputs = Domain.new(List.filled_by(600, i => i), summaries, in_range)
+  checked = List.filled_by(40, seed => {
+    check(inputs, inputs, x => [x], a => a, 600, seed).combinations_checked
+  })
+
+  expect checked.all(count => count >= 450 / 4 - 3)
+}
