@@ -80,3 +80,14 @@ test "building a domain doesn't go through the members that each two summaries s
   values = List.filled_by(2000, i => i)
   expect tasks.isolated(limits: limits, () => Domain.new(values, summaries, in_range)) succeeds
 }
+
+test "the vaguer inputs that a check can't afford cost it nothing" {
+  // The narrow ranges each have 300 vaguer ones, so there are 108 million steps between the pairs.
+  summaries = List.filled(300, range(0, 0)) + List.filled(300, range(0, 1))
+  crowded = Domain.new([0, 1], summaries, in_range)
+  report = tasks.isolated(limits: limits, () => {
+    check(Pair(crowded, crowded), ranges(0, 0), _ => [0], _ => range(0, 0), budget: 40_000)
+  })
+
+  expect report.combinations_checked > 5000 and not report.tried_every_vaguer_input
+}

@@ -64,3 +64,45 @@ test "if nothing is vaguer than anything else, no budget leaves a vaguer input u
   report = check(inputs, fan(5), _ => [9], shrinking, budget: each(0, 7, 200))
   expect report.tried_every_vaguer_input
 }
+
+// Whether there are `size` counts, and each is within a quarter of their mean.
+fn is_even(counts: [Int], size: Int) -> Bool {
+  total = counts.sum()
+  counts.size == size and counts.all(count => 4 * (count * size - total).abs() <= total)
+}
+
+test "each real input of equal combinations is as likely to be in a sample" {
+  summaries = List.filled_by(4, i => range(4 * i, 4 * i + 3))
+  inputs = Domain.new(List.filled_by(16, i => i), summaries, in_range)
+  budget = each(2, 7, 13, 19)
+  var counts = Map<Int, Int>()
+  for seed in 0..3000 {
+    _ = check(
+      inputs,
+      inputs,
+      x => {
+        counts.increment(x)
+        [x]
+      },
+      a => a,
+      budget,
+      seed,
+    )
+  }
+
+  expect is_even(counts.values(), 16)
+}
+
+test "each vaguer input is as likely to be tried, in either input and any place in a list" {
+  // The safety cost is 73, and there are 12 vaguer inputs.
+  (inputs, outputs) = (Pair(fan(2), fan(2)), fan(5))
+  budget = each(40, 75, 79)
+  var counts = Map<(Two, Two), Int>()
+  for seed in 0..2000 {
+    for found in check(inputs, outputs, _ => [9], shrinking, budget, seed).reversals {
+      counts.increment((found.summaries, found.vaguer))
+    }
+  }
+
+  expect is_even(counts.values(), 12)
+}
