@@ -263,6 +263,13 @@ pub Domain<V: Owned + Copy, S: Owned + Copy> is Inputs {
     @values.any(each => identical(each, value))
   }
 
+  spec fn real_inputs(self, index: Int) -> Int {
+    claim result >= 0
+
+    entry = @entries.get(index) else return 0
+    entry.members.size
+  }
+
   spec fn supplies(self, summary: S) -> Bool {
     claim if result { @entries.size > 0 }
 

@@ -20,6 +20,9 @@ pub trait Inputs {
   // The sum of `vaguer_count` over every index.
   vaguer_total(self) -> i128
 
+  // This is `member_count` for claims, which can add it up, since it has a value for any index.
+  spec real_inputs(self, index: Int) -> Int
+
   // Whether a value is in the universe.
   spec has_value(self, value: Self.Value) -> Bool
   spec position_of(self, index: Int, value: Self.Value) -> Int?
@@ -96,6 +99,7 @@ pub Pair<Left: Inputs + Owned, Right: Inputs + Owned> is Inputs {
   }
 
   fn member_count(self, index: Int) -> Int {
+    claim result == @real_inputs(index)
     claim every value: (Left.Value, Right.Value) {
       if @position_of(index, value) is some(found) { 0 <= found < result }
     }
@@ -136,6 +140,14 @@ pub Pair<Left: Inputs + Owned, Right: Inputs + Owned> is Inputs {
 
   fn vaguer_total(self) -> i128 {
     @left.vaguer_total() * @right.summary_count() + @right.vaguer_total() * @left.summary_count()
+  }
+
+  spec fn real_inputs(self, index: Int) -> Int {
+    claim result >= 0
+
+    width = @right.summary_count()
+    if width <= 0 { return 0 }
+    @left.real_inputs(index / width) * @right.real_inputs(index % width)
   }
 
   spec fn has_value(self, value: (Left.Value, Right.Value)) -> Bool {

@@ -26,8 +26,10 @@ pub fn plan(inputs: any Inputs, budget: Size, seed: Int) -> List<Visit> {
   claim result.sum(visit => 1 + visit.real_calls + visit.vaguer_calls) <= budget
   claim result.size <= inputs.summary_count() and covers_if_enough(result, inputs.summary_count())
   claim every visit in result {
-    if visit.is_full { visit.real_calls == inputs.member_count(visit.index) }
+    if visit.is_full { visit.real_calls == inputs.real_inputs(visit.index) }
   }
+
+  claim is_selection(result, inputs.summary_count())
 
   var choice = if left_after_safety(inputs, budget) is some(left) {
     Choice { visits: shuffled_visits(inputs, seed), vaguer_calls: left }
@@ -37,7 +39,11 @@ pub fn plan(inputs: any Inputs, budget: Size, seed: Int) -> List<Visit> {
 
   var visits = take choice.visits
   limit_vaguer_calls(edit visits, choice.vaguer_calls, seed)
+  spec unsorted = visits
+  prove is_selection(visits, inputs.summary_count())
   visits.sort_by(visit => (full_visit(inputs, visit.index).calls(), visit.index))
+  proof permutation_distinct(visits, unsorted, visit => visit.index)
+  proof pigeonhole_in_range(visits, visit => visit.index, 0, inputs.summary_count())
   visits
 }
 
@@ -47,8 +53,13 @@ data Choice { visits: List<Visit>, vaguer_calls: Int }
 // The calls that are left after every answer and real input, or none if the budget doesn't cover
 // those.
 fn left_after_safety(inputs: any Inputs, budget: Size) -> Size? {
+  claim if result is some(left) { left == budget - safety_cost(inputs) }
+  claim (result is none) == (budget < safety_cost(inputs))
+
   var left = budget
   for index in 0..inputs.summary_count() {
+    invariant left == budget - range_list(0, index).sum(each => 1 + inputs.real_inputs(each))
+
     left = try Size.of(left - 1 - inputs.member_count(index))
   }
 
@@ -56,6 +67,9 @@ fn left_after_safety(inputs: any Inputs, budget: Size) -> Size? {
 }
 
 fn full_visit(inputs: any Inputs, index: Int) -> Visit {
+  claim result.index == index and result.is_full
+  claim result.real_calls == inputs.real_inputs(index)
+
   Visit {
     index,
     real_calls: inputs.member_count(index),
@@ -65,9 +79,19 @@ fn full_visit(inputs: any Inputs, index: Int) -> Visit {
 }
 
 fn shuffled_visits(inputs: any Inputs, seed: Int) -> List<Visit> {
+  claim result.size == inputs.summary_count() and is_selection(result, inputs.summary_count())
+  claim every visit in result {
+    visit.is_full and visit.real_calls == inputs.real_inputs(visit.index)
+  }
+
+  claim result.sum(visit => 1 + visit.real_calls) == safety_cost(inputs)
+
   var visits = List.filled_by(inputs.summary_count(), index => full_visit(inputs, index))
+  spec in_order = visits
+  prove visits.sum(visit => 1 + visit.real_calls) == safety_cost(inputs)
   var rng = random.stream(seed, combination_stream)
   rng.shuffle(edit visits)
+  proof permutation_distinct(visits, in_order, visit => visit.index)
   visits
 }
 
@@ -75,11 +99,22 @@ fn shuffled_visits(inputs: any Inputs, seed: Int) -> List<Visit> {
 // quarter. It draws at least the budget's square root, so that one combination with a great many
 // real inputs can't crowd out all the others.
 fn sample(inputs: any Inputs, budget: Size, seed: Int) -> Choice {
+  claim is_selection(result.visits, inputs.summary_count())
+  claim 0 <= result.vaguer_calls <= budget / 4
+  claim result.visits.sum(visit => 1 + visit.real_calls) + result.vaguer_calls <= budget
+  claim every visit in result.visits {
+    if visit.is_full { visit.real_calls == inputs.real_inputs(visit.index) }
+  }
+
   var shuffle = Shuffle(inputs.summary_count(), random.stream(seed, combination_stream))
   var visits = List<Visit>(), safety_calls: i128 = 0, vaguer_calls = 0
   fewest = budget.isqrt()
   while safety_calls + vaguer_calls < budget or visits.size < fewest {
     decreases shuffle.size - shuffle.drawn
+    invariant shuffle.size == inputs.summary_count() and is_selection(visits, shuffle.size)
+    invariant 0 <= vaguer_calls <= budget / 4
+    invariant every visit in visits { not shuffle.remains(visit.index) }
+    invariant every visit in visits { visit.real_calls == inputs.real_inputs(visit.index) }
 
     index = shuffle.draw() else break
     visit = full_visit(inputs, index)
@@ -94,7 +129,9 @@ fn sample(inputs: any Inputs, budget: Size, seed: Int) -> Choice {
   }
 
   // The sort is stable, so the order of the draw settles ties, and not the author's lists.
+  spec drawn = visits
   visits.sort_by(visit => visit.real_calls)
+  proof permutation_distinct(visits, drawn, visit => visit.index)
   share(edit visits, budget - vaguer_calls)
   Choice { visits, vaguer_calls }
 }
@@ -103,16 +140,23 @@ fn sample(inputs: any Inputs, budget: Size, seed: Int) -> Choice {
 // cheapest come first, what they don't need goes to the others.
 fn share(edit visits: [Visit], budget: Int) {
   require visits.size <= budget
+  claim visits.sum(visit => 1 + visit.real_calls) <= budget
+  claim every at, visit in visits {
+    visit.index == (old visits)[at].index
+      and visit.vaguer_calls == (old visits)[at].vaguer_calls
+      and if visit.is_full { visit == (old visits)[at] } else { true }
+  }
 
-  var left = budget, waiting = visits.size
-  for edit visit in visits {
-    offered = left / waiting - 1
+  var left = budget, count = visits.size
+  for at, edit visit in visits {
+    invariant left >= count - at and left == budget - visits[..at].sum(each => 1 + each.real_calls)
+
+    offered = left / (count - at) - 1
     if offered < visit.real_calls {
       visit = Visit { ..visit, real_calls: offered, is_full: false }
     }
 
     left -= 1 + visit.real_calls
-    waiting -= 1
   }
 }
 
@@ -120,11 +164,24 @@ fn share(edit visits: [Visit], budget: Int) {
 // carried to the next visit, from a random start, so every vaguer input is as likely to be tried.
 // The visits should be in a random order, or the calls would fall into a pattern.
 fn limit_vaguer_calls(edit visits: [Visit], limit: Int, seed: Int) {
+  require limit >= 0
+  claim visits.sum(visit => visit.vaguer_calls) <= limit
+  claim visits.sum(visit => 1 + visit.real_calls) == (old visits).sum(visit => 1 + visit.real_calls)
+  claim every at, visit in visits {
+    visit == Visit { ..(old visits)[at], vaguer_calls: visit.vaguer_calls }
+      and visit.vaguer_calls <= (old visits)[at].vaguer_calls
+  }
+
   wanted = visits.sum(visit => visit.vaguer_calls)
   if wanted <= limit { return }
   var rng = random.stream(seed, vaguer_stream)
   var carry = i128(rng.below(wanted))
-  for edit visit in visits {
+  spec start = carry
+  for at, edit visit in visits {
+    invariant 0 <= carry < wanted
+    invariant visits[..at].sum(each => each.vaguer_calls) * wanted + carry
+      == start + (old visits)[..at].sum(each => each.vaguer_calls) * limit
+
     due = carry + i128(visit.vaguer_calls) * limit
     visit.vaguer_calls = Int(due / wanted)
     carry = due % wanted
@@ -138,4 +195,17 @@ pub spec fn covers_if_enough(visits: [Visit], combinations: Int) -> Bool {
   } else {
     true
   }
+}
+
+// Whether each visit is to one of the combinations, and no two are to the same one.
+pub spec fn is_selection(visits: [Visit], combinations: Int) -> Bool {
+  visits.all_distinct(visit => visit.index)
+    and every visit in visits { 0 <= visit.index < combinations }
+}
+
+// One call for each combination of summaries, and one for each of its real inputs.
+pub spec fn safety_cost(inputs: any Inputs) -> Int {
+  claim result >= 0
+
+  range_list(0, inputs.summary_count()).sum(index => 1 + inputs.real_inputs(index))
 }

@@ -8,6 +8,10 @@ pub type Shuffle {
   moved: Map<Int, Int>,
   rng: random.Rng,
 }
+  claim @drawn >= 0 and every place in @drawn..@size { 0 <= (@moved.get(place) else place) < @size }
+  claim every a in @drawn..@size {
+    every b in @drawn..@size { a == b or (@moved.get(a) else a) != (@moved.get(b) else b) }
+  }
 
 pub fn Shuffle.new(size: Int, take rng: random.Rng) -> Shuffle {
   claim result.size == size and result.drawn == 0
@@ -21,6 +25,12 @@ pub fn Shuffle.draw(edit self) -> Int? {
   // No number goes missing.
   claim every number: Int {
     if (old self).remains(number) { result == number or @remains(number) }
+  }
+
+  // No number comes twice.
+  claim if result is some(number) { 0 <= number < @size and (old self).remains(number) }
+  claim every number: Int {
+    if @remains(number) { result != number and (old self).remains(number) }
   }
 
   claim (result is none) == (old @drawn >= @size)
