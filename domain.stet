@@ -265,6 +265,9 @@ pub Domain<V: Owned + Copy, S: Owned + Copy> is Inputs {
 
   spec fn real_inputs(self, index: Int) -> Int {
     claim result >= 0
+    claim if @entries.get(index) is some(entry) {
+      result == @values.count(value => @membership(entry.summary, value))
+    }
 
     entry = @entries.get(index) else return 0
     entry.members.size

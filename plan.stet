@@ -30,6 +30,11 @@ pub fn plan(inputs: any Inputs, budget: Size, seed: Int) -> List<Visit> {
   }
 
   claim is_selection(result, inputs.summary_count())
+  claim if budget >= safety_cost(inputs) {
+    result.size == inputs.summary_count() and every visit in result { visit.is_full }
+  } else {
+    result.sum(visit => visit.vaguer_calls) <= budget / 4
+  }
 
   var choice = if left_after_safety(inputs, budget) is some(left) {
     Choice { visits: shuffled_visits(inputs, seed), vaguer_calls: left }

@@ -6,7 +6,7 @@ pub module
 import ./compare { compare }
 import ./domain
 import ./inputs { Inputs }
-import ./plan { plan, spend_call }
+import ./plan { plan, safety_cost, spend_call }
 import ./precision { looseness, reversals }
 import ./report
 
@@ -65,6 +65,20 @@ pub fn check<In: Inputs, Result: Owned + Copy, Answer: Owned + Copy>(
           every each in real(values) { outputs.holds(summarized(summaries), each) }
         }
       }
+    }
+  }
+
+  // A budget that covers the safety cost checks everything in full, and misses no unsafe answer.
+  claim if budget >= safety_cost(inputs) { result.combinations_checked == inputs.summary_count() }
+  claim result.combinations == inputs.summary_count()
+  claim if result.is_complete() {
+    every index in 0..inputs.summary_count() {
+      result.escapes.any(escape => identical(escape.summaries, inputs.summary(index)))
+        or every values: In.Value {
+          if inputs.has_value(values) and inputs.holds(inputs.summary(index), values) {
+            every each in real(values) { outputs.holds(summarized(inputs.summary(index)), each) }
+          }
+        }
     }
   }
 
@@ -144,15 +158,17 @@ pub fn check<In: Inputs, Result: Owned + Copy, Answer: Owned + Copy>(
     invariant spend_call.calls.size
       <= visits[..at].sum(each => 1 + each.real_calls + each.vaguer_calls)
     invariant found.combinations == inputs.summary_count() and found.combinations_checked <= at
-    invariant if found.escapes.is_empty() and found.combinations_checked == at {
+    invariant if budget >= safety_cost(inputs) { found.combinations_checked == at }
+    invariant if found.combinations_checked == at {
       every done in visits[..at] {
-        every values: In.Value {
-          if inputs.has_value(values) and inputs.holds(inputs.summary(done.index), values) {
-            every each in real(values) {
-              outputs.holds(summarized(inputs.summary(done.index)), each)
+        found.escapes.any(escape => identical(escape.summaries, inputs.summary(done.index)))
+          or every values: In.Value {
+            if inputs.has_value(values) and inputs.holds(inputs.summary(done.index), values) {
+              every each in real(values) {
+                outputs.holds(summarized(inputs.summary(done.index)), each)
+              }
             }
           }
-        }
       }
     }
 
