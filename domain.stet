@@ -1,6 +1,6 @@
 // An author's summaries, and the values that each of them stands for.
 import bitset { BitSet }
-import ./inputs { Inputs }
+import ./inputs { Inputs, vaguer_before }
 
 // A universe of values, the summaries that stand for sets of them, and the test that links the two.
 pub type Domain<Value: Owned + Copy, Summary: Owned + Copy> {
@@ -253,7 +253,19 @@ pub Domain<V: Owned + Copy, S: Owned + Copy> is Inputs {
   fn member(self, index: Int, position: Int) -> V { @entries[index].members[position] }
   fn vaguer_count(self, index: Int) -> Int { @steps_up[index].size }
   fn vaguer(self, index: Int, position: Int) -> Int { @steps_up[index][position] }
-  fn vaguer_total(self) -> i128 { @steps_up.sum(steps => steps.size) }
+
+  fn vaguer_total(self) -> i128 {
+    claim result == vaguer_before(self, @entries.size)
+
+    var total: i128 = 0
+    for index in 0..@entries.size {
+      invariant total == vaguer_before(self, index)
+
+      total += @vaguer_count(index)
+    }
+
+    total
+  }
 
   // These have claims so that they're only proved for the types in use. For any other types,
   // there's no membership test to reason about.
@@ -271,6 +283,13 @@ pub Domain<V: Owned + Copy, S: Owned + Copy> is Inputs {
 
     entry = @entries.get(index) else return 0
     entry.members.size
+  }
+
+  spec fn vaguer_inputs(self, index: Int) -> Int {
+    claim result >= 0
+
+    steps = @steps_up.get(index) else return 0
+    steps.size
   }
 
   spec fn supplies(self, summary: S) -> Bool {

@@ -1,4 +1,5 @@
 // An operation's inputs, numbered so that their combinations never have to be listed.
+part proofs/inputs
 
 // What an operation can take as its input. A check refers to a summary by its index, and to a value
 // by its position among that summary's members.
@@ -20,8 +21,9 @@ pub trait Inputs {
   // The sum of `vaguer_count` over every index.
   vaguer_total(self) -> i128
 
-  // This is `member_count` for claims, which can add it up, since it has a value for any index.
+  // These are `member_count` and `vaguer_count` with a value for any index, so claims can sum them.
   spec real_inputs(self, index: Int) -> Int
+  spec vaguer_inputs(self, index: Int) -> Int
 
   // Whether a value is in the universe.
   spec has_value(self, value: Self.Value) -> Bool
@@ -34,6 +36,17 @@ pub trait Inputs {
   // Whether the two differ in just one input, where `wide` holds all of `narrow`'s values of the
   // universe and at least one more, and the author's order agrees.
   spec is_strictly_within(self, narrow: Self.Summary, wide: Self.Summary) -> Bool
+}
+
+// How many vaguer inputs the combinations before `end` have, added up.
+pub spec fn vaguer_before(inputs: any Inputs, end: Int) -> Int {
+  claim result >= 0
+
+  if end <= 0 {
+    0
+  } else {
+    vaguer_before(inputs, end - 1) + inputs.vaguer_inputs(end - 1)
+  }
 }
 
 // The inputs of an operation on two things. Its summaries and values are tuples.
@@ -121,6 +134,8 @@ pub Pair<Left: Inputs + Owned, Right: Inputs + Owned> is Inputs {
   }
 
   fn vaguer_count(self, index: Int) -> Int {
+    claim result == @vaguer_inputs(index)
+
     (left, right) = @split(index)
     @left.vaguer_count(left) + @right.vaguer_count(right)
   }
@@ -139,6 +154,9 @@ pub Pair<Left: Inputs + Owned, Right: Inputs + Owned> is Inputs {
   }
 
   fn vaguer_total(self) -> i128 {
+    claim if @summary_count() returns count { result == vaguer_before(self, count) }
+
+    proof adds_rows(self, @left.summary_count(), @right.summary_count())
     @left.vaguer_total() * @right.summary_count() + @right.vaguer_total() * @left.summary_count()
   }
 
@@ -148,6 +166,14 @@ pub Pair<Left: Inputs + Owned, Right: Inputs + Owned> is Inputs {
     width = @right.summary_count()
     if width <= 0 { return 0 }
     @left.real_inputs(index / width) * @right.real_inputs(index % width)
+  }
+
+  spec fn vaguer_inputs(self, index: Int) -> Int {
+    claim result >= 0
+
+    width = @right.summary_count()
+    if width <= 0 { return 0 }
+    @left.vaguer_inputs(index / width) + @right.vaguer_inputs(index % width)
   }
 
   spec fn has_value(self, value: (Left.Value, Right.Value)) -> Bool {

@@ -1,6 +1,8 @@
 // Shares a budget of calls among the combinations of summaries.
+part proofs/plan
+
 import random
-import ./inputs { Inputs }
+import ./inputs { Inputs, vaguer_before }
 import ./shuffle { Shuffle }
 
 // Each visit uses the seed's stream for its own index, so the plan's choices use these.
@@ -30,6 +32,7 @@ pub fn plan(inputs: any Inputs, budget: Size, seed: Int) -> List<Visit> {
   }
 
   claim is_selection(result, inputs.summary_count())
+  claim every visit in result { visit.vaguer_calls <= inputs.vaguer_inputs(visit.index) }
   claim if budget >= safety_cost(inputs) {
     result.size == inputs.summary_count() and every visit in result { visit.is_full }
   } else {
@@ -74,6 +77,7 @@ fn left_after_safety(inputs: any Inputs, budget: Size) -> Size? {
 fn full_visit(inputs: any Inputs, index: Int) -> Visit {
   claim result.index == index and result.is_full
   claim result.real_calls == inputs.real_inputs(index)
+  claim result.vaguer_calls == inputs.vaguer_inputs(index)
 
   Visit {
     index,
@@ -89,6 +93,7 @@ fn shuffled_visits(inputs: any Inputs, seed: Int) -> List<Visit> {
     visit.is_full and visit.real_calls == inputs.real_inputs(visit.index)
   }
 
+  claim every visit in result { visit.vaguer_calls == inputs.vaguer_inputs(visit.index) }
   claim result.sum(visit => 1 + visit.real_calls) == safety_cost(inputs)
 
   var visits = List.filled_by(inputs.summary_count(), index => full_visit(inputs, index))
@@ -107,6 +112,7 @@ fn sample(inputs: any Inputs, budget: Size, seed: Int) -> Choice {
   claim is_selection(result.visits, inputs.summary_count())
   claim 0 <= result.vaguer_calls <= budget / 4
   claim result.visits.sum(visit => 1 + visit.real_calls) + result.vaguer_calls <= budget
+  claim every visit in result.visits { visit.vaguer_calls == inputs.vaguer_inputs(visit.index) }
   claim every visit in result.visits {
     if visit.is_full { visit.real_calls == inputs.real_inputs(visit.index) }
   }
@@ -118,6 +124,7 @@ fn sample(inputs: any Inputs, budget: Size, seed: Int) -> Choice {
     decreases shuffle.size - shuffle.drawn
     invariant shuffle.size == inputs.summary_count() and is_selection(visits, shuffle.size)
     invariant 0 <= vaguer_calls <= budget / 4
+    invariant every visit in visits { visit.vaguer_calls == inputs.vaguer_inputs(visit.index) }
     invariant every visit in visits { not shuffle.remains(visit.index) }
     invariant every visit in visits { visit.real_calls == inputs.real_inputs(visit.index) }
 

@@ -1,4 +1,6 @@
 // Finds the flaws in an answer that cost precision, and not safety.
+part proofs/precision
+
 import random
 import ./domain { Domain, Entry }
 import ./inputs { Inputs }
@@ -58,12 +60,29 @@ pub fn reversals<In: Inputs, Result: Owned + Copy, Answer: Owned + Copy>(
     }
   }
 
+  // A visit that tries every vaguer input misses no reversal.
+  claim if visit.vaguer_calls == inputs.vaguer_inputs(visit.index) {
+    every position in 0..visit.vaguer_calls {
+      vaguer = inputs.summary(inputs.vaguer(visit.index, position))
+      result.any(reversed => identical(reversed.vaguer, vaguer))
+        or every member in answer.members { outputs.holds(summarized(vaguer), member) }
+    }
+  }
+
   claim spend_call.calls.size <= visit.vaguer_calls
 
   var found = List<Reversal<In.Summary, Result, Answer>>()
   var shuffle = Shuffle(inputs.vaguer_count(visit.index), random.stream(seed, visit.index))
   tries_all = visit.vaguer_calls == shuffle.size
   for at in 0..visit.vaguer_calls {
+    invariant if tries_all {
+      every done in 0..at {
+        tried = inputs.summary(inputs.vaguer(visit.index, done))
+        found.any(reversed => identical(reversed.vaguer, tried))
+          or every member in answer.members { outputs.holds(summarized(tried), member) }
+      }
+    }
+
     position = if tries_all { at } else { shuffle.draw() else panic("each call has an input") }
     vaguer = inputs.summary(inputs.vaguer(visit.index, position))
     vaguer_answer = spend_call(summarized, vaguer)
@@ -80,4 +99,33 @@ pub fn reversals<In: Inputs, Result: Owned + Copy, Answer: Owned + Copy>(
   }
 
   found
+}
+
+// Whether `found` has each vaguer input of a combination whose answer drops a value.
+pub spec fn misses_no_reversal<In: Inputs, Result: Owned + Copy, Answer: Owned + Copy>(
+  inputs: In,
+  outputs: Domain<Result, Answer>,
+  summarized: fn(In.Summary) -> Answer,
+  index: Int,
+  found: [Reversal<In.Summary, Result, Answer>],
+) -> Bool {
+  opaque
+
+  // Like Domain's spec functions, this has a claim so that it's only proved for the types in use.
+  claim if inputs.vaguer_inputs(index) == 0 { result }
+
+  every position in 0..inputs.vaguer_inputs(index) {
+    if inputs.summary(index) returns narrow
+        and inputs.vaguer(index, position) returns step
+        and inputs.summary(step) returns wide
+        and summarized(narrow) returns answer
+        and summarized(wide) returns vaguer_answer {
+      found.any(each => identical(each.summaries, narrow) and identical(each.vaguer, wide))
+        or every value: Result {
+          if outputs.has_value(value) and outputs.holds(answer, value) {
+            outputs.holds(vaguer_answer, value)
+          }
+        }
+    }
+  }
 }

@@ -6,8 +6,8 @@ pub module
 import ./compare { compare }
 import ./domain
 import ./inputs { Inputs }
-import ./plan { plan, safety_cost, spend_call }
-import ./precision { looseness, reversals }
+import ./plan { counts_vaguer_inputs, plan, safety_cost, spend_call }
+import ./precision { looseness, misses_no_reversal, reversals, still_misses_none }
 import ./report
 
 pub type Domain<Value: Owned + Copy, Summary: Owned + Copy> = domain.Domain<Value, Summary>
@@ -145,6 +145,13 @@ pub fn check<In: Inputs, Result: Owned + Copy, Answer: Owned + Copy>(
       == outputs.is_strictly_within(reversed.vaguer_answer, reversed.answer)
   }
 
+  // A report that says it tried every vaguer input has a reversal for each that drops a value.
+  claim if result.tried_every_vaguer_input {
+    every index in 0..inputs.summary_count() {
+      misses_no_reversal(inputs, outputs, summarized, index, result.reversals)
+    }
+  }
+
   // The two forms together are never called more often than the budget allows.
   claim spend_call.calls.size <= budget
 
@@ -154,7 +161,16 @@ pub fn check<In: Inputs, Result: Owned + Copy, Answer: Owned + Copy>(
     tried_every_vaguer_input: visits.sum(visit => visit.vaguer_calls) == inputs.vaguer_total(),
   }
 
+  proof counts_vaguer_inputs(inputs, visits, inputs.summary_count())
+  spec tried_all = found.tried_every_vaguer_input
   for at, visit in visits {
+    invariant found.tried_every_vaguer_input == tried_all
+    invariant every done in visits[..at] {
+      if done.vaguer_calls == inputs.vaguer_inputs(done.index) {
+        misses_no_reversal(inputs, outputs, summarized, done.index, found.reversals)
+      }
+    }
+
     invariant spend_call.calls.size
       <= visits[..at].sum(each => 1 + each.real_calls + each.vaguer_calls)
     invariant found.combinations == inputs.summary_count() and found.combinations_checked <= at
@@ -184,9 +200,16 @@ pub fn check<In: Inputs, Result: Owned + Copy, Answer: Owned + Copy>(
 
         // After a sample, a result that wasn't seen might need the whole answer.
         if visit.is_full {
+          // Without this step, the search reaches its limit for four inputs.
+          prove every values: In.Value {
+            if inputs.has_value(values) and inputs.holds(summaries, values) {
+              every each in real(values) { outputs.holds(answer.summary, each) }
+            }
+          }
+
           found.values_allowed += answer.members.size
           if looseness(outputs, summaries, answer, results) is some(loose) {
-            // Without this step, the search reaches its limit for four inputs.
+            // This step is needed for the same reason.
             prove every values: In.Value {
               if inputs.has_value(values) and inputs.holds(loose.summaries, values) {
                 every each in real(values) { outputs.holds(loose.tighter, each) }
@@ -199,7 +222,15 @@ pub fn check<In: Inputs, Result: Owned + Copy, Answer: Owned + Copy>(
       }
     }
 
-    found.reversals.append(reversals(inputs, outputs, summarized, summaries, answer, visit, seed))
+    reversed = reversals(inputs, outputs, summarized, summaries, answer, visit, seed)
+
+    // Without these steps, the proof that no reversal is missed takes the longer search.
+    prove if visit.vaguer_calls == inputs.vaguer_inputs(visit.index) {
+      misses_no_reversal(inputs, outputs, summarized, visit.index, reversed)
+    }
+
+    proof still_misses_none(inputs, outputs, summarized, found.reversals, reversed)
+    found.reversals.append(reversed)
   }
 
   found
