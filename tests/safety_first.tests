@@ -46,6 +46,13 @@ test "an answer can be loose though its vaguer inputs weren't tried" (seed: Int)
   expect report.describe().contains("precision lost: 44.4%")
 }
 
+test "findings keep their order, which counts vaguer inputs, when none is tried" (seed: Int) {
+  // [1, 1] has two vaguer inputs, and the points beside it have one.
+  (report, _) = check_six(_ => range(9, 9), each(16, 22), seed)
+  expect report.escapes.map(escape => escape.summaries)
+    == [range(0, 0), range(2, 2), range(1, 1), range(0, 1), range(1, 2), range(0, 2)]
+}
+
 test "the seed chooses which vaguer inputs get the calls that are left over" {
   budget = each(17, 22)
   reports = List.filled_by(100, seed => {
