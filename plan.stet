@@ -131,13 +131,13 @@ fn sample(inputs: any Inputs, budget: Size, seed: Int) -> Choice {
     index = shuffle.draw() else break
     visit = full_visit(inputs, index)
     visits.push(visit)
-    safety_calls += 1 + i128(visit.real_calls)
 
-    // The first few each keep a call for their answer and one for a real input. After those, vaguer
-    // inputs only take calls that safety has no use for yet, or a late draw could cut all short.
-    kept: i128 = if visits.size <= fewest { 2 * fewest } else { safety_calls }
+    // Each visit keeps a call for its answer and one for a real input. After the first few, its
+    // vaguer inputs take none from earlier visits either, or a late draw could cut them all short.
+    kept: i128 = if visits.size <= fewest { 2 * fewest } else { safety_calls + 2 }
     room = Int(max(min(budget / 4, budget - kept), vaguer_calls))
     vaguer_calls = min(vaguer_calls + visit.vaguer_calls, room)
+    safety_calls += 1 + i128(visit.real_calls)
   }
 
   // The sort is stable, so the order of the draw settles ties, and not the author's lists.

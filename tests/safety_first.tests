@@ -166,3 +166,25 @@ test "one combination with many vaguer inputs doesn't cut the rest of a sample s
 
   expect checked.all(count => count >= 450 / 4 - 3)
 }
+
+test "a large combination that's drawn last still tries its vaguer input" {
+  // Only [100, 399] has a vaguer input, and either wide range is enough to end the draw.
+  summaries = List.filled_by(100, i => range(i, i)) + [range(100, 399), range(100, 400)]
+  inputs = Domain.new(List.filled_by(401, i => i), summaries, in_range)
+  for seed in 0..40 {
+    var asked = List<Range>()
+    _ = check(
+      inputs,
+      ranges(0, 0),
+      _ => [0],
+      a => {
+        asked.push(a)
+        range(0, 0)
+      },
+      299,
+      seed,
+    )
+
+    if asked.has(range(100, 399)) { expect asked.has(range(100, 400)) }
+  }
+}
