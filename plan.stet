@@ -11,11 +11,14 @@ const vaguer_stream = -2
 
 // The work to do for one combination: a call of the summary form, some of the real form, and some
 // more of the summary form on vaguer inputs. It's full if it covers every real input.
-pub data Visit { index: Int, real_calls: Int, vaguer_calls: Int, is_full: Bool }
-  where real_calls >= 0 and vaguer_calls >= 0
-
-// One combination can have as many real inputs as an Int can count.
-pub fn Visit.calls(self) -> i128 { 1 + i128(@real_calls) + @vaguer_calls }
+pub data Visit {
+  index: Int,
+  real_calls: Int,
+  vaguer_calls: Int,
+  is_full: Bool,
+  // What it would take with no budget. The real inputs alone can be as many as an Int can count.
+  calls_needed: u64,
+} where real_calls >= 0 and vaguer_calls >= 0
 
 // Every call of the author's operation goes through here, so that claims can count them.
 pub fn spend_call<Input, Output: Owned>(form: fn(Input) -> Output, input: Input) -> Output {
@@ -49,7 +52,7 @@ pub fn plan(inputs: any Inputs, budget: Size, seed: Int) -> List<Visit> {
   limit_vaguer_calls(edit visits, choice.vaguer_calls, seed)
   spec unsorted = visits
   prove is_selection(visits, inputs.summary_count())
-  visits.sort_by(visit => (full_visit(inputs, visit.index).calls(), visit.index))
+  visits.sort_by(visit => (visit.calls_needed, visit.index))
   proof permutation_distinct(visits, unsorted, visit => visit.index)
   proof pigeonhole_in_range(visits, visit => visit.index, 0, inputs.summary_count())
   visits
@@ -79,12 +82,10 @@ fn full_visit(inputs: any Inputs, index: Int) -> Visit {
   claim result.real_calls == inputs.real_inputs(index)
   claim result.vaguer_calls == inputs.vaguer_inputs(index)
 
-  Visit {
-    index,
-    real_calls: inputs.member_count(index),
-    vaguer_calls: inputs.vaguer_count(index),
-    is_full: true,
-  }
+  real_calls = inputs.member_count(index)
+  vaguer_calls = inputs.vaguer_count(index)
+  calls_needed = 1 + u64(real_calls) + u64(vaguer_calls)
+  Visit { index, real_calls, vaguer_calls, is_full: true, calls_needed }
 }
 
 fn shuffled_visits(inputs: any Inputs, seed: Int) -> List<Visit> {

@@ -1,5 +1,5 @@
 fn wanting(real_calls: Int, vaguer_calls: Int) -> Visit {
-  Visit { index: 7, real_calls, vaguer_calls, is_full: true }
+  Visit { index: 7, real_calls, vaguer_calls, is_full: true, calls_needed: 0 }
 }
 
 test "visits share the calls for safety evenly, and are full if they get all that they want" {
