@@ -258,11 +258,7 @@ pub Domain<V: Owned + Copy, S: Owned + Copy> is Inputs {
     claim result == vaguer_before(self, @entries.size)
 
     var total: i128 = 0
-    for index in 0..@entries.size {
-      invariant total == vaguer_before(self, index)
-
-      total += @vaguer_count(index)
-    }
+    for index in 0..@entries.size { total += @vaguer_count(index) }
 
     total
   }

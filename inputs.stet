@@ -118,7 +118,14 @@ pub Pair<Left: Inputs + Owned, Right: Inputs + Owned> is Inputs {
     }
 
     (left, right) = @split(index)
-    @left.member_count(left) * @right.member_count(right)
+    (height, width) = (@left.member_count(left), @right.member_count(right))
+
+    // Without this step, the search reaches its limit for four inputs.
+    prove every value: (Left.Value, Right.Value) {
+      if @left.position_of(left, value.0) is some(row) { 0 <= row * width <= (height - 1) * width }
+    }
+
+    height * width
   }
 
   fn member(self, index: Int, position: Int) -> (Left.Value, Right.Value) {

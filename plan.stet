@@ -123,11 +123,8 @@ fn sample(inputs: any Inputs, budget: Size, seed: Int) -> Choice {
   fewest = budget.isqrt()
   while safety_calls + vaguer_calls < budget or visits.size < fewest {
     decreases shuffle.size - shuffle.drawn
-    invariant shuffle.size == inputs.summary_count() and is_selection(visits, shuffle.size)
-    invariant 0 <= vaguer_calls <= budget / 4
     invariant every visit in visits { visit.vaguer_calls == inputs.vaguer_inputs(visit.index) }
     invariant every visit in visits { not shuffle.remains(visit.index) }
-    invariant every visit in visits { visit.real_calls == inputs.real_inputs(visit.index) }
 
     index = shuffle.draw() else break
     visit = full_visit(inputs, index)

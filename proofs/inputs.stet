@@ -35,11 +35,5 @@ proof fn adds_columns<Left: Inputs + Owned, Right: Inputs + Owned>(
   claim vaguer_before(pair, row * width + columns) - vaguer_before(pair, row * width)
     == pair.left.vaguer_inputs(row) * columns + vaguer_before(pair.right, columns)
 
-  if columns > 0 {
-    adds_columns(pair, row, columns - 1, width)
-    spec last = row * width + columns - 1
-    prove last / width == row and last % width == columns - 1
-    prove pair.vaguer_inputs(last)
-      == pair.left.vaguer_inputs(row) + pair.right.vaguer_inputs(columns - 1)
-  }
+  if columns > 0 { adds_columns(pair, row, columns - 1, width) }
 }

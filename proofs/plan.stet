@@ -19,8 +19,6 @@ pub proof fn counts_vaguer_inputs(inputs: any Inputs, visits: [Visit], end: Int)
 
   if end > 0 {
     if visits.find_where(visit => visit.index == end - 1) is some(at) {
-      distinct_without(visits, at, visit => visit.index)
-      sum_without(visits, at, visit => visit.vaguer_calls)
       counts_vaguer_inputs(inputs, visits.without(at), end - 1)
     } else {
       counts_vaguer_inputs(inputs, visits, end - 1)
