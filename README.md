@@ -37,20 +37,36 @@ demo/main.stet is a whole program, which finds the flaws in some operations on r
 
 - `inputs` is a `Domain` for one input, `Pair(a, b)` for two, `Pair(a, Pair(b, c))` for three, and so on. They can be of different kinds, and so can `outputs`. `Pair` fails if there are 2^63 combinations or more.
 - `real` returns a list of the possible results. That's usually one, but `[]` for a division by zero, and `[x, y]` for a union. A result needn't be in the universe, and an answer needn't be a supplied summary.
-- `budget` limits the calls of `real` and `summarized`, added together. If that can't cover everything, `seed` chooses a sample.
+- `budget` limits the calls of `real` and `summarized`, added together. It's spent on safety first, and `seed` chooses what to try when it can't cover everything.
 
 Both forms have to give the same output whenever they get the same input. A panic in your code isn't caught.
+
+## Choosing a budget
+A check has two parts:
+- **Safety** takes one call for each combination of summaries, plus one for each of its real inputs. That total is the *safety cost*. It finds the escapes, the loose answers and the precision lost.
+- **The search for reversals** takes one call for each *vaguer input* of each combination, which is the same combination with one input a step vaguer.
+
+For example, there are 153 ranges over 17 values, with 969 members and 272 steps to a vaguer range in all. For a `Pair` of them, the safety cost is 153 × 153 + 969 × 969 = 962,370, and the vaguer inputs take 2 × 153 × 272 = 83,232 more.
+
+| If the budget covers | You get |
+|-|-|
+| Both parts | Every finding, whatever the seed. |
+| Safety, but not every vaguer input | The verdict, escapes, loose answers and precision lost of an unlimited budget, in the same order, whatever the seed. The calls that are left go to vaguer inputs that the seed chooses, so reversals may be missed. |
+| Less than the safety cost | A sample that the seed chooses, which can be `:unsafe` but never `:safe`. Vaguer inputs of the sampled combinations take at most a quarter of the budget, and safety gets the rest. Any kind of finding may be missed. |
+
+A combination is *checked in full* once the budget covers its answer and all its real inputs, even if its vaguer inputs weren't tried. Only then can it be loose, or count toward precision. It stops at its first escape, and the calls that this saves aren't spent elsewhere.
 
 ## The report
 | | |
 |-|-|
-| `verdict()` | `:unsafe` if a result escaped. `:safe` if none did and every combination was checked. `:inconclusive` if the budget ran out, or there were no real results to compare. |
+| `verdict()` | `:unsafe` if a result escaped. `:safe` if none did and every combination was checked in full. `:inconclusive` if the budget was less than the safety cost, or there were no real results to compare. |
 | `escapes` | For each combination whose answer is too narrow, real `inputs` inside their `summaries`, and a real `result` outside the `answer`. |
 | `loose` | Each safe `answer` for which a supplied summary, `tighter`, would do. That's the one that holds the fewest values. |
 | `reversals` | Each case where making one input a step `vaguer` gave an answer that rules out a value, `dropped`, which was allowed before. |
 | `precision_lost()` | The share of the values in the safe answers that tighter summaries would have ruled out, from 0 to 1. |
-| `combinations_checked` | How many of the `combinations` the budget covered in full. |
-| `describe()` | All of this as text, with the first three findings of each kind. |
+| `combinations_checked` | How many of the `combinations` were checked in full. |
+| `tried_every_vaguer_input` | Whether every vaguer input of every combination was tried. If it's false, an empty `reversals` doesn't mean that there are none. |
+| `describe()` | The verdict, totals and first three findings of each kind, as text. If every combination was checked in full but some vaguer input wasn't tried, its last line is `not every vaguer input was tried`. |
 
 Loose answers and reversals never fail the check. Findings for the combinations that need the fewest calls come first, so the simplest tend to be at the top.
 
@@ -62,12 +78,12 @@ A loose answer only speaks for those inputs too. Among the values -1 to 1, one p
 Summaries are compared by which of those values they hold, which has three consequences:
 - Looseness and reversals outside the output's universe aren't seen. To find them, pass a wider domain as `outputs`, as the demo does.
 - Among the values -1 to 1, [0, infinity) looks tighter than [-1, 1]. If your summaries reach beyond the universe, pass your own order as well, as in `Domain.new(values, summaries, holds, is_within)`. A summary is then only tighter than another if `is_within(narrow, wide)` agrees.
-- If many summaries hold the same values, each has many that are a step vaguer. Those can use up a budget that would easily have covered the real inputs, so list values that tell your summaries apart.
+- If many summaries hold the same values, each has many that are a step vaguer. Trying them all can take far more calls than safety does, so list values that tell your summaries apart.
 
 ## Time and memory
 These times are for a simple operation, in an optimized build.
-- A million calls take 0.1 to 0.2 s. That covers every pair of ranges over 16 values.
-- Each answer is also compared with the output's values and summaries, outside the budget. With 25,000 output ranges, the same check takes 2 s.
+- A million calls take 0.1 to 0.2 s. That covers every pair of ranges over 16 values, or their safety over 17.
+- Each answer is also compared with the output's values and summaries, outside the budget. With 25,000 output ranges, the check over 16 values takes 2 s.
 - `Domain.new` is outside the budget too, and compares every pair of summaries. That takes 0.1 s for 5,000 ranges and 1 s for 20,000, but a few seconds for 5,000 if hundreds of them hold the same values.
 - A check keeps a list of the combinations that it will try, and the real results of one at a time. With Ints as the results, that's typically 8 to 40 bytes for each call, besides the findings.
 
@@ -76,24 +92,27 @@ Here one summary is *tighter* than another if it holds a strict subset of the ot
 
 - Every escape is real: its inputs are inside their summaries, the real form gives that result for them, and the summary form's answer doesn't hold it.
 - If the verdict is `:safe`, no real result escapes, for any combination of your summaries and any of the universe's values inside them. A `Pair` leaves none out.
+- If the budget covers the safety cost, every combination is checked in full, and each unsafe answer has an escape in the report.
+- If a report says that it tried every vaguer input, it has a reversal for each one whose answer rules out a value of the universe that the narrower input's allows. That's for the vaguer inputs that the domains list. That they list every step is only tested.
 - An answer is only called loose if a supplied summary is tighter and holds every real result.
 - The verdict is `:unsafe` exactly when there's an escape, and `verdict()` doesn't look at loose answers or reversals.
 - In a reversal, just one input differs, and the original is tighter than the `vaguer` one. The vaguer input's answer rules out a value that the other's allows, and it `is_strictly_sharper` exactly when it's tighter.
-- A check never calls the two forms, added together, more often than its budget allows.
+- A check never calls the two forms, added together, more often than its budget allows. With less than the safety cost, it plans at most a quarter of the budget for vaguer inputs.
 
 ### Where the proofs stop
 - They're for calls that return, so they don't rule out a panic.
 - They're checked for the demo's types, and for Ints as the values and summaries, with arbitrary tables as the membership test, the order and the operation (proved.stet). There the inputs are `a`, `Pair(a, b)`, `Pair(a, Pair(b, c))` and `Pair(Pair(a, b), Pair(c, d))`. Other types and nestings run the same code, but have no proof of their own.
-- They say that what's reported is true, and not that everything is reported. A check that found nothing and was always `:inconclusive` would satisfy them, and only tests rule that out.
+- They don't say that every loose answer is reported, or when a report has to say that it tried every vaguer input, or that a check which finds no escape gets as far as `:safe`. A check that called nothing loose, tried no vaguer input and was `:inconclusive` unless a result escaped would satisfy them, and only tests rule that out.
 
 ## What's only tested
 A plain model (tests/model.tests) is compared with `check` on random operations of one to four inputs. Their lists may have repeats, and their `is_within` may be absent, right or mistaken. It shows that:
-- A check is complete as soon as its budget covers every combination, and its report then doesn't depend on the seed.
-- A complete check lists an escape for every unsafe answer, misses no loose answer or one-step reversal, and has the right counts.
+- With less than the safety cost, a check is never complete or `:safe`.
+- From the safety cost up, the budget and the seed only change the search for reversals, which gets every call that's left. Once that's covered too, the report doesn't depend on the seed.
+- A complete check misses no loose answer and has the right counts, and one that tried every vaguer input misses no one-step reversal.
 - A loose answer names the tightest summary, and the first that was supplied if there's a tie, and has the right `surplus`.
 - A finding's input summaries and real inputs come from your lists.
 
-Examples cover sampling and the seed, what an incomplete report holds, `precision_lost()`, the order of findings, the defaults, the text, five inputs, the work that's outside the budget, and just when a `Pair` is refused.
+Examples cover sampling and the seed, that a sample spends its whole budget and favors no input or place in your lists, what an incomplete report holds, `precision_lost()`, the order of findings, the defaults, the text, five inputs, the work that's outside the budget, and just when a `Pair` is refused.
 
 ## What's checked at run time
 `Pair` checks that its combinations can be numbered. Some of the package's own indexes and arithmetic are checked as they run, and would panic if they were wrong.

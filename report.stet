@@ -52,8 +52,8 @@ pub data Report<Value, Summary, Result, Answer> {
 
 pub fn Report.is_complete(self) -> Bool { @combinations_checked == @combinations }
 
-// A check is inconclusive if the budget ran out, or if it had no results to compare, since it would
-// then pass whatever the answers were.
+// A check is inconclusive if the budget didn't cover every real input, or if it had no results to
+// compare, since it would then pass whatever the answers were.
 pub fn Report.verdict(self) -> Verdict {
   // Only an escape fails the check, and the other findings have no say in whether it passes.
   claim (result == :unsafe) == (@escapes.size > 0)
