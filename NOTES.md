@@ -5,18 +5,25 @@ None.
 
 ## Rules that must always hold
 The *safety cost* is one call for each combination of summaries, plus one for each of its real inputs.
+In a narrowing, each combination counts as two, one for each outcome. An answer *allows* each tuple
+of the output universes' values that it holds.
 
 1. Every safety failure that I'm shown is real: its inputs are inside their summaries, and the
    operation gives a result for them that's outside the computed summary.
 2. I'm only told that an operation is safe if every combination was compared and nothing escaped.
 3. An answer is only called loose if one of my summaries is strictly tighter and still holds every
-   real result.
+   real result. With several parts, that's so of at least one part.
 4. Looseness alone never fails the check.
 5. I'm only told that a vaguer input gave a sharper output if it did.
 6. My operation is never called more often than the budget allows.
 7. If my budget covers the safety cost, every combination is checked in full, and every unsafe answer
    is reported.
 8. I'm only told that every vaguer input was tried if it was.
+9. I'm only told that a narrowing is safe if both outcomes occur, and neither branch drops a real
+   input that can take it.
+10. Each input that I'm told was dropped is inside the given summaries, can have that outcome, and is
+    outside the narrowed ones.
+11. A tighter answer that I'm offered holds every real result, in all its parts at once.
 
 ## Other rules
 - A reversal never fails the check.
@@ -47,3 +54,21 @@ The *safety cost* is one call for each combination of summaries, plus one for ea
 - Two summaries with the same members in the universe are neither tighter nor vaguer than each other.
 - A value or a summary that's listed twice is tried twice and counted twice.
 - A check that covers every real and vaguer input gives the same report whatever its seed.
+- A result escapes an answer with several parts if any part does, and none of that answer then counts.
+- A loose answer is one finding. It replaces each loose part with its tightest, and keeps the others
+  as they were given. Its surplus is the sum of the parts'.
+- An answer that allows no tuple is never loose, adds nothing to precision, and can't lose a tuple to
+  a vaguer input.
+- A reversal is strictly sharper if it allows no new tuple, and each part that lost values is tighter.
+  So if one part becomes empty, another may gain values.
+- A loose answer or a reversal names the first tuple that's ruled out, in the order of the author's
+  lists, with the leftmost part changing slowest.
+- Precision adds the parts' values together, and doesn't multiply them.
+- A `Pair` of outputs is refused from 2^63 combinations, as any `Pair` is. So is a narrowing, once its
+  combinations of summaries are doubled.
+- A narrowing's real results are the real inputs that can have the outcome. An outcome that the
+  condition lists twice counts once.
+- A vaguer input keeps its outcome, and a sample favors neither outcome.
+- Of two findings for the same summaries, the one when true comes first.
+- An outcome occurs if a real input inside some supplied summaries can have it. Only a complete check
+  with no escape says that one never did.
