@@ -1,21 +1,21 @@
 // Compares one answer with the real results that it has to hold.
 import random
-import ./domain { Domain }
 import ./inputs { Inputs }
+import ./outputs { Outputs }
 import ./plan { Visit, spend_call }
 import ./shuffle { Shuffle }
 
 pub type Comparison<Value, Result> = held(List<Result>) | escaped(Value, Result)
 
 // Runs the real operation on the visit's inputs, and stops at the first result that escapes.
-pub fn compare<In: Inputs, Result: Owned + Copy, Answer: Owned + Copy>(
+pub fn compare<In: Inputs, Out: Outputs>(
   inputs: In,
-  outputs: Domain<Result, Answer>,
-  real: fn(In.Value) -> List<Result>,
-  answer: Answer,
+  outputs: Out,
+  real: fn(In.Value) -> List<Out.Value>,
+  answer: Out.Summary,
   visit: Visit,
   seed: Int,
-) -> Comparison<In.Value, Result> {
+) -> Comparison<In.Value, Out.Value> {
   claim if result is :held(held) and visit.is_full {
     every value: In.Value {
       if inputs.has_value(value) and inputs.holds(inputs.summary(visit.index), value) {
@@ -41,7 +41,7 @@ pub fn compare<In: Inputs, Result: Owned + Copy, Answer: Owned + Copy>(
   member_count = inputs.member_count(visit.index)
   calls = if visit.is_full { member_count } else { visit.real_calls }
   var shuffle = Shuffle(member_count, random.stream(seed, visit.index))
-  var results = List<Result>()
+  var results = List<Out.Value>()
   for at in 0..calls {
     invariant if visit.is_full {
       every value: In.Value {

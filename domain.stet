@@ -1,6 +1,7 @@
 // An author's summaries, and the values that each of them stands for.
 import bitset { BitSet }
 import ./inputs { Inputs, vaguer_before }
+import ./outputs { Outputs, Tighter }
 
 // A universe of values, the summaries that stand for sets of them, and the test that links the two.
 pub type Domain<Value: Owned + Copy, Summary: Owned + Copy> {
@@ -138,22 +139,9 @@ fn Domain.is_below(self, held: [BitSet], narrow: Int, wide: Int) -> Bool {
     and held[wide].has_all(held[narrow])
 }
 
-// Pairs any summary, supplied or computed, with its members.
-internal fn Domain.entry_for(self, summary: Summary) -> Entry<Value, Summary> {
-  claim identical(result.summary, summary)
-  claim @has_right_members(result)
-  claim every member in result.members { @has_value(member) and @holds(summary, member) }
-
-  Entry { summary, members: @values.filter(value => @membership(summary, value)) }
-}
-
 // Whether `wide` holds every value of the universe that `narrow` does, and more, and the author's
 // order agrees.
-internal fn Domain.is_tighter(
-  self,
-  narrow: Entry<Value, Summary>,
-  wide: Entry<Value, Summary>,
-) -> Bool {
+fn Domain.is_tighter(self, narrow: Entry<Value, Summary>, wide: Entry<Value, Summary>) -> Bool {
   claim if @has_right_members(narrow) and @has_right_members(wide) {
     result == @is_strictly_within(narrow.summary, wide.summary)
   }
@@ -170,14 +158,9 @@ fn Domain.holds_all(self, summary: Summary, values: [Value]) -> Bool {
   values.all(value => @membership(summary, value))
 }
 
-// Returns a member of `entry` that `summary` rules out.
-internal fn Domain.ruled_out(self, entry: Entry<Value, Summary>, summary: Summary) -> Value? {
-  entry.members.first_where(value => not @membership(summary, value))
-}
-
 // Of the supplied summaries that are strictly tighter than the answer and hold all the results,
 // returns the one with the fewest members.
-internal fn Domain.tighten(
+fn Domain.tighten(
   self,
   answer: Entry<Value, Summary>,
   results: [Value],
@@ -229,7 +212,7 @@ fn Domain.find_missed(self, summary: Summary, values: [Value], start: Int) -> In
 }
 
 // Whether an entry lists just the values of the universe that its summary holds.
-internal spec fn Domain.has_right_members(self, entry: Entry<Value, Summary>) -> Bool {
+spec fn Domain.has_right_members(self, entry: Entry<Value, Summary>) -> Bool {
   claim if result { entry.members.size <= @values.size }
 
   identical(entry.members, @values.filter(value => @membership(entry.summary, value)))
@@ -315,5 +298,36 @@ pub Domain<V: Owned + Copy, S: Owned + Copy> is Inputs {
 
     entry = try @entries.get(index)
     entry.members.find_where(each => identical(each, value))
+  }
+}
+
+pub Domain<V: Owned + Copy, S: Owned + Copy> is Outputs {
+  Entry = Entry<V, S>
+
+  fn entry_for(self, summary: S) -> Entry<V, S> {
+    claim identical(result.summary, summary)
+    claim @has_right_members(result)
+    claim every member in result.members { @has_value(member) and @holds(summary, member) }
+
+    Entry { summary, members: @values.filter(value => @membership(summary, value)) }
+  }
+
+  fn values_allowed(self, entry: Entry<V, S>) -> Int { entry.members.size }
+
+  fn ruled_out(self, entry: Entry<V, S>, summary: S) -> V? {
+    entry.members.first_where(value => not @membership(summary, value))
+  }
+
+  fn tighter(self, answer: Entry<V, S>, results: [V]) -> Tighter<S>? {
+    found = try @tighten(answer, results)
+    Tighter { summary: found.summary, surplus: answer.members.size - found.members.size }
+  }
+
+  fn is_sharper(self, narrow: Entry<V, S>, wide: Entry<V, S>) -> Bool { @is_tighter(narrow, wide) }
+
+  spec fn is_entry_for(self, entry: Entry<V, S>, summary: S) -> Bool {
+    claim if result { entry.members.size <= @values.size }
+
+    identical(entry.summary, summary) and @has_right_members(entry)
   }
 }

@@ -2,42 +2,46 @@
 part proofs/precision
 
 import random
-import ./domain { Domain, Entry }
 import ./inputs { Inputs }
+import ./outputs { Outputs, allows_all }
 import ./plan { Visit, spend_call }
 import ./report { Loose, Reversal }
 import ./shuffle { Shuffle }
 
 // `results` has to be all the real results for the summaries, and not a sample.
-pub fn looseness<Summary: Owned + Copy, Result: Owned + Copy, Answer: Owned + Copy>(
-  outputs: Domain<Result, Answer>,
+pub fn looseness<Summary: Owned + Copy, Out: Outputs>(
+  outputs: Out,
   summaries: Summary,
-  answer: Entry<Result, Answer>,
-  results: [Result],
-) -> Loose<Summary, Result, Answer>? {
-  tighter = try outputs.tighten(answer, results)
-  needless =
-    outputs.ruled_out(answer, tighter.summary) else panic("a tighter summary lacks a value")
-  surplus = answer.members.size - tighter.members.size
-  Loose { summaries, answer: answer.summary, tighter: tighter.summary, needless, surplus }
+  answer: Out.Summary,
+  entry: Out.Entry,
+  results: [Out.Value],
+) -> Loose<Summary, Out.Value, Out.Summary>? {
+  proved require outputs.is_entry_for(entry, answer)
+
+  tighter = try outputs.tighter(entry, results)
+  needless = outputs.ruled_out(entry, tighter.summary) else panic("a tighter summary lacks a value")
+  Loose { summaries, answer, tighter: tighter.summary, needless, surplus: tighter.surplus }
 }
 
 // Compares the answer for the visit's summaries with those for vaguer ones: all of them in order,
 // or a sample if the visit can't afford them all.
-pub fn reversals<In: Inputs, Result: Owned + Copy, Answer: Owned + Copy>(
+pub fn reversals<In: Inputs, Out: Outputs>(
   inputs: In,
-  outputs: Domain<Result, Answer>,
-  summarized: fn(In.Summary) -> Answer,
+  outputs: Out,
+  summarized: fn(In.Summary) -> Out.Summary,
   summaries: In.Summary,
-  answer: Entry<Result, Answer>,
+  answer: Out.Summary,
+  entry: Out.Entry,
   visit: Visit,
   seed: Int,
-) -> List<Reversal<In.Summary, Result, Answer>> {
+) -> List<Reversal<In.Summary, Out.Value, Out.Summary>> {
+  proved require outputs.is_entry_for(entry, answer)
   claim every reversed in result {
     identical(reversed.summaries, summaries)
-      and identical(reversed.answer, answer.summary)
+      and identical(reversed.answer, answer)
       and identical(reversed.vaguer_answer, summarized(reversed.vaguer))
-      and answer.members.any(member => identical(member, reversed.dropped))
+      and outputs.has_value(reversed.dropped)
+      and outputs.holds(answer, reversed.dropped)
       and not outputs.holds(reversed.vaguer_answer, reversed.dropped)
   }
 
@@ -53,11 +57,9 @@ pub fn reversals<In: Inputs, Result: Owned + Copy, Answer: Owned + Copy>(
     every reversed in result { inputs.is_strictly_within(narrow, reversed.vaguer) }
   }
 
-  claim if outputs.has_right_members(answer) {
-    every reversed in result {
-      reversed.is_strictly_sharper
-        == outputs.is_strictly_within(reversed.vaguer_answer, reversed.answer)
-    }
+  claim every reversed in result {
+    reversed.is_strictly_sharper
+      == outputs.is_strictly_within(reversed.vaguer_answer, reversed.answer)
   }
 
   // A visit that tries every vaguer input misses no reversal.
@@ -65,13 +67,13 @@ pub fn reversals<In: Inputs, Result: Owned + Copy, Answer: Owned + Copy>(
     every position in 0..visit.vaguer_calls {
       vaguer = inputs.summary(inputs.vaguer(visit.index, position))
       result.any(reversed => identical(reversed.vaguer, vaguer))
-        or every member in answer.members { outputs.holds(summarized(vaguer), member) }
+        or allows_all(outputs, summarized(vaguer), answer)
     }
   }
 
   claim spend_call.calls.size <= visit.vaguer_calls
 
-  var found = List<Reversal<In.Summary, Result, Answer>>()
+  var found = List<Reversal<In.Summary, Out.Value, Out.Summary>>()
   var shuffle = Shuffle(inputs.vaguer_count(visit.index), random.stream(seed, visit.index))
   tries_all = visit.vaguer_calls == shuffle.size
   for at in 0..visit.vaguer_calls {
@@ -79,35 +81,28 @@ pub fn reversals<In: Inputs, Result: Owned + Copy, Answer: Owned + Copy>(
       every done in 0..at {
         tried = inputs.summary(inputs.vaguer(visit.index, done))
         found.any(reversed => identical(reversed.vaguer, tried))
-          or every member in answer.members { outputs.holds(summarized(tried), member) }
+          or allows_all(outputs, summarized(tried), answer)
       }
     }
 
     position = if tries_all { at } else { shuffle.draw() else panic("each call has an input") }
     vaguer = inputs.summary(inputs.vaguer(visit.index, position))
     vaguer_answer = spend_call(summarized, vaguer)
-    dropped = outputs.ruled_out(answer, vaguer_answer) else continue
-    is_strictly_sharper = outputs.is_tighter(outputs.entry_for(vaguer_answer), answer)
-    found.push(Reversal {
-      summaries,
-      answer: answer.summary,
-      vaguer,
-      vaguer_answer,
-      dropped,
-      is_strictly_sharper,
-    })
+    dropped = outputs.ruled_out(entry, vaguer_answer) else continue
+    is_strictly_sharper = outputs.is_sharper(outputs.entry_for(vaguer_answer), entry)
+    found.push(Reversal { summaries, answer, vaguer, vaguer_answer, dropped, is_strictly_sharper })
   }
 
   found
 }
 
 // Whether `found` has each vaguer input of a combination whose answer drops a value.
-pub spec fn misses_no_reversal<In: Inputs, Result: Owned + Copy, Answer: Owned + Copy>(
+pub spec fn misses_no_reversal<In: Inputs, Out: Outputs>(
   inputs: In,
-  outputs: Domain<Result, Answer>,
-  summarized: fn(In.Summary) -> Answer,
+  outputs: Out,
+  summarized: fn(In.Summary) -> Out.Summary,
   index: Int,
-  found: [Reversal<In.Summary, Result, Answer>],
+  found: [Reversal<In.Summary, Out.Value, Out.Summary>],
 ) -> Bool {
   opaque
 
@@ -121,7 +116,7 @@ pub spec fn misses_no_reversal<In: Inputs, Result: Owned + Copy, Answer: Owned +
         and summarized(narrow) returns answer
         and summarized(wide) returns vaguer_answer {
       found.any(each => identical(each.summaries, narrow) and identical(each.vaguer, wide))
-        or every value: Result {
+        or every value: Out.Value {
           if outputs.has_value(value) and outputs.holds(answer, value) {
             outputs.holds(vaguer_answer, value)
           }

@@ -6,6 +6,7 @@ pub module
 import ./compare { compare }
 import ./domain
 import ./inputs { Inputs }
+import ./outputs { Outputs }
 import ./plan { counts_vaguer_inputs, plan, safety_cost, spend_call }
 import ./precision { looseness, misses_no_reversal, reversals, still_misses_none }
 import ./report
@@ -27,14 +28,14 @@ pub const default_budget = 1_000_000
 // `budget` limits the calls of the two forms, added together. It goes first to each combination's
 // answer and real inputs, and then to vaguer inputs, which `seed` chooses if it can't cover them
 // all. If it can't even cover the first part, `seed` chooses a sample, and the verdict isn't :safe.
-pub fn check<In: Inputs, Result: Owned + Copy, Answer: Owned + Copy>(
+pub fn check<In: Inputs, Out: Outputs>(
   inputs: In,
-  outputs: Domain<Result, Answer>,
-  real: fn(In.Value) -> List<Result>,
-  summarized: fn(In.Summary) -> Answer,
+  outputs: Out,
+  real: fn(In.Value) -> List<Out.Value>,
+  summarized: fn(In.Summary) -> Out.Summary,
   budget: Size = default_budget,
   seed: Int = 0,
-) -> Report<In.Value, In.Summary, Result, Answer> {
+) -> Report<In.Value, In.Summary, Out.Value, Out.Summary> {
   // Safe means that no real result escapes, for any combination of summaries.
   claim if result.verdict() == :safe {
     every index in 0..inputs.summary_count() {
@@ -100,7 +101,7 @@ pub fn check<In: Inputs, Result: Owned + Copy, Answer: Owned + Copy>(
   }
 
   claim every loose in result.loose {
-    every value: Result {
+    every value: Out.Value {
       if outputs.has_value(value) and outputs.holds(loose.tighter, value) {
         outputs.holds(loose.answer, value)
       }
@@ -156,7 +157,7 @@ pub fn check<In: Inputs, Result: Owned + Copy, Answer: Owned + Copy>(
   claim spend_call.calls.size <= budget
 
   visits = plan(inputs, budget, seed)
-  var found = Report<In.Value, In.Summary, Result, Answer> {
+  var found = Report<In.Value, In.Summary, Out.Value, Out.Summary> {
     combinations: inputs.summary_count(),
     tried_every_vaguer_input: visits.sum(visit => visit.vaguer_calls) == inputs.vaguer_total(),
   }
@@ -189,11 +190,12 @@ pub fn check<In: Inputs, Result: Owned + Copy, Answer: Owned + Copy>(
     }
 
     summaries = inputs.summary(visit.index)
-    answer = outputs.entry_for(spend_call(summarized, summaries))
+    answer = spend_call(summarized, summaries)
+    entry = outputs.entry_for(answer)
     if visit.is_full { found.combinations_checked += 1 }
-    match compare(inputs, outputs, real, answer.summary, visit, seed) {
+    match compare(inputs, outputs, real, answer, visit, seed) {
       :escaped(values, result) => {
-        found.escapes.push(Escape { summaries, answer: answer.summary, inputs: values, result })
+        found.escapes.push(Escape { summaries, answer, inputs: values, result })
       }
       :held(results) => {
         found.results_held += results.size
@@ -203,12 +205,12 @@ pub fn check<In: Inputs, Result: Owned + Copy, Answer: Owned + Copy>(
           // Without this step, the search reaches its limit for four inputs.
           prove every values: In.Value {
             if inputs.has_value(values) and inputs.holds(summaries, values) {
-              every each in real(values) { outputs.holds(answer.summary, each) }
+              every each in real(values) { outputs.holds(answer, each) }
             }
           }
 
-          found.values_allowed += answer.members.size
-          if looseness(outputs, summaries, answer, results) is some(loose) {
+          found.values_allowed += outputs.values_allowed(entry)
+          if looseness(outputs, summaries, answer, entry, results) is some(loose) {
             // This step is needed for the same reason.
             prove every values: In.Value {
               if inputs.has_value(values) and inputs.holds(loose.summaries, values) {
@@ -222,7 +224,7 @@ pub fn check<In: Inputs, Result: Owned + Copy, Answer: Owned + Copy>(
       }
     }
 
-    reversed = reversals(inputs, outputs, summarized, summaries, answer, visit, seed)
+    reversed = reversals(inputs, outputs, summarized, summaries, answer, entry, visit, seed)
 
     // Without these steps, the proof that no reversal is missed takes the longer search.
     prove if visit.vaguer_calls == inputs.vaguer_inputs(visit.index) {

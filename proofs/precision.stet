@@ -2,12 +2,12 @@
 part of precision
 
 // Joining two lists of reversals loses none.
-pub proof fn still_misses_none<In: Inputs, Result: Owned + Copy, Answer: Owned + Copy>(
+pub proof fn still_misses_none<In: Inputs, Out: Outputs>(
   inputs: In,
-  outputs: Domain<Result, Answer>,
-  summarized: fn(In.Summary) -> Answer,
-  a: [Reversal<In.Summary, Result, Answer>],
-  b: [Reversal<In.Summary, Result, Answer>],
+  outputs: Out,
+  summarized: fn(In.Summary) -> Out.Summary,
+  a: [Reversal<In.Summary, Out.Value, Out.Summary>],
+  b: [Reversal<In.Summary, Out.Value, Out.Summary>],
 ) {
   claim every index: Int {
     if misses_no_reversal(inputs, outputs, summarized, index, a)
