@@ -2,6 +2,7 @@
 import bitset { BitSet }
 import ./inputs { Inputs, vaguer_before }
 import ./outputs { Outputs, Tighter }
+import ./report { PartTotals }
 
 // A universe of values, the summaries that stand for sets of them, and the test that links the two.
 pub type Domain<Value: Owned + Copy, Summary: Owned + Copy> {
@@ -312,18 +313,26 @@ pub Domain<V: Owned + Copy, S: Owned + Copy> is Outputs {
     Entry { summary, members: @values.filter(value => @membership(summary, value)) }
   }
 
-  fn values_allowed(self, entry: Entry<V, S>) -> Int { entry.members.size }
+  fn part_count(self) -> Int { 1 }
+  fn first_allowed(self, entry: Entry<V, S>) -> V? { entry.members.first() }
 
   fn ruled_out(self, entry: Entry<V, S>, summary: S) -> V? {
     entry.members.first_where(value => not @membership(summary, value))
   }
 
-  fn tighter(self, answer: Entry<V, S>, results: [V]) -> Tighter<S>? {
+  fn measure(self, answer: Entry<V, S>, results: [V], edit totals: [PartTotals]) -> Tighter<S>? {
+    totals[0].values_allowed += answer.members.size
     found = try @tighten(answer, results)
-    Tighter { summary: found.summary, surplus: answer.members.size - found.members.size }
+    surplus = answer.members.size - found.members.size
+    totals[0].surplus += surplus
+    Tighter { summary: found.summary, surplus }
   }
 
-  fn is_sharper(self, narrow: Entry<V, S>, wide: Entry<V, S>) -> Bool { @is_tighter(narrow, wide) }
+  fn is_sharper(self, after: Entry<V, S>, before: Entry<V, S>, may_gain: Bool) -> Bool {
+    if after.members.size < before.members.size { return @is_tighter(after, before) }
+    (may_gain or after.members.size == before.members.size)
+      and @holds_all(after.summary, before.members)
+  }
 
   spec fn is_entry_for(self, entry: Entry<V, S>, summary: S) -> Bool {
     claim if result { entry.members.size <= @values.size }

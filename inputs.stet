@@ -49,8 +49,12 @@ pub spec fn vaguer_before(inputs: any Inputs, end: Int) -> Int {
   }
 }
 
-// The inputs of an operation on two things. Its summaries and values are tuples.
-pub type Pair<Left: Inputs + Owned, Right: Inputs + Owned> { left: Left, right: Right }
+// The inputs of an operation on two things, or the outputs of one whose answer has two parts. Its
+// summaries and values are tuples.
+pub type Pair<Left: Inputs + Owned, Right: Inputs + Owned> {
+  internal left: Left,
+  internal right: Right,
+}
 
 // The combinations of values, or of summaries, can't be numbered by an Int.
 pub data TooManyCombinations {}
@@ -61,7 +65,7 @@ TooManyCombinations is Shown {
   }
 }
 
-// Either side can be a Pair too, for an operation with more inputs.
+// Either side can be a Pair too, for an operation with more inputs or more parts.
 pub fn Pair.new(take left: Left, take right: Right) -> Pair<Left, Right> fails TooManyCombinations {
   values = left.value_count().checked_mul(right.value_count())
   summaries = left.summary_count().checked_mul(right.summary_count())

@@ -1,24 +1,35 @@
-// An operation's outputs, which judge its answers.
-import ./inputs { Inputs }
+// An operation's outputs, which judge each part of an answer by itself, so that the tuples of its
+// values never have to be listed.
+import ./inputs { Inputs, Pair }
+import ./report { PartTotals }
 
-// What an operation can give as its output. An answer allows each value of the universe that it
-// holds.
+// What an operation can give as its output. An answer allows each value of the universe, or tuple
+// of the universes' values, that it holds.
 pub trait Outputs: Inputs {
   // An answer and its members, so that those are only found once.
   type Entry: Owned + Copy
 
   // The summary can be supplied or computed.
   entry_for(self, summary: Self.Summary) -> Self.Entry
-  values_allowed(self, entry: Self.Entry) -> Int
+  part_count(self) -> Int
 
-  // Returns the first value that `entry` allows and `summary` rules out.
+  // These return the first value that `entry` allows, and the first of those that `summary` rules
+  // out. That's in the order of the author's lists, with the leftmost part changing slowest.
+  first_allowed(self, entry: Self.Entry) -> Self.Value?
   ruled_out(self, entry: Self.Entry, summary: Self.Summary) -> Self.Value?
 
-  // Returns the tightest answer that would hold all the results, unless that's the one given.
-  tighter(self, answer: Self.Entry, results: [Self.Value]) -> Tighter<Self.Summary>?
+  // Replaces each loose part of an answer with its tightest, or returns none if no part is loose.
+  // It adds each part's values and surplus to that part's `totals`.
+  measure(
+    self,
+    answer: Self.Entry,
+    results: [Self.Value],
+    edit totals: [PartTotals],
+  ) -> Tighter<Self.Summary>?
 
-  // Whether `narrow` is tighter than `wide`.
-  is_sharper(self, narrow: Self.Entry, wide: Self.Entry) -> Bool
+  // Whether each part that lost values since `before` is tighter. The other parts have to hold the
+  // same values as they did, unless they `may_gain` some.
+  is_sharper(self, after: Self.Entry, before: Self.Entry, may_gain: Bool) -> Bool
 
   spec is_entry_for(self, entry: Self.Entry, summary: Self.Summary) -> Bool
 }
@@ -33,5 +44,77 @@ pub spec fn allows_all<Out: Outputs>(outputs: Out, wide: Out.Summary, narrow: Ou
 
   every value: Out.Value {
     if outputs.has_value(value) and outputs.holds(narrow, value) { outputs.holds(wide, value) }
+  }
+}
+
+internal data PairEntry<Left: Outputs, Right: Outputs> {
+  summary: (Left.Summary, Right.Summary),
+  left: Left.Entry,
+  right: Right.Entry,
+}
+
+pub Pair<Left: Outputs + Owned, Right: Outputs + Owned> is Outputs {
+  Entry = PairEntry<Left, Right>
+
+  fn entry_for(self, summary: (Left.Summary, Right.Summary)) -> PairEntry<Left, Right> {
+    PairEntry { summary, left: @left.entry_for(summary.0), right: @right.entry_for(summary.1) }
+  }
+
+  fn part_count(self) -> Int { @left.part_count() + @right.part_count() }
+
+  fn first_allowed(self, entry: PairEntry<Left, Right>) -> (Left.Value, Right.Value)? {
+    (try @left.first_allowed(entry.left), try @right.first_allowed(entry.right))
+  }
+
+  fn ruled_out(
+    self,
+    entry: PairEntry<Left, Right>,
+    summary: (Left.Summary, Right.Summary),
+  ) -> (Left.Value, Right.Value)? {
+    (first_left, first_right) = try @first_allowed(entry)
+
+    // The first value on the left is paired with every one on the right before the next is.
+    if @left.holds(summary.0, first_left)
+        and @right.ruled_out(entry.right, summary.1) is some(right) {
+      return (first_left, right)
+    }
+
+    (try @left.ruled_out(entry.left, summary.0), first_right)
+  }
+
+  fn measure(
+    self,
+    answer: PairEntry<Left, Right>,
+    results: [(Left.Value, Right.Value)],
+    edit totals: [PartTotals],
+  ) -> Tighter<(Left.Summary, Right.Summary)>? {
+    on_left = @left.part_count()
+    left = @left.measure(answer.left, results.map(each => each.0), edit totals[..on_left])
+    right = @right.measure(answer.right, results.map(each => each.1), edit totals[on_left..])
+    if left is none and right is none { return none }
+    Tighter {
+      summary: (left?.summary else answer.summary.0, right?.summary else answer.summary.1),
+      surplus: (left?.surplus else 0) + (right?.surplus else 0),
+    }
+  }
+
+  fn is_sharper(
+    self,
+    after: PairEntry<Left, Right>,
+    before: PairEntry<Left, Right>,
+    may_gain: Bool,
+  ) -> Bool {
+    @left.is_sharper(after.left, before.left, may_gain)
+      and @right.is_sharper(after.right, before.right, may_gain)
+  }
+
+  spec fn is_entry_for(
+    self,
+    entry: PairEntry<Left, Right>,
+    summary: (Left.Summary, Right.Summary),
+  ) -> Bool {
+    identical(entry.summary, summary)
+      and @left.is_entry_for(entry.left, summary.0)
+      and @right.is_entry_for(entry.right, summary.1)
   }
 }

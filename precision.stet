@@ -5,20 +5,24 @@ import random
 import ./inputs { Inputs }
 import ./outputs { Outputs, allows_all }
 import ./plan { Visit, spend_call }
-import ./report { Loose, Reversal }
+import ./report { Loose, PartTotals, Reversal }
 import ./shuffle { Shuffle }
 
-// `results` has to be all the real results for the summaries, and not a sample.
+// `results` has to be all the real results for the summaries, and not a sample. The answer's parts
+// are added to `totals`, whether or not they're loose.
 pub fn looseness<Summary: Owned + Copy, Out: Outputs>(
   outputs: Out,
   summaries: Summary,
   answer: Out.Summary,
   entry: Out.Entry,
   results: [Out.Value],
+  edit totals: [PartTotals],
 ) -> Loose<Summary, Out.Value, Out.Summary>? {
   proved require outputs.is_entry_for(entry, answer)
 
-  tighter = try outputs.tighter(entry, results)
+  // One empty part already rules out every tuple, so the other parts give nothing away.
+  if outputs.first_allowed(entry) is none { return none }
+  tighter = try outputs.measure(entry, results, edit totals)
   needless = outputs.ruled_out(entry, tighter.summary) else panic("a tighter summary lacks a value")
   Loose { summaries, answer, tighter: tighter.summary, needless, surplus: tighter.surplus }
 }
@@ -89,7 +93,11 @@ pub fn reversals<In: Inputs, Out: Outputs>(
     vaguer = inputs.summary(inputs.vaguer(visit.index, position))
     vaguer_answer = spend_call(summarized, vaguer)
     dropped = outputs.ruled_out(entry, vaguer_answer) else continue
-    is_strictly_sharper = outputs.is_sharper(outputs.entry_for(vaguer_answer), entry)
+
+    // An answer with an empty part allows no new tuple, whatever its other parts gain.
+    vaguer_entry = outputs.entry_for(vaguer_answer)
+    may_gain = outputs.first_allowed(vaguer_entry) is none
+    is_strictly_sharper = outputs.is_sharper(vaguer_entry, entry, may_gain)
     found.push(Reversal { summaries, answer, vaguer, vaguer_answer, dropped, is_strictly_sharper })
   }
 

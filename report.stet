@@ -11,6 +11,7 @@ pub data Escape<Value, Summary, Result, Answer> {
 
 // An answer that's safe but needlessly wide. `tighter` is a supplied summary that also holds every
 // real result, and has `surplus` fewer of the universe's values. `needless` is one of those values.
+// With several parts, `tighter` replaces just the loose ones, and `surplus` adds up theirs.
 pub data Loose<Summary, Result, Answer> {
   summaries: Summary,
   answer: Answer,
@@ -21,7 +22,8 @@ pub data Loose<Summary, Result, Answer> {
 
 // A vaguer input that gave a sharper output: `vaguer_answer` rules out `dropped`, which `answer`
 // allows. It's strictly sharper unless it also allows a value of the universe that `answer` rules
-// out, or the author's order says that it isn't within `answer`.
+// out, or the author's order says that it isn't within `answer`. With several parts, each that lost
+// values has to be tighter.
 pub data Reversal<Summary, Result, Answer> {
   summaries: Summary,
   answer: Answer,
@@ -30,6 +32,9 @@ pub data Reversal<Summary, Result, Answer> {
   dropped: Result,
   is_strictly_sharper: Bool,
 }
+
+// One part's values in the answers that count toward precision, and how many weren't needed.
+pub data PartTotals { values_allowed: Int = 0, surplus: Int = 0 }
 
 pub type Verdict = safe | unsafe | inconclusive
 
@@ -44,10 +49,13 @@ pub data Report<Value, Summary, Result, Answer> {
   combinations_checked: Int = 0,
   // How many real results were compared with answers that nothing escaped.
   results_held: Int = 0,
-  // The universe's values in each safe answer that was checked in full, added up.
+  // The universe's values in each safe answer that was checked in full, added up. An answer with
+  // several parts counts those of each, or none at all if a part is empty.
   values_allowed: Int = 0,
   // Whether every vaguer input of every combination was tried. If not, `reversals` may lack some.
   tried_every_vaguer_input: Bool = false,
+  // The totals for each part, from left to right. It's empty unless the answers have several.
+  parts: List<PartTotals> = [],
 }
 
 pub fn Report.is_complete(self) -> Bool { @combinations_checked == @combinations }
@@ -71,6 +79,13 @@ pub fn Report.precision_lost(self) -> F64? {
   F64(@loose.sum(each => each.surplus)) / F64(@values_allowed)
 }
 
+// The same share for each part of the answers, from left to right whatever the nesting.
+pub fn Report.precision_lost_by_part(self) -> List<F64>? {
+  whole = try @precision_lost()
+  if @parts.is_empty() { return [whole] }
+  @parts.map(part => F64(part.surplus) / F64(part.values_allowed))
+}
+
 // Gives the verdict, the totals and the first few findings of each kind, on separate lines.
 pub fn Report.describe<Value: Shown, Summary: Shown, Result: Shown, Answer: Shown>(
   self,
@@ -82,13 +97,20 @@ pub fn Report.describe<Value: Shown, Summary: Shown, Result: Shown, Answer: Show
   lines.append(section("escaped results", @escapes, examples))
   lines.append(section("loose answers", @loose, examples))
   lines.append(section("vaguer inputs with sharper outputs", @reversals, examples))
-  if @precision_lost() is some(share) { lines.push("precision lost: {(100 * share).to_fixed(1)}%") }
+  if @precision_lost() is some(share) and @precision_lost_by_part() is some(shares) {
+    var line: Text = "precision lost: {percent(share)}"
+    if shares.size > 1 { line += " (by part: {shares.map(percent).join(", ")})" }
+    lines.push(line)
+  }
+
   if @is_complete() and not @tried_every_vaguer_input {
     lines.push("not every vaguer input was tried")
   }
 
   lines.join("\n")
 }
+
+fn percent(share: F64) -> Text { "{(100 * share).to_fixed(1)}%" }
 
 fn section(title: Str, findings: [any Shown], examples: Size) -> List<Text> {
   if findings.is_empty() { return [] }

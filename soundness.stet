@@ -17,13 +17,15 @@ pub type Report<Value, Summary, Result, Answer> = report.Report<Value, Summary, 
 pub type Escape<Value, Summary, Result, Answer> = report.Escape<Value, Summary, Result, Answer>
 pub type Loose<Summary, Result, Answer> = report.Loose<Summary, Result, Answer>
 pub type Reversal<Summary, Result, Answer> = report.Reversal<Summary, Result, Answer>
+pub type PartTotals = report.PartTotals
 pub type Verdict = report.Verdict
 pub type TooManyCombinations = inputs.TooManyCombinations
 
 pub const default_budget = 1_000_000
 
 // Compares the two forms of an operation. `real` lists the results that it can have for real
-// inputs: usually one, but none for a division by zero, and both inputs for a union.
+// inputs: usually one, but none for a division by zero, and both inputs for a union. If `outputs`
+// is a Pair, results and answers are tuples, and each part is judged by its own domain.
 //
 // `budget` limits the calls of the two forms, added together. It goes first to each combination's
 // answer and real inputs, and then to vaguer inputs, which `seed` chooses if it can't cover them
@@ -162,6 +164,7 @@ pub fn check<In: Inputs, Out: Outputs>(
     tried_every_vaguer_input: visits.sum(visit => visit.vaguer_calls) == inputs.vaguer_total(),
   }
 
+  var totals = List.filled(outputs.part_count(), PartTotals {})
   proof counts_vaguer_inputs(inputs, visits, inputs.summary_count())
   spec tried_all = found.tried_every_vaguer_input
   for at, visit in visits {
@@ -209,8 +212,7 @@ pub fn check<In: Inputs, Out: Outputs>(
             }
           }
 
-          found.values_allowed += outputs.values_allowed(entry)
-          if looseness(outputs, summaries, answer, entry, results) is some(loose) {
+          if looseness(outputs, summaries, answer, entry, results, edit totals) is some(loose) {
             // This step is needed for the same reason.
             prove every values: In.Value {
               if inputs.has_value(values) and inputs.holds(loose.summaries, values) {
@@ -235,5 +237,7 @@ pub fn check<In: Inputs, Out: Outputs>(
     found.reversals.append(reversed)
   }
 
+  found.values_allowed = totals.sum(part => part.values_allowed)
+  if totals.size > 1 { found.parts = totals }
   found
 }

@@ -91,3 +91,23 @@ test "the vaguer inputs that a check can't afford cost it nothing" {
 
   expect report.combinations_checked > 5000 and not report.tried_every_vaguer_input
 }
+
+test "an answer's parts cost their sum, and not their product" {
+  part = nested(1000, 100)
+  two = Pair(part, part)
+  all = range(0, 1000)
+
+  // Each finding's tuple comes after a hundred billion that aren't ruled out.
+  report = tasks.isolated(limits: limits, () => {
+    check(
+      ranges(0, 1),
+      Pair(two, two),
+      x => [((x, 1000), (1000, 1000))],
+      a => ((range(0, 1000 + a.low - a.high), all), (all, all)),
+    )
+  })
+
+  expect report.loose[0].needless == ((101, 0), (0, 0))
+  expect report.reversals[0].dropped == ((1000, 0), (0, 0))
+  expect report.reversals[0].is_strictly_sharper
+}
