@@ -1,13 +1,11 @@
-// Compares `check` with the spec's own words, on random operations. A value is a number from 0 to
-// 5, and a summary is any set of those, written as a mask.
+// Compares `check` with the spec's own words, on random operations.
 import random
-import soundness { Domain, Escape, Loose, Pair, Report, Reversal, check }
+import soundness { Escape, Loose, Pair, Report, Reversal, check }
+import ./sides {
+  Row, Side, in_mask, mask_count, product, random_side, row_of_four, row_of_one, row_of_three,
+  row_of_two, value_count,
+}
 
-const value_count = 6
-const mask_count = 1 << value_count
-
-// A value for each input, or a mask for each.
-type Row = List<Int>
 type Findings = Report<Row, Row, Int, Int>
 
 // Three inputs have a Pair on the right, and four have one on each side.
@@ -18,65 +16,12 @@ table Shape | inputs: Int | most_masks: Int {
   four      | 4           | 3
 }
 
-// The author's `is_within`. Only `subset` is right, and `erratic` isn't even transitive.
-type Order = absent | subset | ranked(Int) | erratic(Int)
-
-fn agrees(order: Order, narrow: Int, wide: Int) -> Bool {
-  match order {
-    :absent => true
-    :subset => (narrow & ~wide) == 0
-    :ranked(salt) => (narrow ^ salt) <= (wide ^ salt)
-    :erratic(salt) => {
-      var rng = random.stream(salt, narrow * mask_count + wide)
-      rng.chance(0.7)
-    }
-  }
-}
-
-// Each universe leaves out some values, which results and summaries may still have.
-data Side { values: List<Int>, masks: List<Int>, order: Order }
-
 data World {
   shape: Shape,
   inputs: List<Side>,
   output: Side,
   results: Map<Row, List<Int>>,
   answers: Map<Row, Int>,
-}
-
-fn in_mask(mask: Int, value: Int) -> Bool { ((mask >> value) & 1) == 1 }
-
-fn random_side(edit rng: random.Rng, most_masks: Int) -> Side {
-  var values = rng.sample(List.filled_by(value_count, i => i), 2 + rng.below(4))
-  var masks = rng.sample(List.filled_by(mask_count, i => i), 1 + rng.below(most_masks))
-  if rng.chance(0.2) { values.push(values[rng.below(values.size)]) }
-  if rng.chance(0.2) { masks.push(masks[rng.below(masks.size)]) }
-  salt = rng.below(mask_count)
-  orders = [Order.absent, :absent, :subset, :ranked(salt), :erratic(salt)]
-  Side { values, masks, order: orders[rng.below(orders.size)] }
-}
-
-fn Side.domain(self) -> Domain<Int, Int> {
-  if @order is :absent { return Domain.new(@values, @masks, in_mask) }
-  Domain.new(@values, @masks, in_mask, agrees(@order, _, _))
-}
-
-fn Side.members(self, mask: Int) -> List<Int> { @values.filter(value => in_mask(mask, value)) }
-fn Side.is_within(self, a: Int, b: Int) -> Bool { @members(a).all(value => in_mask(b, value)) }
-
-fn Side.is_tighter(self, a: Int, b: Int) -> Bool {
-  @is_within(a, b) and not @is_within(b, a) and agrees(@order, a, b)
-}
-
-fn Side.is_one_step(self, a: Int, b: Int) -> Bool {
-  @is_tighter(a, b) and not @masks.any(mask => @is_tighter(a, mask) and @is_tighter(mask, b))
-}
-
-// Every way to choose one item from each list.
-fn product(lists: [List<Int>]) -> List<Row> {
-  var rows: List<Row> = [[]]
-  for list in lists { rows = rows.flat_map(row => list.map(item => row + [item])) }
-  rows
 }
 
 // Its answers start out exact. Some worlds then widen a few of them, and some narrow a few.
@@ -232,11 +177,6 @@ fn World.run(self, budget: Size, seed: Int) -> (Findings, Int) {
 
   (report, real.calls + summarized.calls)
 }
-
-fn row_of_one(x: Int) -> Row { [x] }
-fn row_of_two(x: (Int, Int)) -> Row { [x.0, x.1] }
-fn row_of_three(x: (Int, (Int, Int))) -> Row { [x.0, x.1.0, x.1.1] }
-fn row_of_four(x: ((Int, Int), (Int, Int))) -> Row { [x.0.0, x.0.1, x.1.0, x.1.1] }
 
 fn in_rows<Tuple>(report: Report<Tuple, Tuple, Int, Int>, row: fn(Tuple) -> Row) -> Findings {
   Findings {
