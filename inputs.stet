@@ -14,6 +14,9 @@ pub trait Inputs {
   member_count(self, index: Int) -> Int
   member(self, index: Int, position: Int) -> Self.Value
 
+  // In a narrowing, the outcome of the condition that these summaries are narrowed for.
+  outcome(self, _summary: Self.Summary) -> Bool? { none }
+
   // How many summaries are one step vaguer, in one input, and the index of each.
   vaguer_count(self, index: Int) -> Int
   vaguer(self, index: Int, position: Int) -> Int

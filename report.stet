@@ -56,6 +56,9 @@ pub data Report<Value, Summary, Result, Answer> {
   tried_every_vaguer_input: Bool = false,
   // The totals for each part, from left to right. It's empty unless the answers have several.
   parts: List<PartTotals> = [],
+  // `check_narrowing` makes its report from one of these. For an operation, both counts are 0.
+  held_when_true: Int = 0,
+  held_when_false: Int = 0,
 }
 
 pub fn Report.is_complete(self) -> Bool { @combinations_checked == @combinations }
@@ -75,15 +78,22 @@ pub fn Report.verdict(self) -> Verdict {
 // The share of `values_allowed`, from 0 to 1, that tighter summaries would have ruled out. It's
 // none if there was nothing to measure.
 pub fn Report.precision_lost(self) -> F64? {
-  if @values_allowed == 0 { return none }
-  F64(@loose.sum(each => each.surplus)) / F64(@values_allowed)
+  share_lost(@loose.sum(each => each.surplus), @values_allowed)
+}
+
+pub fn share_lost(surplus: Int, values_allowed: Int) -> F64? {
+  if values_allowed == 0 { return none }
+  F64(surplus) / F64(values_allowed)
 }
 
 // The same share for each part of the answers, from left to right whatever the nesting.
 pub fn Report.precision_lost_by_part(self) -> List<F64>? {
-  whole = try @precision_lost()
-  if @parts.is_empty() { return [whole] }
-  @parts.map(part => F64(part.surplus) / F64(part.values_allowed))
+  shares_by_part(try @precision_lost(), @parts)
+}
+
+pub fn shares_by_part(whole: F64, parts: [PartTotals]) -> List<F64> {
+  if parts.is_empty() { return [whole] }
+  parts.map(part => F64(part.surplus) / F64(part.values_allowed))
 }
 
 // Gives the verdict, the totals and the first few findings of each kind, on separate lines.
@@ -91,23 +101,43 @@ pub fn Report.describe<Value: Shown, Summary: Shown, Result: Shown, Answer: Show
   self,
   examples: Size = 3,
 ) -> Text {
-  coverage = "{@combinations_checked.with_commas()} of {@combinations.with_commas()}"
-  var lines: List<Text> = ["{@verdict()}: checked {coverage} combinations in full"]
-  if @escapes.is_empty() and @results_held == 0 { lines.push("no real result was compared") }
-  lines.append(section("escaped results", @escapes, examples))
-  lines.append(section("loose answers", @loose, examples))
-  lines.append(section("vaguer inputs with sharper outputs", @reversals, examples))
-  if @precision_lost() is some(share) and @precision_lost_by_part() is some(shares) {
+  has_results = not @escapes.is_empty() or @results_held != 0
+  var lines = verdict_lines(@verdict(), @combinations_checked, @combinations, has_results)
+  lines.append(finding_lines(@escapes, @loose, @reversals, examples))
+  skipped_vaguer = @is_complete() and not @tried_every_vaguer_input
+  lines.append(precision_lines(@precision_lost(), @parts, skipped_vaguer))
+  lines.join("\n")
+}
+
+pub fn verdict_lines(verdict: Verdict, checked: Int, total: Int, has_results: Bool) -> List<Text> {
+  coverage = "{checked.with_commas()} of {total.with_commas()}"
+  var lines: List<Text> = ["{verdict}: checked {coverage} combinations in full"]
+  if not has_results { lines.push("no real result was compared") }
+  lines
+}
+
+pub fn finding_lines(
+  escapes: [any Shown],
+  loose: [any Shown],
+  reversals: [any Shown],
+  examples: Size,
+) -> List<Text> {
+  section("escaped results", escapes, examples)
+    + section("loose answers", loose, examples)
+    + section("vaguer inputs with sharper outputs", reversals, examples)
+}
+
+pub fn precision_lines(lost: F64?, parts: [PartTotals], skipped_vaguer: Bool) -> List<Text> {
+  var lines = List<Text>()
+  if lost is some(share) {
     var line: Text = "precision lost: {percent(share)}"
+    shares = shares_by_part(share, parts)
     if shares.size > 1 { line += " (by part: {shares.map(percent).join(", ")})" }
     lines.push(line)
   }
 
-  if @is_complete() and not @tried_every_vaguer_input {
-    lines.push("not every vaguer input was tried")
-  }
-
-  lines.join("\n")
+  if skipped_vaguer { lines.push("not every vaguer input was tried") }
+  lines
 }
 
 fn percent(share: F64) -> Text { "{(100 * share).to_fixed(1)}%" }

@@ -3,9 +3,11 @@
 
 pub module
 
+import ./branches { Branches }
 import ./compare { compare }
 import ./domain
 import ./inputs { Inputs }
+import ./narrowing_report { name_outcomes }
 import ./outputs { Outputs }
 import ./plan { counts_vaguer_inputs, plan, safety_cost, spend_call }
 import ./precision { looseness, misses_no_reversal, reversals, still_misses_none }
@@ -17,6 +19,10 @@ pub type Report<Value, Summary, Result, Answer> = report.Report<Value, Summary, 
 pub type Escape<Value, Summary, Result, Answer> = report.Escape<Value, Summary, Result, Answer>
 pub type Loose<Summary, Result, Answer> = report.Loose<Summary, Result, Answer>
 pub type Reversal<Summary, Result, Answer> = report.Reversal<Summary, Result, Answer>
+pub type NarrowingReport<Value, Summary> = narrowing_report.NarrowingReport<Value, Summary>
+pub type BranchEscape<Value, Summary> = narrowing_report.BranchEscape<Value, Summary>
+pub type BranchLoose<Value, Summary> = narrowing_report.BranchLoose<Value, Summary>
+pub type BranchReversal<Value, Summary> = narrowing_report.BranchReversal<Value, Summary>
 pub type PartTotals = report.PartTotals
 pub type Verdict = report.Verdict
 pub type TooManyCombinations = inputs.TooManyCombinations
@@ -202,6 +208,11 @@ pub fn check<In: Inputs, Out: Outputs>(
       }
       :held(results) => {
         found.results_held += results.size
+        match inputs.outcome(summaries) {
+          true => found.held_when_true += results.size
+          false => found.held_when_false += results.size
+          none => {}
+        }
 
         // After a sample, a result that wasn't seen might need the whole answer.
         if visit.is_full {
@@ -240,4 +251,30 @@ pub fn check<In: Inputs, Out: Outputs>(
   found.values_allowed = totals.sum(part => part.values_allowed)
   if totals.size > 1 { found.parts = totals }
   found
+}
+
+// Checks how summaries are narrowed by a condition. `condition` lists the outcomes that real inputs
+// can have: usually one, but neither for a comparison with SQL's NULL. `narrow` takes summaries and
+// an outcome, and has to keep each real input inside them that can have that outcome.
+//
+// Each combination of summaries counts as two, one for each outcome, and `budget` and `seed` work
+// as they do in `check`. Give each domain a summary that holds nothing, so that an impossible
+// branch which `narrow` overlooks is reported as loose.
+pub fn check_narrowing<In: Outputs + Owned + Copy>(
+  inputs: In,
+  condition: fn(In.Value) -> List<Bool>,
+  narrow: fn(In.Summary, Bool) -> In.Summary,
+  budget: Size = default_budget,
+  seed: Int = 0,
+) -> NarrowingReport<In.Value, In.Summary> fails TooManyCombinations {
+  found = check(
+    Branches(inputs),
+    inputs,
+    ((values, outcome)) => if condition(values).has(outcome) { [values] } else { [] },
+    ((summaries, outcome)) => narrow(summaries, outcome),
+    budget,
+    seed,
+  )
+
+  name_outcomes(found)
 }

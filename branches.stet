@@ -1,0 +1,65 @@
+// A narrowing's inputs, in which each combination of summaries comes once for each outcome.
+import ./inputs { Inputs, TooManyCombinations, vaguer_before }
+
+// Its summaries and values are those of `inputs` with an outcome, which is true at the even
+// indexes.
+pub type Branches<In: Inputs + Owned> { inputs: In }
+
+pub fn Branches.new(take inputs: In) -> Branches<In> fails TooManyCombinations {
+  if inputs.summary_count().checked_mul(2) is none { fail TooManyCombinations {} }
+  Branches { inputs }
+}
+
+pub Branches<In: Inputs + Owned> is Inputs {
+  Value = (In.Value, Bool)
+  Summary = (In.Summary, Bool)
+
+  fn holds(self, summary: (In.Summary, Bool), value: (In.Value, Bool)) -> Bool {
+    @inputs.holds(summary.0, value.0) and summary.1 == value.1
+  }
+
+  fn value_count(self) -> Int { 2 * @inputs.value_count() }
+  fn summary_count(self) -> Int { 2 * @inputs.summary_count() }
+
+  fn summary(self, index: Int) -> (In.Summary, Bool) {
+    (@inputs.summary(index / 2), index % 2 == 0)
+  }
+
+  fn outcome(self, summary: (In.Summary, Bool)) -> Bool? { summary.1 }
+  fn member_count(self, index: Int) -> Int { @inputs.member_count(index / 2) }
+
+  fn member(self, index: Int, position: Int) -> (In.Value, Bool) {
+    (@inputs.member(index / 2, position), index % 2 == 0)
+  }
+
+  fn vaguer_count(self, index: Int) -> Int { @inputs.vaguer_count(index / 2) }
+
+  // A vaguer input keeps its outcome.
+  fn vaguer(self, index: Int, position: Int) -> Int {
+    2 * @inputs.vaguer(index / 2, position) + index % 2
+  }
+
+  fn vaguer_total(self) -> i128 {
+    claim if @summary_count() returns count { result == vaguer_before(self, count) }
+
+    2 * @inputs.vaguer_total()
+  }
+
+  spec fn real_inputs(self, index: Int) -> Int { @inputs.real_inputs(index / 2) }
+  spec fn vaguer_inputs(self, index: Int) -> Int { @inputs.vaguer_inputs(index / 2) }
+  spec fn has_value(self, value: (In.Value, Bool)) -> Bool { @inputs.has_value(value.0) }
+  spec fn supplies(self, summary: (In.Summary, Bool)) -> Bool { @inputs.supplies(summary.0) }
+
+  spec fn position_of(self, index: Int, value: (In.Value, Bool)) -> Int? {
+    if value.1 == (index % 2 == 0) { @inputs.position_of(index / 2, value.0) } else { none }
+  }
+
+  spec fn index_of(self, summary: (In.Summary, Bool)) -> Int? {
+    index = try @inputs.index_of(summary.0)
+    if summary.1 { 2 * index } else { 2 * index + 1 }
+  }
+
+  spec fn is_strictly_within(self, narrow: (In.Summary, Bool), wide: (In.Summary, Bool)) -> Bool {
+    @inputs.is_strictly_within(narrow.0, wide.0) and narrow.1 == wide.1
+  }
+}

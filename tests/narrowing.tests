@@ -1,0 +1,172 @@
+// Narrowing summaries by a condition.
+import soundness { Domain, NarrowingReport, Pair, TooManyCombinations, check_narrowing }
+import ./ranges { Range, in_range, range, ranges }
+
+type Two = (Range, Range)
+
+fn exact(given: Two, outcome: Bool) -> Two {
+  (x, y) = given
+  if outcome {
+    (range(x.low, min(x.high, y.high - 1)), range(max(y.low, x.low + 1), y.high))
+  } else {
+    (range(max(x.low, y.low), x.high), range(y.low, min(y.high, x.high)))
+  }
+}
+
+// Checks a narrowing by x < y, for the ranges over 0 to 2.
+fn check_less(
+  narrow: fn(Two, Bool) -> Two,
+  budget: Size = soundness.default_budget,
+  seed: Int = 0,
+) -> NarrowingReport<(Int, Int), Two> {
+  check_narrowing(Pair(ranges(0, 2), ranges(0, 2)), ((x, y)) => [x < y], narrow, budget, seed)
+}
+
+test "each combination counts as two, so the safety cost doubles" (seed: Int) {
+  budget = each(271, 272, 415, 416)
+  report = check_less(exact, budget, seed)
+  safe = "safe: checked 72 of 72 combinations in full\nprecision lost: 0.0% (by part: 0.0%, 0.0%)"
+  match budget {
+    271 => expect report.verdict() == :inconclusive
+    416 => expect report.describe() == safe
+    else => expect report.describe() == "{safe}\nnot every vaguer input was tried"
+  }
+}
+
+// When x < y is false, this narrows as if x > y.
+fn forgets_ties(given: Two, outcome: Bool) -> Two {
+  if outcome { return exact(given, true) }
+  (y, x) = exact((given.1, given.0), true)
+  (x, y)
+}
+
+test "an input that a branch drops is an escape, which ends with its outcome" {
+  report = check_less(forgets_ties)
+  expect report.verdict() == :unsafe and report.escapes.size == 25
+  expect report.escapes.all(escape => not escape.outcome)
+  expect report.escapes
+    .map(escape => "{escape}")
+    .has("([0, 1], [0, 0]) when false gives ([1, 1], [0, 0]), but (0, 0) really gives false")
+}
+
+test "a part that's never narrowed is loose, unless the other part is empty" {
+  report = check_less((given, outcome) => (exact(given, outcome).0, given.1))
+  expect report.describe(examples: 0) == """
+    safe: checked 72 of 72 combinations in full
+    loose answers: 16
+    precision lost: 11.4% (by part: 0.0%, 20.4%)
+    """
+
+  expect report.loose
+    .map(loose => "{loose}")
+    .has(
+      "([0, 0], [0, 1]) when true gives ([0, 0], [0, 1]), but ([0, 0], [1, 1]) would do"
+        + ", which rules out (0, 0)"
+    )
+
+  expect not report.loose.any(each => each.outcome and each.summaries == (range(2, 2), range(0, 1)))
+}
+
+fn with_empty() -> Domain<Int, Range> {
+  summaries = [range(0, 0), range(0, 1), range(0, 2), range(1, 1), range(1, 2), range(2, 2)]
+  Domain.new([0, 1, 2], summaries + [range(1, 0)], in_range)
+}
+
+test "an input can have neither outcome, and an impossible branch is loose beside an empty range" {
+  report = check_narrowing(with_empty(), x => if x == 0 { [] } else { [x == 2] }, (a, _) => a)
+  expect report.describe(examples: 0) == """
+    safe: checked 14 of 14 combinations in full
+    loose answers: 10
+    precision lost: 65.0%
+    """
+
+  expect report.loose
+    .map(loose => "{loose}")
+    .has("[0, 1] when true gives [0, 1], but [1, 0] would do, which rules out 0")
+}
+
+test "an input can have both outcomes, and one that's listed twice counts once" {
+  report = check_narrowing(ranges(0, 2), _ => [true, false, true], (a, _) => a)
+  expect report.verdict() == :safe and report.loose.is_empty()
+  expect (report.results_held, report.held_when_true, report.held_when_false) == (20, 10, 10)
+}
+
+test "a narrowing is inconclusive if one outcome never occurred" {
+  missing = each(true, false)
+  report = check_narrowing(
+    ranges(0, 2),
+    x => [(x == 5) == missing],
+    (a, outcome) => if outcome == missing { range(1, 0) } else { a },
+  )
+  expect report.describe() == """
+    inconclusive: checked 12 of 12 combinations in full
+    the condition was never {missing}
+    precision lost: 0.0%
+    """
+}
+
+test "if neither outcome occurred, no real result was compared" {
+  expect check_narrowing(ranges(0, 2), _ => [], (_, _) => range(1, 0)).describe()
+    == "inconclusive: checked 12 of 12 combinations in full\nno real result was compared"
+}
+
+test "a sample or an unsafe check doesn't say that an outcome never occurred" (seed: Int) {
+  sample = check_narrowing(ranges(0, 2), _ => [false], (a, _) => a, 31, seed)
+  expect sample.verdict() == :inconclusive and not sample.describe().contains("never")
+
+  // Only the inputs that are dropped can be true.
+  unsafe = check_narrowing(ranges(0, 2), x => [x == 2], (_, _) => range(0, 1))
+  expect unsafe.verdict() == :unsafe and not unsafe.describe().contains("never")
+}
+
+test "a reversal gives its outcome once, and the one when true comes first" {
+  inputs = Domain<Int, Range>.new([0, 1], [range(0, 0), range(0, 1)], in_range)
+  report = check_narrowing(inputs, _ => [], (a, _) => range(a.high, 1))
+  expect report.reversals.map(each => "{each}") == [
+    "[0, 0] when true gives [0, 1], but the vaguer [0, 1] gives [1, 1], which rules out 0",
+    "[0, 0] when false gives [0, 1], but the vaguer [0, 1] gives [1, 1], which rules out 0",
+  ]
+}
+
+test "a sample favors neither outcome" {
+  // The safety cost is 32, and there are 12 vaguer inputs.
+  budget = each(1, 2, 7, 31, 33, 38)
+  inputs = ranges(0, 2)
+  var answers = [0, 0], held = [0, 0]
+  for seed in 0..2000 {
+    report = check_narrowing(
+      inputs,
+      _ => [true, false],
+      (a, outcome) => {
+        answers[if outcome { 0 } else { 1 }] += 1
+        a
+      },
+      budget,
+      seed,
+    )
+
+    held[0] += report.held_when_true
+    held[1] += report.held_when_false
+  }
+
+  // Giving one outcome a single extra call in each sample would make a difference of 2,000.
+  expect (answers[0] - answers[1]).abs() < 300 and (held[0] - held[1]).abs() < 300
+}
+
+fn sized(values: Int, summaries: Int) -> Domain<Int, Range> {
+  Domain.new(List.filled_by(values, i => i), List.filled(summaries, range(0, values)), in_range)
+}
+
+test "a narrowing is refused from 2^62 combinations of summaries, and no sooner" {
+  side = sized(256, 256)
+  three = Pair(side, Pair(side, side))
+  seven = Pair(side, Pair(three, three))
+  most = check_narrowing(Pair(seven, sized(127, 63)), _ => [true], (a, _) => a, 100)
+  expect most.combinations == 126 << 56
+  expect check_narrowing(
+    Pair(seven, sized(1, 64)),
+    _ => [true],
+    (a, _) => a,
+    100,
+  ) fails TooManyCombinations {}
+}
