@@ -1,6 +1,6 @@
 // Checks some operations that a query planner might have on ranges of integers. Each has a
 // different flaw, apart from the first.
-import soundness { Domain, Pair, check }
+import soundness { Domain, Pair, check, check_narrowing }
 
 data Range { low: Int, high: Int }
 
@@ -10,12 +10,12 @@ Range is Shown {
 
 fn holds(range: Range, value: Int) -> Bool { range.low <= value <= range.high }
 
-// The integers from -limit to limit, and every range of them.
-fn ranges(limit: Int) -> Domain<Int, Range> {
+// The integers from -limit to limit, every range of them, and any `others`.
+fn ranges(limit: Int, others: [Range] = []) -> Domain<Int, Range> {
   values = List.filled_by(2 * limit + 1, i => i - limit)
   summaries =
     values.flat_map(low => values.filter(high => low <= high).map(high => Range { low, high }))
-  Domain.new(values, summaries, holds)
+  Domain.new(values, summaries + others, holds)
 }
 
 fn add(a: Range, b: Range) -> Range { Range { low: a.low + b.low, high: a.high + b.high } }
@@ -44,6 +44,15 @@ fn less_than(a: Range, b: Range) -> Truth {
   if a.high < b.low { :yes } else if a.low > b.high { :no } else { :maybe }
 }
 
+// What's known of x and y in each branch of `if x < y`. This forgets to narrow y.
+fn narrow_less(x: Range, y: Range, outcome: Bool) -> (Range, Range) {
+  if outcome {
+    (Range { ..x, high: min(x.high, y.high - 1) }, y)
+  } else {
+    (Range { ..x, low: max(x.low, y.low) }, y)
+  }
+}
+
 fn main() {
   one = ranges(3)
   two = Pair(one, one)
@@ -62,5 +71,14 @@ fn main() {
   Console.print("absolute is {sizes.describe(examples: 1)}\n")
 
   comparisons = check(two, truths, ((x, y)) => [x < y], ((a, b)) => less_than(a, b))
-  Console.print("less_than is {comparisons.describe(examples: 1)}")
+  Console.print("less_than is {comparisons.describe(examples: 1)}\n")
+
+  // With a range that holds nothing, an impossible branch that's overlooked is reported as loose.
+  or_empty = ranges(3, [Range { low: 1, high: 0 }])
+  branches = check_narrowing(
+    Pair(or_empty, or_empty),
+    ((x, y)) => [x < y],
+    ((a, b), outcome) => narrow_less(a, b, outcome),
+  )
+  Console.print("narrow_less is {branches.describe(examples: 1)}")
 }

@@ -27,5 +27,10 @@ test "the demo finds each operation's flaw" {
       ([-3, -3], [-3, -3]) gives maybe, but no would do, which rules out true
     precision lost: 6.4%
 
+    narrow_less is safe: checked 1,682 of 1,682 combinations in full
+    loose answers: 448
+      ([-3, -3], [-3, -2]) when true gives ([-3, -3], [-3, -2]), but ([-3, -3], [-2, -2]) would do, which rules out (-3, -3)
+    precision lost: 12.4% (by part: 0.0%, 22.1%)
+
     """
 }
