@@ -1,4 +1,6 @@
 // A narrowing's inputs, in which each combination of summaries comes once for each outcome.
+part proofs/branches
+
 import ./inputs { Inputs, TooManyCombinations, vaguer_before }
 
 // Its summaries and values are those of `inputs` with an outcome, which is true at the even
@@ -9,6 +11,9 @@ pub fn Branches.new(take inputs: In) -> Branches<In> fails TooManyCombinations {
   if inputs.summary_count().checked_mul(2) is none { fail TooManyCombinations {} }
   Branches { inputs }
 }
+
+fn combination_at(index: Int) -> Int { index.floor_div(2) }
+fn outcome_at(index: Int) -> Bool { index % 2 == 0 }
 
 pub Branches<In: Inputs + Owned> is Inputs {
   Value = (In.Value, Bool)
@@ -22,36 +27,51 @@ pub Branches<In: Inputs + Owned> is Inputs {
   fn summary_count(self) -> Int { 2 * @inputs.summary_count() }
 
   fn summary(self, index: Int) -> (In.Summary, Bool) {
-    (@inputs.summary(index / 2), index % 2 == 0)
+    claim every value: (In.Value, Bool) {
+      if @has_value(value) and @holds(result, value) { @position_of(index, value) is not none }
+    }
+
+    (@inputs.summary(combination_at(index)), outcome_at(index))
   }
 
   fn outcome(self, summary: (In.Summary, Bool)) -> Bool? { summary.1 }
-  fn member_count(self, index: Int) -> Int { @inputs.member_count(index / 2) }
+  fn member_count(self, index: Int) -> Int { @inputs.member_count(combination_at(index)) }
 
   fn member(self, index: Int, position: Int) -> (In.Value, Bool) {
-    (@inputs.member(index / 2, position), index % 2 == 0)
+    (@inputs.member(combination_at(index), position), outcome_at(index))
   }
 
-  fn vaguer_count(self, index: Int) -> Int { @inputs.vaguer_count(index / 2) }
+  fn vaguer_count(self, index: Int) -> Int { @inputs.vaguer_count(combination_at(index)) }
 
   // A vaguer input keeps its outcome.
   fn vaguer(self, index: Int, position: Int) -> Int {
-    2 * @inputs.vaguer(index / 2, position) + index % 2
+    claim every value: (In.Value, Bool) {
+      if @position_of(index, value) is not none { @holds(@summary(result), value) }
+    }
+
+    claim if @summary(index) returns narrow { @is_strictly_within(narrow, @summary(result)) }
+
+    2 * @inputs.vaguer(combination_at(index), position) + index % 2
   }
 
   fn vaguer_total(self) -> i128 {
     claim if @summary_count() returns count { result == vaguer_before(self, count) }
 
+    proof doubles(self, @inputs.summary_count())
     2 * @inputs.vaguer_total()
   }
 
-  spec fn real_inputs(self, index: Int) -> Int { @inputs.real_inputs(index / 2) }
-  spec fn vaguer_inputs(self, index: Int) -> Int { @inputs.vaguer_inputs(index / 2) }
+  spec fn real_inputs(self, index: Int) -> Int { @inputs.real_inputs(index.floor_div(2)) }
+  spec fn vaguer_inputs(self, index: Int) -> Int { @inputs.vaguer_inputs(index.floor_div(2)) }
   spec fn has_value(self, value: (In.Value, Bool)) -> Bool { @inputs.has_value(value.0) }
   spec fn supplies(self, summary: (In.Summary, Bool)) -> Bool { @inputs.supplies(summary.0) }
 
   spec fn position_of(self, index: Int, value: (In.Value, Bool)) -> Int? {
-    if value.1 == (index % 2 == 0) { @inputs.position_of(index / 2, value.0) } else { none }
+    if value.1 == (index % 2 == 0) {
+      @inputs.position_of(index.floor_div(2), value.0)
+    } else {
+      none
+    }
   }
 
   spec fn index_of(self, summary: (In.Summary, Bool)) -> Int? {

@@ -1,5 +1,7 @@
 // An operation's outputs, which judge each part of an answer by itself, so that the tuples of its
 // values never have to be listed.
+part proofs/outputs
+
 import ./inputs { Inputs, Pair }
 import ./report { PartTotals }
 
@@ -32,6 +34,12 @@ pub trait Outputs: Inputs {
   is_sharper(self, after: Self.Entry, before: Self.Entry, may_gain: Bool) -> Bool
 
   spec is_entry_for(self, entry: Self.Entry, summary: Self.Summary) -> Bool
+
+  // Whether each part of `tighter` is the answer's own, or a supplied summary that's tighter.
+  spec is_tightening(self, tighter: Self.Summary, answer: Self.Summary) -> Bool
+
+  // Whether each part is tighter than it was `before`, or else has lost no value of its universe.
+  spec is_tighter_where_lost(self, after: Self.Summary, before: Self.Summary) -> Bool
 }
 
 // An answer that would do, and how many fewer of the universe's values it holds.
@@ -63,6 +71,16 @@ pub Pair<Left: Outputs + Owned, Right: Outputs + Owned> is Outputs {
   fn part_count(self) -> Int { @left.part_count() + @right.part_count() }
 
   fn first_allowed(self, entry: PairEntry<Left, Right>) -> (Left.Value, Right.Value)? {
+    claim if @is_entry_for(entry, entry.summary) {
+      if result is some(first) {
+        @has_value(first) and @holds(entry.summary, first)
+      } else {
+        every value: (Left.Value, Right.Value) {
+          not (@has_value(value) and @holds(entry.summary, value))
+        }
+      }
+    }
+
     (try @left.first_allowed(entry.left), try @right.first_allowed(entry.right))
   }
 
@@ -71,6 +89,14 @@ pub Pair<Left: Outputs + Owned, Right: Outputs + Owned> is Outputs {
     entry: PairEntry<Left, Right>,
     summary: (Left.Summary, Right.Summary),
   ) -> (Left.Value, Right.Value)? {
+    claim if @is_entry_for(entry, entry.summary) {
+      if result is some(value) {
+        @has_value(value) and @holds(entry.summary, value) and not @holds(summary, value)
+      } else {
+        allows_all(self, summary, entry.summary)
+      }
+    }
+
     (first_left, first_right) = try @first_allowed(entry)
 
     // The first value on the left is paired with every one on the right before the next is.
@@ -88,6 +114,17 @@ pub Pair<Left: Outputs + Owned, Right: Outputs + Owned> is Outputs {
     results: [(Left.Value, Right.Value)],
     edit totals: [PartTotals],
   ) -> Tighter<(Left.Summary, Right.Summary)>? {
+    claim if result is some(tighter) {
+      every each in results {
+        @holds(tighter.summary, each) or not @holds(answer.summary, each)
+      }
+    }
+
+    claim if @is_entry_for(answer, answer.summary) and result is some(tighter) {
+      @is_tightening(tighter.summary, answer.summary)
+        and allows_all(self, answer.summary, tighter.summary)
+    }
+
     on_left = @left.part_count()
     left = @left.measure(answer.left, results.map(each => each.0), edit totals[..on_left])
     right = @right.measure(answer.right, results.map(each => each.1), edit totals[on_left..])
@@ -104,6 +141,15 @@ pub Pair<Left: Outputs + Owned, Right: Outputs + Owned> is Outputs {
     before: PairEntry<Left, Right>,
     may_gain: Bool,
   ) -> Bool {
+    claim if @is_entry_for(after, after.summary)
+        and @is_entry_for(before, before.summary)
+        and (may_gain or @first_allowed(after) is not none) {
+      result
+        == (@is_tighter_where_lost(after.summary, before.summary)
+          and (may_gain or allows_all(self, before.summary, after.summary)))
+    }
+
+    proof allows_by_part(self, before.summary, after.summary, @first_allowed(after))
     @left.is_sharper(after.left, before.left, may_gain)
       and @right.is_sharper(after.right, before.right, may_gain)
   }
@@ -116,5 +162,22 @@ pub Pair<Left: Outputs + Owned, Right: Outputs + Owned> is Outputs {
     identical(entry.summary, summary)
       and @left.is_entry_for(entry.left, summary.0)
       and @right.is_entry_for(entry.right, summary.1)
+  }
+
+  spec fn is_tightening(
+    self,
+    tighter: (Left.Summary, Right.Summary),
+    answer: (Left.Summary, Right.Summary),
+  ) -> Bool {
+    @left.is_tightening(tighter.0, answer.0) and @right.is_tightening(tighter.1, answer.1)
+  }
+
+  spec fn is_tighter_where_lost(
+    self,
+    after: (Left.Summary, Right.Summary),
+    before: (Left.Summary, Right.Summary),
+  ) -> Bool {
+    @left.is_tighter_where_lost(after.0, before.0)
+      and @right.is_tighter_where_lost(after.1, before.1)
   }
 }

@@ -18,8 +18,6 @@ pub fn looseness<Summary: Owned + Copy, Out: Outputs>(
   results: [Out.Value],
   edit totals: [PartTotals],
 ) -> Loose<Summary, Out.Value, Out.Summary>? {
-  proved require outputs.is_entry_for(entry, answer)
-
   // One empty part already rules out every tuple, so the other parts give nothing away.
   if outputs.first_allowed(entry) is none { return none }
   tighter = try outputs.measure(entry, results, edit totals)
@@ -39,13 +37,10 @@ pub fn reversals<In: Inputs, Out: Outputs>(
   visit: Visit,
   seed: Int,
 ) -> List<Reversal<In.Summary, Out.Value, Out.Summary>> {
-  proved require outputs.is_entry_for(entry, answer)
   claim every reversed in result {
     identical(reversed.summaries, summaries)
       and identical(reversed.answer, answer)
       and identical(reversed.vaguer_answer, summarized(reversed.vaguer))
-      and outputs.has_value(reversed.dropped)
-      and outputs.holds(answer, reversed.dropped)
       and not outputs.holds(reversed.vaguer_answer, reversed.dropped)
   }
 
@@ -61,13 +56,17 @@ pub fn reversals<In: Inputs, Out: Outputs>(
     every reversed in result { inputs.is_strictly_within(narrow, reversed.vaguer) }
   }
 
-  claim every reversed in result {
-    reversed.is_strictly_sharper
-      == outputs.is_strictly_within(reversed.vaguer_answer, reversed.answer)
+  claim if outputs.is_entry_for(entry, answer) {
+    every reversed in result {
+      outputs.has_value(reversed.dropped)
+        and outputs.holds(answer, reversed.dropped)
+        and reversed.is_strictly_sharper == only_tightens(outputs, reversed.vaguer_answer, answer)
+    }
   }
 
   // A visit that tries every vaguer input misses no reversal.
-  claim if visit.vaguer_calls == inputs.vaguer_inputs(visit.index) {
+  claim if outputs.is_entry_for(entry, answer)
+      and visit.vaguer_calls == inputs.vaguer_inputs(visit.index) {
     every position in 0..visit.vaguer_calls {
       vaguer = inputs.summary(inputs.vaguer(visit.index, position))
       result.any(reversed => identical(reversed.vaguer, vaguer))
@@ -81,7 +80,7 @@ pub fn reversals<In: Inputs, Out: Outputs>(
   var shuffle = Shuffle(inputs.vaguer_count(visit.index), random.stream(seed, visit.index))
   tries_all = visit.vaguer_calls == shuffle.size
   for at in 0..visit.vaguer_calls {
-    invariant if tries_all {
+    invariant if outputs.is_entry_for(entry, answer) and tries_all {
       every done in 0..at {
         tried = inputs.summary(inputs.vaguer(visit.index, done))
         found.any(reversed => identical(reversed.vaguer, tried))
@@ -93,15 +92,34 @@ pub fn reversals<In: Inputs, Out: Outputs>(
     vaguer = inputs.summary(inputs.vaguer(visit.index, position))
     vaguer_answer = spend_call(summarized, vaguer)
     dropped = outputs.ruled_out(entry, vaguer_answer) else continue
-
-    // An answer with an empty part allows no new tuple, whatever its other parts gain.
-    vaguer_entry = outputs.entry_for(vaguer_answer)
-    may_gain = outputs.first_allowed(vaguer_entry) is none
-    is_strictly_sharper = outputs.is_sharper(vaguer_entry, entry, may_gain)
+    is_strictly_sharper = sharpens(outputs, vaguer_answer, entry)
     found.push(Reversal { summaries, answer, vaguer, vaguer_answer, dropped, is_strictly_sharper })
   }
 
   found
+}
+
+fn sharpens<Out: Outputs>(outputs: Out, after: Out.Summary, before: Out.Entry) -> Bool {
+  claim every summary: Out.Summary {
+    if outputs.is_entry_for(before, summary) { result == only_tightens(outputs, after, summary) }
+  }
+
+  // An answer with an empty part allows no new tuple, whatever its other parts gain.
+  entry = outputs.entry_for(after)
+  outputs.is_sharper(entry, before, outputs.first_allowed(entry) is none)
+}
+
+// Whether an answer allows no new tuple, and each part that lost values is tighter.
+pub spec fn only_tightens<Out: Outputs>(
+  outputs: Out,
+  after: Out.Summary,
+  before: Out.Summary,
+) -> Bool {
+  opaque
+
+  claim if result { outputs.is_tighter_where_lost(after, before) }
+
+  allows_all(outputs, before, after) and outputs.is_tighter_where_lost(after, before)
 }
 
 // Whether `found` has each vaguer input of a combination whose answer drops a value.
@@ -113,9 +131,6 @@ pub spec fn misses_no_reversal<In: Inputs, Out: Outputs>(
   found: [Reversal<In.Summary, Out.Value, Out.Summary>],
 ) -> Bool {
   opaque
-
-  // Like Domain's spec functions, this has a claim so that it's only proved for the types in use.
-  claim if inputs.vaguer_inputs(index) == 0 { result }
 
   every position in 0..inputs.vaguer_inputs(index) {
     if inputs.summary(index) returns narrow

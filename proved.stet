@@ -2,7 +2,7 @@
 // it's given, so this gives it tables, which can stand for any membership test or operation.
 import ./inputs { Inputs }
 import ./plan { spend_call }
-import ./soundness { Domain, Pair, Report, check }
+import ./soundness { Domain, NarrowingReport, Pair, Report, check, check_narrowing }
 
 type Two = (Int, Int)
 
@@ -41,6 +41,16 @@ pub fn check_one(
   seed: Int,
 ) -> Report<Int, Int, Int, Int> {
   claim if succeeds { kept_to(budget) }
+
+  // This is what the claims about an answer's parts come to when it has just one.
+  claim every loose in result.loose {
+    outputs.supplies(loose.tighter) and outputs.is_strictly_within(loose.tighter, loose.answer)
+  }
+
+  claim every reversed in result.reversals {
+    reversed.is_strictly_sharper
+      == outputs.is_strictly_within(reversed.vaguer_answer, reversed.answer)
+  }
 
   check(inputs, outputs, x => operation.real(x), a => operation.answer(a), budget, seed)
 }
@@ -130,4 +140,86 @@ pub fn check_four(
 
   inputs = Pair(Pair(sides[0], sides[1]), Pair(sides[2], sides[3]))
   check(inputs, outputs, x => operation.real(x), a => operation.answer(a), budget, seed)
+}
+
+// An operation whose answers have two parts. Those that it doesn't list are (0, 0).
+pub data TwoParts { results: Map<Int, List<Two>>, answers: Map<Int, Two> }
+
+fn TwoParts.real(self, value: Int) -> List<Two> { @results.get(value) else [] }
+fn TwoParts.answer(self, summary: Int) -> Two { @answers.get(summary) else (0, 0) }
+
+pub fn check_two_parts(
+  inputs: Domain<Int, Int>,
+  left: Domain<Int, Int>,
+  right: Domain<Int, Int>,
+  operation: TwoParts,
+  budget: Size,
+  seed: Int,
+) -> Report<Int, Int, Two, Two> {
+  // Each part's own domain agrees that a tighter answer holds every real result.
+  claim if succeeds {
+    every loose in result.loose {
+      every value: Int {
+        if inputs.has_value(value) and inputs.holds(loose.summaries, value) {
+          every each in operation.real(value) {
+            left.holds(loose.tighter.0, each.0) and right.holds(loose.tighter.1, each.1)
+          }
+        }
+      }
+    }
+  }
+
+  check(inputs, Pair(left, right), x => operation.real(x), a => operation.answer(a), budget, seed)
+}
+
+// A condition and its narrowing. What it doesn't list has no outcome, and isn't narrowed.
+pub data Narrowing<Input: Key + Owned + Copy> {
+  outcomes: Map<Input, List<Bool>>,
+  answers: Map<(Input, Bool), Input>,
+}
+
+fn Narrowing.condition(self, values: Input) -> List<Bool> { @outcomes.get(values) else [] }
+
+fn Narrowing.narrow(self, summaries: Input, outcome: Bool) -> Input {
+  @answers.get((summaries, outcome)) else summaries
+}
+
+spec fn narrowing_kept_to(budget: Int) -> Bool {
+  calls = Narrowing.condition.calls.size + Narrowing.narrow.calls.size
+  calls == spend_call.calls.size and calls <= budget
+}
+
+pub fn narrow_one(
+  inputs: Domain<Int, Int>,
+  narrowing: Narrowing<Int>,
+  budget: Size,
+  seed: Int,
+) -> NarrowingReport<Int, Int> {
+  claim if succeeds { narrowing_kept_to(budget) }
+
+  check_narrowing(
+    inputs,
+    x => narrowing.condition(x),
+    (a, outcome) => narrowing.narrow(a, outcome),
+    budget,
+    seed,
+  )
+}
+
+pub fn narrow_two(
+  left: Domain<Int, Int>,
+  right: Domain<Int, Int>,
+  narrowing: Narrowing<Two>,
+  budget: Size,
+  seed: Int,
+) -> NarrowingReport<Two, Two> {
+  claim if succeeds { narrowing_kept_to(budget) }
+
+  check_narrowing(
+    Pair(left, right),
+    x => narrowing.condition(x),
+    (a, outcome) => narrowing.narrow(a, outcome),
+    budget,
+    seed,
+  )
 }

@@ -4,13 +4,13 @@
 pub module
 
 import ./branches { Branches }
-import ./compare { compare }
+import ./compare { compare, has_result_when }
 import ./domain
 import ./inputs { Inputs }
 import ./narrowing_report { name_outcomes }
 import ./outputs { Outputs }
 import ./plan { counts_vaguer_inputs, plan, safety_cost, spend_call }
-import ./precision { looseness, misses_no_reversal, reversals, still_misses_none }
+import ./precision { looseness, misses_no_reversal, only_tightens, reversals, still_misses_none }
 import ./report
 
 pub type Domain<Value: Owned + Copy, Summary: Owned + Copy> = domain.Domain<Value, Summary>
@@ -49,7 +49,9 @@ pub fn check<In: Inputs, Out: Outputs>(
     every index in 0..inputs.summary_count() {
       every values: In.Value {
         if inputs.has_value(values) and inputs.holds(inputs.summary(index), values) {
-          every each in real(values) { outputs.holds(summarized(inputs.summary(index)), each) }
+          if real(values) returns results and summarized(inputs.summary(index)) returns answer {
+            every each in results { outputs.holds(answer, each) }
+          }
         }
       }
     }
@@ -71,7 +73,9 @@ pub fn check<In: Inputs, Out: Outputs>(
         if inputs.supplies(summaries)
             and inputs.has_value(values)
             and inputs.holds(summaries, values) {
-          every each in real(values) { outputs.holds(summarized(summaries), each) }
+          if real(values) returns results and summarized(summaries) returns answer {
+            every each in results { outputs.holds(answer, each) }
+          }
         }
       }
     }
@@ -85,7 +89,9 @@ pub fn check<In: Inputs, Out: Outputs>(
       result.escapes.any(escape => identical(escape.summaries, inputs.summary(index)))
         or every values: In.Value {
           if inputs.has_value(values) and inputs.holds(inputs.summary(index), values) {
-            every each in real(values) { outputs.holds(summarized(inputs.summary(index)), each) }
+            if real(values) returns results and summarized(inputs.summary(index)) returns answer {
+              every each in results { outputs.holds(answer, each) }
+            }
           }
         }
     }
@@ -99,10 +105,10 @@ pub fn check<In: Inputs, Out: Outputs>(
       and not outputs.holds(escape.answer, escape.result)
   }
 
-  // An answer is only loose if a supplied summary is strictly tighter and holds every real result.
+  // An answer is only loose if another allows strictly less, and holds every real result in all its
+  // parts at once.
   claim every loose in result.loose {
     identical(loose.answer, summarized(loose.summaries))
-      and outputs.supplies(loose.tighter)
       and outputs.has_value(loose.needless)
       and outputs.holds(loose.answer, loose.needless)
       and not outputs.holds(loose.tighter, loose.needless)
@@ -124,13 +130,14 @@ pub fn check<In: Inputs, Out: Outputs>(
     }
   }
 
-  // The author's order has to agree that it's tighter.
-  claim every loose in result.loose { outputs.is_strictly_within(loose.tighter, loose.answer) }
+  // Each part that differs is a supplied summary, and the author's order agrees that it's tighter.
+  claim every loose in result.loose { outputs.is_tightening(loose.tighter, loose.answer) }
 
   // A reversal's answer really rules out something, and its input loses none of the other's values.
   claim every reversed in result.reversals {
     identical(reversed.answer, summarized(reversed.summaries))
       and identical(reversed.vaguer_answer, summarized(reversed.vaguer))
+      and outputs.has_value(reversed.dropped)
       and outputs.holds(reversed.answer, reversed.dropped)
       and not outputs.holds(reversed.vaguer_answer, reversed.dropped)
   }
@@ -150,8 +157,7 @@ pub fn check<In: Inputs, Out: Outputs>(
   }
 
   claim every reversed in result.reversals {
-    reversed.is_strictly_sharper
-      == outputs.is_strictly_within(reversed.vaguer_answer, reversed.answer)
+    reversed.is_strictly_sharper == only_tightens(outputs, reversed.vaguer_answer, reversed.answer)
   }
 
   // A report that says it tried every vaguer input has a reversal for each that drops a value.
@@ -160,6 +166,11 @@ pub fn check<In: Inputs, Out: Outputs>(
       misses_no_reversal(inputs, outputs, summarized, index, result.reversals)
     }
   }
+
+  // A narrowing's outcome only counts as having occurred if it had a real result.
+  claim if result.held_when_true > 0 { has_result_when(inputs, real, true) }
+  claim if result.held_when_false > 0 { has_result_when(inputs, real, false) }
+  claim result.held_when_true <= result.results_held
 
   // The two forms together are never called more often than the budget allows.
   claim spend_call.calls.size <= budget
@@ -174,6 +185,9 @@ pub fn check<In: Inputs, Out: Outputs>(
   proof counts_vaguer_inputs(inputs, visits, inputs.summary_count())
   spec tried_all = found.tried_every_vaguer_input
   for at, visit in visits {
+    invariant if found.held_when_true > 0 { has_result_when(inputs, real, true) }
+    invariant if found.held_when_false > 0 { has_result_when(inputs, real, false) }
+    invariant found.held_when_true <= found.results_held
     invariant found.tried_every_vaguer_input == tried_all
     invariant every done in visits[..at] {
       if done.vaguer_calls == inputs.vaguer_inputs(done.index) {
@@ -267,14 +281,117 @@ pub fn check_narrowing<In: Outputs + Owned + Copy>(
   budget: Size = default_budget,
   seed: Int = 0,
 ) -> NarrowingReport<In.Value, In.Summary> fails TooManyCombinations {
+  // Safe means that both outcomes occur, and neither branch drops a real input that can take it.
+  claim if succeeds and result.verdict() == :safe {
+    every outcome: Bool {
+      any summaries: In.Summary {
+        any values: In.Value {
+          inputs.supplies(summaries)
+            and inputs.has_value(values)
+            and inputs.holds(summaries, values)
+            and condition(values).has(outcome)
+        }
+      }
+    }
+  }
+
+  claim if succeeds and result.verdict() == :safe {
+    every branch: (In.Summary, Bool) {
+      every values: In.Value {
+        (summaries, outcome) = branch
+        if inputs.supplies(summaries)
+            and inputs.has_value(values)
+            and inputs.holds(summaries, values)
+            and condition(values).has(outcome) {
+          inputs.holds(narrow(summaries, outcome), values)
+        }
+      }
+    }
+  }
+
+  // Each input that's said to be dropped really was.
+  claim if succeeds {
+    every escape in result.escapes {
+      inputs.holds(escape.summaries, escape.inputs)
+        and condition(escape.inputs).has(escape.outcome)
+        and identical(escape.answer, narrow(escape.summaries, escape.outcome))
+        and not inputs.holds(escape.answer, escape.inputs)
+    }
+  }
+
+  // A tighter answer is made of supplied summaries, and keeps every input that can take the branch.
+  claim if succeeds {
+    every loose in result.loose {
+      identical(loose.answer, narrow(loose.summaries, loose.outcome))
+        and inputs.is_tightening(loose.tighter, loose.answer)
+        and inputs.has_value(loose.needless)
+        and inputs.holds(loose.answer, loose.needless)
+        and not inputs.holds(loose.tighter, loose.needless)
+    }
+  }
+
+  claim if succeeds {
+    every loose in result.loose {
+      every values: In.Value {
+        if inputs.has_value(values)
+            and inputs.holds(loose.summaries, values)
+            and condition(values).has(loose.outcome) {
+          inputs.holds(loose.tighter, values)
+        }
+      }
+    }
+  }
+
+  // A reversal is real, and both its answers are for the same outcome.
+  claim if succeeds {
+    every reversed in result.reversals {
+      inputs.is_strictly_within(reversed.summaries, reversed.vaguer)
+        and identical(reversed.answer, narrow(reversed.summaries, reversed.outcome))
+        and identical(reversed.vaguer_answer, narrow(reversed.vaguer, reversed.outcome))
+        and inputs.holds(reversed.answer, reversed.dropped)
+        and not inputs.holds(reversed.vaguer_answer, reversed.dropped)
+    }
+  }
+
+  // Both outcomes share the budget.
+  claim spend_call.calls.size <= budget
+
+  branches = Branches(inputs)
   found = check(
-    Branches(inputs),
+    branches,
     inputs,
     ((values, outcome)) => if condition(values).has(outcome) { [values] } else { [] },
     ((summaries, outcome)) => narrow(summaries, outcome),
     budget,
     seed,
   )
+
+  prove if found.escapes.is_empty() and found.is_complete() and found.held_when_true > 0 {
+    found.verdict() == :safe
+  }
+
+  prove if found.verdict() == :safe {
+    every branch: (In.Summary, Bool) {
+      every values: In.Value {
+        if branches.supplies(branch)
+            and branches.has_value((values, branch.1))
+            and branches.holds(branch, (values, branch.1))
+            and condition(values).has(branch.1) {
+          inputs.holds(narrow(branch.0, branch.1), values)
+        }
+      }
+    }
+  }
+
+  prove every loose in found.loose {
+    every values: In.Value {
+      if branches.has_value((values, loose.summaries.1))
+          and branches.holds(loose.summaries, (values, loose.summaries.1))
+          and condition(values).has(loose.summaries.1) {
+        inputs.holds(loose.tighter, values)
+      }
+    }
+  }
 
   name_outcomes(found)
 }

@@ -2,19 +2,23 @@
 // calls. That's too many for a test.
 import soundness { Domain, Pair, check_narrowing }
 
-// Its low and high ends.
-type Range = (Int, Int)
+data Range { low: Int, high: Int }
 
-fn holds(range: Range, value: Int) -> Bool { range.0 <= value <= range.1 }
+fn between(low: Int, high: Int) -> Range { Range { low, high } }
+fn holds(range: Range, value: Int) -> Bool { range.low <= value <= range.high }
 
 fn narrow(given: (Range, Range), outcome: Bool) -> (Range, Range) {
-  ((a, b), (c, d)) = given
-  if outcome { ((a, min(b, d - 1)), (max(c, a + 1), d)) } else { ((max(a, c), b), (c, min(d, b))) }
+  (x, y) = given
+  if outcome {
+    (between(x.low, min(x.high, y.high - 1)), between(max(y.low, x.low + 1), y.high))
+  } else {
+    (between(max(x.low, y.low), x.high), between(y.low, min(y.high, x.high)))
+  }
 }
 
 fn main() -> u8 {
   values = List.filled_by(32, i => i)
-  summaries = values.flat_map(low => values[low..].map(high => (low, high)))
+  summaries = values.flat_map(low => values[low..].map(high => between(low, high)))
   ranges = Domain.new(values, summaries, holds)
   text = check_narrowing(Pair(ranges, ranges), ((x, y)) => [x < y], narrow, 75_000_000).describe()
   Console.print(text)
