@@ -1,12 +1,13 @@
 # Notes
 
 ## Open questions about the spec
-None.
+- Programs from before answers had parts should still compile. Is it acceptable that two rare forms
+  don't? A pattern that names every field of a `Report` needs a `..`, since the parts' totals are a
+  new field. A call that spells out `check<In, Result, Answer>` has to drop those type arguments.
 
 ## Rules that must always hold
 The *safety cost* is one call for each combination of summaries, plus one for each of its real inputs.
-In a narrowing, each combination counts as two, one for each outcome. An answer *allows* each tuple
-of the output universes' values that it holds.
+In a narrowing, each combination counts as two, one for each outcome.
 
 1. Every safety failure that I'm shown is real: its inputs are inside their summaries, and the
    operation gives a result for them that's outside the computed summary.
@@ -54,21 +55,8 @@ of the output universes' values that it holds.
 - Two summaries with the same members in the universe are neither tighter nor vaguer than each other.
 - A value or a summary that's listed twice is tried twice and counted twice.
 - A check that covers every real and vaguer input gives the same report whatever its seed.
-- A result escapes an answer with several parts if any part does, and none of that answer then counts.
-- A loose answer is one finding. It replaces each loose part with its tightest, and keeps the others
-  as they were given. Its surplus is the sum of the parts'.
-- An answer that allows no tuple is never loose, adds nothing to precision, and can't lose a tuple to
-  a vaguer input.
-- A reversal is strictly sharper if it allows no new tuple, and each part that lost values is tighter.
-  So if one part becomes empty, another may gain values.
-- A loose answer or a reversal names the first tuple that's ruled out, in the order of the author's
-  lists, with the leftmost part changing slowest.
-- Precision adds the parts' values together, and doesn't multiply them.
-- A `Pair` of outputs is refused from 2^63 combinations, as any `Pair` is. So is a narrowing, once its
-  combinations of summaries are doubled.
-- A narrowing's real results are the real inputs that can have the outcome. An outcome that the
-  condition lists twice counts once.
-- A vaguer input keeps its outcome, and a sample favors neither outcome.
+- If one part of a vaguer input's answer is empty, it can be strictly sharper though another part
+  gained values.
+- An outcome that a condition lists twice counts once.
 - Of two findings for the same summaries, the one when true comes first.
-- An outcome occurs if a real input inside some supplied summaries can have it. Only a complete check
-  with no escape says that one never did.
+- A sample or an unsafe narrowing never says that the condition was never true, or false.

@@ -30,16 +30,73 @@ test "adding signs never excludes a real sum" {
 }
 ```
 
-demo/main.stet is a whole program, which finds the flaws in some operations on ranges.
+demo/main.stet is a whole program, which finds the flaws in some operations on ranges, and in a narrowing.
 
 ## Checking an operation
 `check(inputs, outputs, real, summarized, budget: 1_000_000, seed: 0)`
 
-- `inputs` is a `Domain` for one input, `Pair(a, b)` for two, `Pair(a, Pair(b, c))` for three, and so on. They can be of different kinds, and so can `outputs`. `Pair` fails if there are 2^63 combinations or more.
+- `inputs` is a `Domain` for one input, `Pair(a, b)` for two, `Pair(a, Pair(b, c))` for three, and so on. They can be of different kinds, and so can `outputs`, which pairs and nests in the same way. `Pair` fails if there are 2^63 combinations or more.
 - `real` returns a list of the possible results. That's usually one, but `[]` for a division by zero, and `[x, y]` for a union. A result needn't be in the universe, and an answer needn't be a supplied summary.
 - `budget` limits the calls of `real` and `summarized`, added together. It's spent on safety first, and `seed` chooses what to try when it can't cover everything.
 
 Both forms have to give the same output whenever they get the same input. A panic in your code isn't caught.
+
+## Answers with several parts
+If `outputs` is a `Pair`, results and answers are tuples, as in `check(ranges, Pair(ranges, truths), x => [(x, x == 0)], a => (a, :maybe))`. Each part is judged by its own domain. An answer *allows* each tuple of the universes' values that it holds.
+- A result escapes if any part does. That answer is then not loose, and none of it counts toward precision.
+- A safe answer is loose if some part has a tighter supplied summary that holds that part of every real result. Its one finding replaces each such part with its tightest, and leaves the others as you gave them. Its `surplus` is the sum of the parts'.
+- An answer that allows no tuple is never loose, and adds nothing to precision.
+- There's a reversal if a vaguer input's answer rules out a tuple that was allowed. It's strictly sharper if it allows no new tuple, and each part that lost values is tighter.
+- A finding names the first tuple that's ruled out, in your lists' order, with the leftmost part changing slowest.
+- Precision counts the parts' values added together, and the text gives each part's share too: `precision lost: 18.2% (by part: 0.0%, 33.3%)`.
+
+## Checking a narrowing
+At `if x < y` or `WHERE x < y`, an analyzer narrows both summaries for each branch:
+
+```stet
+import you/soundness { Domain, Pair, check_narrowing }
+
+data Range { low: Int, high: Int }
+
+fn holds(range: Range, value: Int) -> Bool { range.low <= value <= range.high }
+
+// What's known of x and y in each branch of `if x < y`.
+fn narrow_less(given: (Range, Range), outcome: Bool) -> (Range, Range) {
+  (x, y) = given
+  if outcome {
+    (Range { ..x, high: min(x.high, y.high - 1) }, Range { ..y, low: max(y.low, x.low + 1) })
+  } else {
+    (Range { ..x, low: max(x.low, y.low) }, Range { ..y, high: min(y.high, x.high) })
+  }
+}
+
+test "neither branch of x < y drops an input that can take it" {
+  values = [0, 1, 2]
+  var summaries = values.flat_map(low => values[low..].map(high => Range { low, high }))
+
+  // Supply a summary that holds nothing, so that an overlooked impossible branch is called loose.
+  summaries.push(Range { low: 1, high: 0 })
+  ranges = Domain<Int, Range>.new(values, summaries, holds)
+  report = check_narrowing(Pair(ranges, ranges), ((x, y)) => [x < y], narrow_less)
+  expect report.verdict() == :safe and report.loose.is_empty()
+}
+```
+
+`check_narrowing(inputs, condition, narrow, budget: 1_000_000, seed: 0)`
+
+- `condition` lists the outcomes that real inputs can have: `[true]`, `[false]`, both, or `[]` for a comparison with SQL's NULL.
+- `narrow` takes the summaries and an outcome, and returns narrowed summaries. Those have to hold each real input inside the given summaries that can have that outcome. These inputs are the real results, and the outputs are the inputs' own domains.
+- Each combination of summaries counts as two, one for each outcome, so the safety cost doubles, and the call fails if there are 2^62 combinations or more. Both share the budget and the report. A vaguer input keeps its outcome, and a sample favors neither.
+
+**Supply a summary that holds nothing.** An answer is only loose beside a tighter summary of yours. Without an empty one, returning `([2, 2], [0, 0])` as it came when x < y is true goes unreported, though that branch is impossible.
+
+You get a `NarrowingReport`, which has the fields and methods of the report below. Each finding also has its `outcome`, and an escape has that in place of a `result`:
+
+```
+([0, 1], [0, 0]) when false gives ([1, 1], [0, 0]), but (0, 0) really gives false
+```
+
+A narrowing is only `:safe` if both outcomes occurred. If a complete check with no escape saw just one, it's `:inconclusive`, and the text's second line is `the condition was never true`, or `false`.
 
 ## Choosing a budget
 A check has two parts:
@@ -64,6 +121,7 @@ A combination is *checked in full* once the budget covers its answer and all its
 | `loose` | Each safe `answer` for which a supplied summary, `tighter`, would do. That's the one that holds the fewest values. |
 | `reversals` | Each case where making one input a step `vaguer` gave an answer that rules out a value, `dropped`, which was allowed before. |
 | `precision_lost()` | The share of the values in the safe answers that tighter summaries would have ruled out, from 0 to 1. |
+| `precision_lost_by_part()` | A list of that share for each part, from left to right whatever the nesting. Both are none if there was nothing to measure. |
 | `combinations_checked` | How many of the `combinations` were checked in full. |
 | `tried_every_vaguer_input` | Whether every vaguer input of every combination was tried. If it's false, an empty `reversals` doesn't mean that there are none. |
 | `describe()` | The verdict, totals and first three findings of each kind, as text. If every combination was checked in full but some vaguer input wasn't tried, its last line is `not every vaguer input was tried`. |
@@ -84,6 +142,8 @@ Summaries are compared by which of those values they hold, which has three conse
 These times are for a simple operation, in an optimized build.
 - A million calls take 0.1 to 0.2 s. That covers every pair of ranges over 16 values, or their safety over 17.
 - Each answer is also compared with the output's values and summaries, outside the budget. With 25,000 output ranges, the check over 16 values takes 2 s.
+- Each part of an answer is compared with its own domain, so the parts' costs add up, and don't multiply.
+- Narrowing every pair of ranges over 32 values by x < y takes 74 million calls, and 4 s.
 - `Domain.new` is outside the budget too, and compares every pair of summaries. That takes 0.1 s for 5,000 ranges and 1 s for 20,000, but a few seconds for 5,000 if hundreds of them hold the same values.
 - A check keeps a list of the combinations that it will try, and the real results of one at a time. With Ints as the results, that's typically 8 to 40 bytes for each call, besides the findings.
 
@@ -94,14 +154,17 @@ Here one summary is *tighter* than another if it holds a strict subset of the ot
 - If the verdict is `:safe`, no real result escapes, for any combination of your summaries and any of the universe's values inside them. A `Pair` leaves none out.
 - If the budget covers the safety cost, every combination is checked in full, and each unsafe answer has an escape in the report.
 - If a report says that it tried every vaguer input, it has a reversal for each one whose answer rules out a value of the universe that the narrower input's allows. That's for the vaguer inputs that the domains list. That they list every step is only tested.
-- An answer is only called loose if a supplied summary is tighter and holds every real result.
+- An answer is only called loose if a supplied summary is tighter and holds every real result. With several parts, each part of `tighter` is the answer's own or a tighter supplied summary, at least one is tighter, and together they hold every real result.
 - The verdict is `:unsafe` exactly when there's an escape, and `verdict()` doesn't look at loose answers or reversals.
-- In a reversal, just one input differs, and the original is tighter than the `vaguer` one. The vaguer input's answer rules out a value that the other's allows, and it `is_strictly_sharper` exactly when it's tighter.
+- In a reversal, just one input differs, and the original is tighter than the `vaguer` one. The vaguer input's answer rules out a value that the other's allows, and it `is_strictly_sharper` exactly when it's tighter. With several parts, that's exactly when it allows no new tuple, and each part that lost values is tighter.
 - A check never calls the two forms, added together, more often than its budget allows. With less than the safety cost, it plans at most a quarter of the budget for vaguer inputs.
+- If a narrowing is `:safe`, each outcome occurs for some real input inside your summaries, and neither branch drops a real input that can take it.
+- Each input that a narrowing is said to drop is inside the given summaries, can have that outcome, and is outside the narrowed ones.
+- A tighter answer for a branch holds every real input that can take it. A narrowing's reversals are real and keep their outcome, and its two outcomes together keep to the budget.
 
 ### Where the proofs stop
 - They're for calls that return, so they don't rule out a panic.
-- They're checked for the demo's types, and for Ints as the values and summaries, with arbitrary tables as the membership test, the order and the operation (proved.stet). There the inputs are `a`, `Pair(a, b)`, `Pair(a, Pair(b, c))` and `Pair(Pair(a, b), Pair(c, d))`. Other types and nestings run the same code, but have no proof of their own.
+- They're checked for the demo's types, and for Ints as the values and summaries, with arbitrary tables as the membership test, the order and the operation (proved.stet). There the inputs are `a`, `Pair(a, b)`, `Pair(a, Pair(b, c))` and `Pair(Pair(a, b), Pair(c, d))` with one output, or `a` with a `Pair` of outputs, and a narrowing's are `a` and `Pair(a, b)`. Other types and nestings run the same code, but have no proof of their own.
 - They don't say that every loose answer is reported, or when a report has to say that it tried every vaguer input, or that a check which finds no escape gets as far as `:safe`. A check that called nothing loose, tried no vaguer input and was `:inconclusive` unless a result escaped would satisfy them, and only tests rule that out.
 
 ## What's only tested
@@ -112,7 +175,9 @@ A plain model (tests/model.tests) is compared with `check` on random operations 
 - A loose answer names the tightest summary, and the first that was supplied if there's a tie, and has the right `surplus`.
 - A finding's input summaries and real inputs come from your lists.
 
-Examples cover sampling and the seed, that a sample spends its whole budget and favors no input or place in your lists, what an incomplete report holds, `precision_lost()`, the order of findings, the defaults, the text, five inputs, the work that's outside the budget, and just when a `Pair` is refused.
+Another model (tests/tuples.tests) lists every tuple. It's compared with random operations whose answers have four parts, in two nestings, and with random narrowings of three inputs. It shows that a complete check has the right verdict and misses no finding, and that the tightest parts, the tuple that's named, the `surplus` and each part's share are right.
+
+Examples cover sampling and the seed, that a sample spends its whole budget and favors no input, outcome or place in your lists, what an incomplete report holds, `precision_lost()`, the order of findings, the defaults, the text, five inputs, the work that's outside the budget, and just when a `Pair` or a narrowing is refused. A script (test/large_narrowing.stet) checks the narrowing over 32 values.
 
 ## What's checked at run time
-`Pair` checks that its combinations can be numbered. Some of the package's own indexes and arithmetic are checked as they run, and would panic if they were wrong.
+`Pair` and `check_narrowing` check that their combinations can be numbered. Some of the package's own indexes and arithmetic are checked as they run, and would panic if they were wrong.
