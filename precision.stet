@@ -80,6 +80,14 @@ pub fn reversals<In: Inputs, Out: Outputs>(
   var shuffle = Shuffle(inputs.vaguer_count(visit.index), random.stream(seed, visit.index))
   tries_all = visit.vaguer_calls == shuffle.size
   for at in 0..visit.vaguer_calls {
+    // Without this, the first claim takes the longer search.
+    invariant every reversed in found {
+      identical(reversed.summaries, summaries)
+        and identical(reversed.answer, answer)
+        and identical(reversed.vaguer_answer, summarized(reversed.vaguer))
+        and not outputs.holds(reversed.vaguer_answer, reversed.dropped)
+    }
+
     invariant if outputs.is_entry_for(entry, answer) and tries_all {
       every done in 0..at {
         tried = inputs.summary(inputs.vaguer(visit.index, done))
