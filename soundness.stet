@@ -366,6 +366,7 @@ pub fn check_narrowing<In: Outputs + Owned + Copy>(
     seed,
   )
 
+  // These steps apply the claims of `check` to each real input together with an outcome.
   prove if found.escapes.is_empty() and found.is_complete() and found.held_when_true > 0 {
     found.verdict() == :safe
   }
