@@ -41,6 +41,18 @@ pub Branches<In: Inputs + Owned> is Inputs {
     (@inputs.member(combination_at(index), position), outcome_at(index))
   }
 
+  fn part_count(self) -> Int { @inputs.part_count() }
+
+  // The outcome isn't an input, so it stays as it is.
+  fn tighten_input(
+    self,
+    summary: (In.Summary, Bool),
+    value: (In.Value, Bool),
+    at: Int,
+  ) -> (In.Summary, Bool)? {
+    (try @inputs.tighten_input(summary.0, value.0, at), summary.1)
+  }
+
   fn vaguer_count(self, index: Int) -> Int { @inputs.vaguer_count(combination_at(index)) }
 
   // A vaguer input keeps its outcome.

@@ -5,7 +5,8 @@ import ./outputs { Outputs }
 import ./plan { Visit, spend_call }
 import ./shuffle { Shuffle }
 
-pub type Comparison<Value, Result> = held(List<Result>) | escaped(Value, Result)
+// An escape comes with the number of calls that it took to find.
+pub type Comparison<Value, Result> = held(List<Result>) | escaped(Value, Result, Int)
 
 // Runs the real operation on the visit's inputs, and stops at the first result that escapes.
 pub fn compare<In: Inputs, Out: Outputs>(
@@ -34,7 +35,7 @@ pub fn compare<In: Inputs, Out: Outputs>(
     has_result_when(inputs, real, outcome)
   }
 
-  claim if result is :escaped(values, escaped) {
+  claim if result is :escaped(values, escaped, _) {
     inputs.holds(inputs.summary(visit.index), values)
       and real(values).any(each => identical(each, escaped))
       and not outputs.holds(answer, escaped)
@@ -65,7 +66,7 @@ pub fn compare<In: Inputs, Out: Outputs>(
     values = inputs.member(visit.index, position)
     batch = spend_call(real, values)
     if batch.first_where(each => not outputs.holds(answer, each)) is some(escaped) {
-      return :escaped(values, escaped)
+      return :escaped(values, escaped, at + 1)
     }
 
     results.append(batch)

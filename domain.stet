@@ -239,6 +239,11 @@ pub Domain<V: Owned + Copy, S: Owned + Copy> is Inputs {
   fn member(self, index: Int, position: Int) -> V { @entries[index].members[position] }
   fn vaguer_count(self, index: Int) -> Int { @steps_up[index].size }
   fn vaguer(self, index: Int, position: Int) -> Int { @steps_up[index][position] }
+  fn part_count(self) -> Int { 1 }
+
+  fn tighten_input(self, summary: S, value: V, _at: Int) -> S? {
+    @tighten(@entry_for(summary), [value])?.summary
+  }
 
   fn vaguer_total(self) -> i128 {
     claim result == vaguer_before(self, @entries.size)
@@ -314,8 +319,6 @@ pub Domain<V: Owned + Copy, S: Owned + Copy> is Outputs {
 
     Entry { summary, members: @values.filter(value => @membership(summary, value)) }
   }
-
-  fn part_count(self) -> Int { 1 }
 
   fn first_allowed(self, entry: Entry<V, S>) -> V? {
     claim if @is_entry_for(entry, entry.summary) {

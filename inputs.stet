@@ -14,6 +14,13 @@ pub trait Inputs {
   member_count(self, index: Int) -> Int
   member(self, index: Int, position: Int) -> Self.Value
 
+  // How many domains this is made of, which are an operation's inputs or the parts of its answers.
+  part_count(self) -> Int
+
+  // Replaces the input at `at`, counting from the left, with the tightest supplied summary that
+  // still holds its part of `value`. It returns none if no such summary is tighter.
+  tighten_input(self, summary: Self.Summary, value: Self.Value, at: Int) -> Self.Summary?
+
   // In a narrowing, the outcome of the condition that these summaries are narrowed for.
   outcome(self, _summary: Self.Summary) -> Bool? { none }
 
@@ -145,6 +152,22 @@ pub Pair<Left: Inputs + Owned, Right: Inputs + Owned> is Inputs {
     (left, right) = @split(index)
     width = @right.member_count(right)
     (@left.member(left, position / width), @right.member(right, position % width))
+  }
+
+  fn part_count(self) -> Int { @left.part_count() + @right.part_count() }
+
+  fn tighten_input(
+    self,
+    summary: (Left.Summary, Right.Summary),
+    value: (Left.Value, Right.Value),
+    at: Int,
+  ) -> (Left.Summary, Right.Summary)? {
+    on_left = @left.part_count()
+    if at < on_left {
+      return (try @left.tighten_input(summary.0, value.0, at), summary.1)
+    }
+
+    (summary.0, try @right.tighten_input(summary.1, value.1, at - on_left))
   }
 
   fn vaguer_count(self, index: Int) -> Int {

@@ -13,7 +13,6 @@ pub trait Outputs: Inputs {
 
   // The summary can be supplied or computed.
   entry_for(self, summary: Self.Summary) -> Self.Entry
-  part_count(self) -> Int
 
   // These return the first value that `entry` allows, and the first of those that `summary` rules
   // out. That's in the order of the author's lists, with the leftmost part changing slowest.
@@ -67,8 +66,6 @@ pub Pair<Left: Outputs + Owned, Right: Outputs + Owned> is Outputs {
   fn entry_for(self, summary: (Left.Summary, Right.Summary)) -> PairEntry<Left, Right> {
     PairEntry { summary, left: @left.entry_for(summary.0), right: @right.entry_for(summary.1) }
   }
-
-  fn part_count(self) -> Int { @left.part_count() + @right.part_count() }
 
   fn first_allowed(self, entry: PairEntry<Left, Right>) -> (Left.Value, Right.Value)? {
     claim if @is_entry_for(entry, entry.summary) {

@@ -12,6 +12,7 @@ import ./outputs { Outputs }
 import ./plan { counts_vaguer_inputs, plan, safety_cost, spend_call }
 import ./precision { looseness, misses_no_reversal, only_tightens, reversals, still_misses_none }
 import ./report
+import ./simplify { simplify_first_escape }
 
 pub type Domain<Value: Owned + Copy, Summary: Owned + Copy> = domain.Domain<Value, Summary>
 pub type Pair<Left: Inputs + Owned, Right: Inputs + Owned> = inputs.Pair<Left, Right>
@@ -36,6 +37,9 @@ pub const default_budget = 1_000_000
 // `budget` limits the calls of the two forms, added together. It goes first to each combination's
 // answer and real inputs, and then to vaguer inputs, which `seed` chooses if it can't cover them
 // all. If it can't even cover the first part, `seed` chooses a sample, and the verdict isn't :safe.
+//
+// A sample's first escape is simplified: each input's summary is tightened if the same result still
+// escapes. That takes up to one call for each input, and stops if the budget has none left.
 pub fn check<In: Inputs, Out: Outputs>(
   inputs: In,
   outputs: Out,
@@ -182,6 +186,7 @@ pub fn check<In: Inputs, Out: Outputs>(
   }
 
   var totals = List.filled(outputs.part_count(), PartTotals {})
+  var spare_calls = budget - visits.sum(visit => 1 + visit.real_calls + visit.vaguer_calls)
   proof counts_vaguer_inputs(inputs, visits, inputs.summary_count())
   spec tried_all = found.tried_every_vaguer_input
   for at, visit in visits {
@@ -217,7 +222,8 @@ pub fn check<In: Inputs, Out: Outputs>(
     entry = outputs.entry_for(answer)
     if visit.is_full { found.combinations_checked += 1 }
     match compare(inputs, outputs, real, answer, visit, seed) {
-      :escaped(values, result) => {
+      :escaped(values, result, calls) => {
+        spare_calls += visit.real_calls - calls
         found.escapes.push(Escape { summaries, answer, inputs: values, result })
       }
       :held(results) => {
@@ -264,6 +270,7 @@ pub fn check<In: Inputs, Out: Outputs>(
 
   found.values_allowed = totals.sum(part => part.values_allowed)
   if totals.size > 1 { found.parts = totals }
+  simplify_first_escape(inputs, outputs, summarized, edit found, spare_calls)
   found
 }
 
@@ -271,9 +278,10 @@ pub fn check<In: Inputs, Out: Outputs>(
 // can have: usually one, but neither for a comparison with SQL's NULL. `narrow` takes summaries and
 // an outcome, and has to keep each real input inside them that can have that outcome.
 //
-// Each combination of summaries counts as two, one for each outcome, and `budget` and `seed` work
-// as they do in `check`. Give each domain a summary that holds nothing, so that an impossible
-// branch which `narrow` overlooks is reported as loose.
+// Each combination of summaries counts as two, one for each outcome. `budget` and `seed` work
+// as they do in `check`, and a sample's first escape is simplified in the same way. Give each
+// domain a summary that holds nothing, so that an impossible branch which `narrow` overlooks is
+// reported as loose.
 pub fn check_narrowing<In: Outputs + Owned + Copy>(
   inputs: In,
   condition: fn(In.Value) -> List<Bool>,

@@ -1,0 +1,119 @@
+// Simplifying a sample's first escape.
+import soundness { Domain, Pair, Report, check, check_narrowing }
+import ./ranges { Range, in_range, range, ranges }
+
+type Two = (Range, Range)
+
+const values = List.filled_by(64, i => i)
+
+// The 2,080 ranges over those values, by low end and then by high end.
+fn all_ranges() -> List<Range> {
+  values.flat_map(low => values[low..].map(high => range(low, high)))
+}
+
+// When x < y is false, this narrows as if x > y.
+fn forgets_ties(given: Two, outcome: Bool) -> Two {
+  (x, y) = given
+  if outcome {
+    (range(x.low, min(x.high, y.high - 1)), range(max(y.low, x.low + 1), y.high))
+  } else {
+    (range(max(x.low, y.low + 1), x.high), range(y.low, min(y.high, x.high - 1)))
+  }
+}
+
+test "a narrowing's first escape is simplified, and keeps its outcome" {
+  set_time_limit(120s)
+  side = Domain.new(values, all_ranges() + [range(1, 0)], in_range)
+  report = check_narrowing(Pair(side, side), ((x, y)) => [x < y], forgets_ties)
+  expect "{report.escapes[0]}"
+    == "([49, 49], [49, 49]) when false gives ([50, 49], [49, 48]), but (49, 49) really gives false"
+
+  expect (report.escapes.size, report.combinations_checked) == (498, 2077)
+  expect report.escapes[1].summaries == (range(27, 38), range(33, 33))
+}
+
+test "an input is left as it was if the result needs its width to escape" {
+  side = ranges(0, 63)
+  report = check(
+    Pair(side, side),
+    side,
+    ((x, y)) => [x - y],
+    ((a, b)) => range(a.low - b.low, a.high - b.high),
+    budget: 100,
+  )
+
+  first = "([25, 25], [35, 59]) gives [-10, -34], but (25, 50) really gives -25"
+  expect "{report.escapes[0]}" == first
+  expect report.describe().contains("escaped results: 8\n  {first}\n")
+  expect report.reversals.size == 4
+}
+
+fn adds_only_points(given: Two) -> Range {
+  (a, b) = given
+  if a.low == a.high and b.low == b.high {
+    range(a.low + b.low, a.low + b.low)
+  } else {
+    range(1, 0)
+  }
+}
+
+test "if either input could be tightened, but not both, the left one is" {
+  side = ranges(0, 63)
+  report = check(Pair(side, side), side, ((x, y)) => [x + y], adds_only_points, budget: 100)
+  expect "{report.escapes[0]}" == "([25, 25], [35, 59]) gives [1, 0], but (25, 50) really gives 75"
+}
+
+test "an escape stays as it was drawn if the tightest summary's answer holds its result" {
+  side = ranges(0, 63)
+  report = check(side, side, x => [x], a => range(a.low, a.low), budget: 1000)
+  expect "{report.escapes[0]}" == "[10, 11] gives [10, 10], but 11 really gives 11"
+}
+
+fn check_wrong_at_40(side: Domain<Int, Range>) -> Report<Int, Range, Int, Range> {
+  check(side, side, x => [if x == 40 { 99 } else { x }], a => a, budget: 1000)
+}
+
+test "of two summaries that tie, the one that was supplied first is chosen" {
+  report = check_wrong_at_40(Domain.new(values, all_ranges().filter(a => a.low < a.high), in_range))
+  expect "{report.escapes[0]}" == "[39, 40] gives [39, 40], but 40 really gives 99"
+}
+
+fn starts_alike(narrow: Range, wide: Range) -> Bool {
+  narrow.low == wide.low and narrow.high <= wide.high
+}
+
+test "a summary is only tried if the author's order agrees that it's tighter" {
+  report = check_wrong_at_40(Domain.new(values, all_ranges(), in_range, starts_alike))
+  expect "{report.escapes[0]}" == "[39, 40] gives [39, 40], but 40 really gives 99"
+}
+
+test "a complete check's first escape isn't simplified" {
+  summaries = [range(39, 40), range(40, 40), range(40, 41)]
+  report = check_wrong_at_40(Domain.new(values, summaries, in_range))
+  expect report.combinations_checked == 3 and report.escapes.size == 3
+  expect "{report.escapes[0]}" == "[39, 40] gives [39, 40], but 40 really gives 99"
+}
+
+test "simplifying stops where the budget does" {
+  // One combination is drawn and its first real input escapes, so all but two calls are spare.
+  side = ranges(0, 63)
+  budget = each(2, 3)
+  var real_calls = 0, summary_calls = 0
+  report = check(
+    Pair(side, side),
+    side,
+    ((x, y)) => {
+      real_calls += 1
+      [x + y]
+    },
+    _ => {
+      summary_calls += 1
+      range(1, 0)
+    },
+    budget,
+  )
+
+  left = if budget == 2 { "[23, 25]" } else { "[25, 25]" }
+  expect "{report.escapes[0]}" == "({left}, [35, 59]) gives [1, 0], but (25, 50) really gives 75"
+  expect real_calls + summary_calls == budget
+}
