@@ -111,27 +111,52 @@ fn World.reversals(self) -> List<(Row, Row)> {
   pairs.filter(((a, b)) => @is_vaguer(a, b) and not @output.is_within(@answer(a), @answer(b)))
 }
 
-// One form of the operation, which counts its calls.
-type Form<Output: Owned + Copy> { outputs: Map<Row, Output>, calls: Int = 0 }
+type Call = real(Row) | summarized(Row)
 
-fn Form.call(edit self, row: Row) -> Output {
-  @calls += 1
-  @outputs.get(row) else panic("not an input")
+// This is a port because two closures can't add to one list of calls.
+port Operation {
+  real(values: Row) -> List<Int>
+  summarized(masks: Row) -> Int
+}
+
+type Recorder { world: World, calls: List<Call> = [] }
+
+Recorder is Operation {
+  fn real(edit self, values: Row) -> List<Int> {
+    @calls.push(:real(values))
+    @world.real(values)
+  }
+
+  fn summarized(edit self, masks: Row) -> Int {
+    @calls.push(:summarized(masks))
+    @world.answer(masks)
+  }
+}
+
+// Returns the report, and the calls of both forms in order.
+fn World.record(self, budget: Size, seed: Int) -> (Findings, List<Call>) {
+  var recorder = Recorder { world: self }
+  report = with Operation = edit recorder { @check_operation(budget, seed) }
+  (report, recorder.calls)
 }
 
 // Returns the report, and how often the operation was called.
 fn World.run(self, budget: Size, seed: Int) -> (Findings, Int) {
+  (report, calls) = @record(budget, seed)
+  (report, calls.size)
+}
+
+fn World.check_operation(self, budget: Size, seed: Int) -> Findings {
   sides = @inputs.map(side => side.domain())
   output = @output.domain()
-  var real = Form { outputs: @results }, summarized = Form { outputs: @answers }
-  report = match @shape {
+  match @shape {
     :one => {
       inputs = sides[0]
       found = check(
         inputs,
         output,
-        values => real.call(row_of_one(values)),
-        masks => summarized.call(row_of_one(masks)),
+        values => Operation.real(row_of_one(values)),
+        masks => Operation.summarized(row_of_one(masks)),
         budget,
         seed,
       )
@@ -142,8 +167,8 @@ fn World.run(self, budget: Size, seed: Int) -> (Findings, Int) {
       found = check(
         inputs,
         output,
-        values => real.call(row_of_two(values)),
-        masks => summarized.call(row_of_two(masks)),
+        values => Operation.real(row_of_two(values)),
+        masks => Operation.summarized(row_of_two(masks)),
         budget,
         seed,
       )
@@ -154,8 +179,8 @@ fn World.run(self, budget: Size, seed: Int) -> (Findings, Int) {
       found = check(
         inputs,
         output,
-        values => real.call(row_of_three(values)),
-        masks => summarized.call(row_of_three(masks)),
+        values => Operation.real(row_of_three(values)),
+        masks => Operation.summarized(row_of_three(masks)),
         budget,
         seed,
       )
@@ -166,16 +191,14 @@ fn World.run(self, budget: Size, seed: Int) -> (Findings, Int) {
       found = check(
         inputs,
         output,
-        values => real.call(row_of_four(values)),
-        masks => summarized.call(row_of_four(masks)),
+        values => Operation.real(row_of_four(values)),
+        masks => Operation.summarized(row_of_four(masks)),
         budget,
         seed,
       )
       in_rows(found, row_of_four)
     }
   }
-
-  (report, real.calls + summarized.calls)
 }
 
 fn in_rows<Tuple>(report: Report<Tuple, Tuple, Int, Int>, row: fn(Tuple) -> Row) -> Findings {
@@ -309,6 +332,99 @@ test "from the safety cost up, a budget only changes the search for reversals" (
   if report.escapes.is_empty() { expect calls == world.safety_cost() + spare }
   if spare < steps { expect not report.tried_every_vaguer_input }
   if spare == steps and world.has_transitive_orders() { expect report == unlimited }
+}
+
+// A check's escapes, and the calls that it makes.
+data Trace { escapes: List<Escape<Row, Row, Int, Int>> = [], calls: List<Call> = [] }
+
+// What a check does before it simplifies. If the operation has no results, it makes every call that
+// it planned. With results, it makes the same ones, apart from the real inputs after an escape.
+fn World.drawn(self, budget: Size, seed: Int) -> Trace {
+  var without_results = copy self
+  for _, edit results in without_results.results { results.clear() }
+
+  var drawn = Trace {}, summaries = Row(), has_escaped = false
+  for call in without_results.record(budget, seed).1 {
+    match call {
+      :summarized(masks) => {
+        summaries = masks
+        has_escaped = false
+      }
+      :real(inputs) => {
+        if has_escaped { continue }
+        answer = @answer(summaries)
+        if @real(inputs).first_where(result => not in_mask(answer, result)) is some(result) {
+          drawn.escapes.push(Escape { summaries, answer, inputs, result })
+          has_escaped = true
+        }
+      }
+    }
+
+    drawn.calls.push(call)
+  }
+
+  drawn
+}
+
+fn World.simplified(self, drawn: Trace, budget: Int) -> Trace {
+  var trace = copy drawn
+  edit first = trace.escapes.first() else return drawn
+  for at, side in @inputs {
+    would_do = side.masks.filter(mask => {
+      side.is_tighter(mask, first.summaries[at]) and in_mask(mask, first.inputs[at])
+    })
+
+    tightest = would_do.min_by(mask => side.members(mask).size) else continue
+    if trace.calls.size == budget { break }
+    masks = first.summaries[..at] + [tightest] + first.summaries[at + 1..]
+    trace.calls.push(:summarized(masks))
+    if not in_mask(@answer(masks), first.result) {
+      first.summaries = masks
+      first.answer = @answer(masks)
+    }
+  }
+
+  trace
+}
+
+// Each input gains a summary that holds part of its first one, and the answers are random. So most
+// samples have an escape, and many have a tighter summary to try.
+fn unsafe_world(shape: Shape, seed: Int) -> World {
+  var world = random_world(shape, seed), rng = random.stream(seed, 1)
+  for edit side in world.inputs { side.masks.push(side.masks[0] & rng.below(mask_count)) }
+  for masks in world.combinations() { world.answers[masks] = rng.below(mask_count) }
+  world
+}
+
+test "only a sample's first escape is simplified, as far as the budget allows" (seed: Int) {
+  world = unsafe_world(each(Shape.all), seed)
+  needed = world.safety_cost()
+  budget = each(3, 4, 9, needed / 2, needed - 1, needed)
+  (report, calls) = world.record(budget, seed)
+  drawn = world.drawn(budget, seed)
+  expect Trace { escapes: report.escapes, calls }
+    == if budget < needed { world.simplified(drawn, budget) } else { drawn }
+
+  expect calls.size <= budget
+  expect_true_findings(world, report)
+}
+
+test "in some random samples, each input is tightened, one is refused, or the budget runs out" {
+  shape = each(Shape.all)
+  var tightened = Set<Int>(), was_refused = false, ran_out = false
+  for seed in 0..300 {
+    world = unsafe_world(shape, seed)
+    budget = min(9, world.safety_cost() - 1)
+    drawn = world.drawn(budget, seed)
+    if drawn.escapes.is_empty() { continue }
+    simplified = world.simplified(drawn, budget)
+    changed = differences(drawn.escapes[0].summaries, simplified.escapes[0].summaries)
+    tightened.extend(changed)
+    if simplified.calls.size - drawn.calls.size > changed.size { was_refused = true }
+    if simplified != world.simplified(drawn, budget + shape.inputs) { ran_out = true }
+  }
+
+  expect tightened.size == shape.inputs and was_refused and ran_out
 }
 
 // Without this, a change to random_world could leave the tests above with nothing to compare.

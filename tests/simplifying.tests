@@ -117,3 +117,36 @@ test "simplifying stops where the budget does" {
   expect "{report.escapes[0]}" == "({left}, [35, 59]) gives [1, 0], but (25, 50) really gives 75"
   expect real_calls + summary_calls == budget
 }
+
+test "a tighter summary is kept if another part of the same result escapes" {
+  side = ranges(0, 63)
+  report = check(
+    side,
+    Pair(side, side),
+    x => [(x, x)],
+    a => if a.low == a.high { (a, range(1, 0)) } else { (range(1, 0), a) },
+    budget: 3,
+  )
+
+  first = report.escapes[0]
+  point = range(first.inputs, first.inputs)
+  expect first.summaries == point and first.answer == (point, range(1, 0))
+}
+
+test "each of a narrowing's three inputs can be tightened" (seed: Int) {
+  side = ranges(0, 9)
+  outcome = each(true, false)
+  nothing = range(1, 0)
+  report = check_narrowing(
+    Pair(Pair(side, side), side),
+    _ => [outcome],
+    (given, _) => (given.0, nothing),
+    1000,
+    seed,
+  )
+
+  first = report.escapes[0]
+  ((x, y), z) = first.inputs
+  expect first.outcome == outcome and first.summaries == ((range(x, x), range(y, y)), range(z, z))
+  expect first.answer == (first.summaries.0, nothing)
+}
