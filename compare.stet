@@ -44,6 +44,8 @@ pub fn compare<In: Inputs, Out: Outputs>(
   claim spend_call.calls.size
     <= if visit.is_full { inputs.member_count(visit.index) } else { visit.real_calls }
 
+  claim if result is :escaped(_, _, calls_made) { spend_call.calls.size == calls_made }
+
   // There may be too many positions to list, so each is chosen when it's needed.
   member_count = inputs.member_count(visit.index)
   calls = if visit.is_full { member_count } else { visit.real_calls }

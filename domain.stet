@@ -242,6 +242,10 @@ pub Domain<V: Owned + Copy, S: Owned + Copy> is Inputs {
   fn part_count(self) -> Int { 1 }
 
   fn tighten_input(self, summary: S, value: V, _at: Int) -> S? {
+    claim if result is some(tighter) {
+      @supplies(tighter) and @holds(tighter, value) and @is_strictly_within(tighter, summary)
+    }
+
     @tighten(@entry_for(summary), [value])?.summary
   }
 

@@ -188,6 +188,7 @@ pub fn check<In: Inputs, Out: Outputs>(
   var totals = List.filled(outputs.part_count(), PartTotals {})
   var spare_calls = budget - visits.sum(visit => 1 + visit.real_calls + visit.vaguer_calls)
   proof counts_vaguer_inputs(inputs, visits, inputs.summary_count())
+  spec unplanned = spare_calls
   spec tried_all = found.tried_every_vaguer_input
   for at, visit in visits {
     invariant if found.held_when_true > 0 { has_result_when(inputs, real, true) }
@@ -200,8 +201,9 @@ pub fn check<In: Inputs, Out: Outputs>(
       }
     }
 
-    invariant spend_call.calls.size
+    invariant spend_call.calls.size + spare_calls - unplanned
       <= visits[..at].sum(each => 1 + each.real_calls + each.vaguer_calls)
+    invariant spare_calls >= 0
     invariant found.combinations == inputs.summary_count() and found.combinations_checked <= at
     invariant if budget >= safety_cost(inputs) { found.combinations_checked == at }
     invariant if found.combinations_checked == at {
