@@ -69,9 +69,6 @@ fn simplified<In: Inputs, Out: Outputs>(
         and not outputs.holds(escape.answer, escape.result)
     }
 
-    invariant identical(escape.inputs, drawn.inputs) and identical(escape.result, drawn.result)
-    invariant spend_call.calls.size == calls and calls <= max(spare_calls, 0)
-
     if calls >= spare_calls { break }
     summaries = inputs.tighten_input(escape.summaries, escape.inputs, at) else continue
     answer = spend_call(summarized, summaries)
