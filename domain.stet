@@ -162,8 +162,9 @@ fn Domain.holds_all(self, summary: Summary, values: [Value]) -> Bool {
 }
 
 // Of the supplied summaries that are strictly tighter than the answer and hold all the results,
-// returns the one with the fewest members.
-fn Domain.tighten(
+// returns the one with the fewest members. A check can spend most of its time here, and is 3%
+// slower if this isn't inline.
+inline fn Domain.tighten(
   self,
   answer: Entry<Value, Summary>,
   results: [Value],
