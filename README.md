@@ -111,13 +111,29 @@ For example, there are 153 ranges over 17 values, with 969 members and 272 steps
 | Safety, but not every vaguer input | The verdict, escapes, loose answers and precision lost of an unlimited budget, in the same order, whatever the seed. The calls that are left go to vaguer inputs that the seed chooses, so reversals may be missed. |
 | Less than the safety cost | A sample that the seed chooses, which can be `:unsafe` but never `:safe`. Vaguer inputs of the sampled combinations take at most a quarter of the budget, and safety gets the rest. Any kind of finding may be missed. |
 
-A combination is *checked in full* once the budget covers its answer and all its real inputs, even if its vaguer inputs weren't tried. Only then can it be loose, or count toward precision. It stops at its first escape, and the calls that this saves aren't spent elsewhere.
+A combination is *checked in full* once the budget covers its answer and all its real inputs, even if its vaguer inputs weren't tried. Only then can it be loose, or count toward precision. It stops at its first escape, and the calls that this saves are only spent on simplifying.
+
+## A sample's first escape is simplified
+A sample's escapes have whatever summaries happened to be drawn. So `check` and `check_narrowing` tighten those of the first one, to show you which matter. If x − y wrongly gives [a − c, b − d] for ([a, b], [c, d]), a sample might draw the first line here, and you'd get the second:
+
+```
+([23, 25], [35, 59]) gives [-12, -34], but (25, 50) really gives -25
+([25, 25], [35, 59]) gives [-10, -34], but (25, 50) really gives -25
+```
+
+The left range's width didn't matter, and the right one's did.
+- Each input is taken once, from left to right whatever the nesting. Of your summaries that are tighter and still hold its real value, the one with the fewest values is tried, or the first that you supplied if there's a tie.
+- If the same result escapes the new answer, that summary and answer are kept. Otherwise the input stays as it was, and no other summary is tried for it.
+- The simplified escape replaces the drawn one, in `escapes` and in the text. It has the same real inputs, result and outcome, and stays first even if it repeats a later escape.
+- The rest of the report doesn't change, and a check that covers every combination in full isn't simplified.
+
+**Simplifying keeps to the budget.** Each summary that's tried takes one call of the summary form, out of those that the sample saved by stopping at its escapes. If they run out, the remaining inputs stay as they were drawn, and the report doesn't say so. That's likeliest with a tiny budget, or a lone escape among a combination's last real inputs. Another seed or a larger budget may then simplify further.
 
 ## The report
 | | |
 |-|-|
 | `verdict()` | `:unsafe` if a result escaped. `:safe` if none did and every combination was checked in full. `:inconclusive` if the budget was less than the safety cost, or there were no real results to compare. |
-| `escapes` | For each combination whose answer is too narrow, real `inputs` inside their `summaries`, and a real `result` outside the `answer`. |
+| `escapes` | For each combination whose answer is too narrow, real `inputs` inside their `summaries`, and a real `result` outside the `answer`. In a sample, the first is simplified. |
 | `loose` | Each safe `answer` for which a supplied summary, `tighter`, would do. That's the one that holds the fewest values. |
 | `reversals` | Each case where making one input a step `vaguer` gave an answer that rules out a value, `dropped`, which was allowed before. |
 | `precision_lost()` | The share of the values in the safe answers that tighter summaries would have ruled out, from 0 to 1. |
@@ -150,14 +166,15 @@ These times are for a simple operation, in an optimized build.
 ## What's proved
 Here one summary is *tighter* than another if it holds a strict subset of the other's values in the universe, and your `is_within` agrees, if you gave one.
 
-- Every escape is real: its inputs are inside their summaries, the real form gives that result for them, and the summary form's answer doesn't hold it.
+- Every escape is real, even a simplified one: its inputs are inside their summaries, the real form gives that result for them, and the summary form's answer doesn't hold it.
+- Simplifying changes nothing in a report but the first escape's summaries and answer, so it keeps the verdict and the number of escapes. It changes nothing at all in a complete check. Which summaries it tries and keeps is only tested.
 - If the verdict is `:safe`, no real result escapes, for any combination of your summaries and any of the universe's values inside them. A `Pair` leaves none out.
 - If the budget covers the safety cost, every combination is checked in full, and each unsafe answer has an escape in the report.
 - If a report says that it tried every vaguer input, it has a reversal for each one whose answer rules out a value of the universe that the narrower input's allows. That's for the vaguer inputs that the domains list. That they list every step is only tested.
 - An answer is only called loose if a supplied summary is tighter and holds every real result. With several parts, each part of `tighter` is the answer's own or a tighter supplied summary, at least one is tighter, and together they hold every real result.
 - The verdict is `:unsafe` exactly when there's an escape, and `verdict()` doesn't look at loose answers or reversals.
 - In a reversal, just one input differs, and the original is tighter than the `vaguer` one. The vaguer input's answer rules out a value that the other's allows, and it `is_strictly_sharper` exactly when it's tighter. With several parts, that's exactly when it allows no new tuple, and each part that lost values is tighter.
-- A check never calls the two forms, added together, more often than its budget allows. With less than the safety cost, it plans at most a quarter of the budget for vaguer inputs.
+- A check never calls the two forms, added together, more often than its budget allows, counting the calls that simplify an escape. With less than the safety cost, it plans at most a quarter of the budget for vaguer inputs.
 - If a narrowing is `:safe`, each outcome occurs for some real input inside your summaries, and neither branch drops a real input that can take it.
 - Each input that a narrowing is said to drop is inside the given summaries, can have that outcome, and is outside the narrowed ones.
 - A tighter answer for a branch holds every real input that can take it. A narrowing's reversals are real and keep their outcome, and its two outcomes together keep to the budget.
@@ -165,7 +182,7 @@ Here one summary is *tighter* than another if it holds a strict subset of the ot
 ### Where the proofs stop
 - They're for calls that return, so they don't rule out a panic.
 - They're checked for the demo's types, and for Ints as the values and summaries, with arbitrary tables as the membership test, the order and the operation (proved.stet). There the inputs are `a`, `Pair(a, b)`, `Pair(a, Pair(b, c))` and `Pair(Pair(a, b), Pair(c, d))` with one output, or `a` with a `Pair` of outputs, and a narrowing's are `a` and `Pair(a, b)`. Other types and nestings run the same code, but have no proof of their own.
-- They don't say that every loose answer is reported, or when a report has to say that it tried every vaguer input, or that a check which finds no escape gets as far as `:safe`. A check that called nothing loose, tried no vaguer input and was `:inconclusive` unless a result escaped would satisfy them, and only tests rule that out.
+- They don't say that every loose answer is reported, or when a report has to say that it tried every vaguer input, or that a check which finds no escape gets as far as `:safe`. A check that called nothing loose, tried no vaguer input, simplified nothing and was `:inconclusive` unless a result escaped would satisfy them, and only tests rule that out.
 
 ## What's only tested
 A plain model (tests/model.tests) is compared with `check` on random operations of one to four inputs. Their lists may have repeats, and their `is_within` may be absent, right or mistaken. It shows that:
@@ -174,10 +191,11 @@ A plain model (tests/model.tests) is compared with `check` on random operations 
 - A complete check misses no loose answer and has the right counts, and one that tried every vaguer input misses no one-step reversal.
 - A loose answer names the tightest summary, and the first that was supplied if there's a tie, and has the right `surplus`.
 - A finding's input summaries and real inputs come from your lists.
+- A sample's first escape is simplified by the rules above, with just the calls that they need, and only stops short if the whole budget is spent.
 
 Another model (tests/tuples.tests) lists every tuple. It's compared with random operations whose answers have four parts, in two nestings, and with random narrowings of three inputs. It shows that a complete check has the right verdict and misses no finding, and that the tightest parts, the tuple that's named, the `surplus` and each part's share are right.
 
-Examples cover sampling and the seed, that a sample spends its whole budget and favors no input, outcome or place in your lists, what an incomplete report holds, `precision_lost()`, the order of findings, the defaults, the text, five inputs, the work that's outside the budget, and just when a `Pair` or a narrowing is refused. A script (test/large_narrowing.stet) checks the narrowing over 32 values.
+Examples cover sampling and the seed, simplifying in a narrowing or with several parts, that a sample with no escape spends its whole budget and favors no input, outcome or place in your lists, what an incomplete report holds, `precision_lost()`, the order of findings, the defaults, the text, five inputs, the work that's outside the budget, and just when a `Pair` or a narrowing is refused. A script (test/large_narrowing.stet) checks the narrowing over 32 values.
 
 ## What's checked at run time
 `Pair` and `check_narrowing` check that their combinations can be numbered. Some of the package's own indexes and arithmetic are checked as they run, and would panic if they were wrong.
