@@ -166,23 +166,34 @@ These times are for a simple operation, in an optimized build.
 ## What's proved
 Here one summary is *tighter* than another if it holds a strict subset of the other's values in the universe, and your `is_within` agrees, if you gave one.
 
-- Every escape is real, even a simplified one: its inputs are inside their summaries, the real form gives that result for them, and the summary form's answer doesn't hold it.
-- Simplifying changes nothing in a report but the first escape's summaries and answer, so it keeps the verdict and the number of escapes. It changes nothing at all in a complete check. Which summaries it tries and keeps is only tested.
-- If the verdict is `:safe`, no real result escapes, for any combination of your summaries and any of the universe's values inside them. A `Pair` leaves none out.
+For both `check` and `check_narrowing`:
+- The verdict is `:unsafe` exactly when there's an escape. `verdict()` doesn't look at loose answers or reversals.
+- Your two functions, added together, are never called more often than the budget allows. That includes the calls that simplify an escape.
+- An answer is only called loose if a supplied summary is tighter and holds every real result. With several parts, `tighter` replaces one or more parts with tighter supplied summaries, keeps the others, and holds every real result.
+- Every reversal is real: just one input differs, that input is vaguer, and the new answer rules out a value that the original answer allows. In a narrowing, both answers are for the same outcome.
+- Simplifying changes only the first escape's summaries and answer, so it keeps the verdict and the number of escapes. It changes nothing if every combination was checked in full. Which summaries it tries and keeps is only tested.
+
+For `check`:
+- If the verdict is `:safe`, no real result escapes, for any combination of your summaries and any of the universe's values inside them.
+- Every escape is real, even a simplified one: its inputs are inside the summaries shown, your operation gives the result and the answer shown, and the result is outside the answer.
+
+For `check_narrowing`:
+- If the verdict is `:safe`, each outcome occurs for some real input inside your summaries, and neither branch drops a real input that can take it.
+- Every escape is real, even a simplified one: its inputs are inside the summaries shown, can have that outcome, and are outside the narrowed summaries.
+
+These are proved for `check` alone. `check_narrowing` calls it, but that they carry over to a narrowing is only tested:
 - If the budget covers the safety cost, every combination is checked in full, and each unsafe answer has an escape in the report.
-- If a report says that it tried every vaguer input, it has a reversal for each one whose answer rules out a value of the universe that the narrower input's allows. That's for the vaguer inputs that the domains list. That they list every step is only tested.
-- An answer is only called loose if a supplied summary is tighter and holds every real result. With several parts, each part of `tighter` is the answer's own or a tighter supplied summary, at least one is tighter, and together they hold every real result.
-- The verdict is `:unsafe` exactly when there's an escape, and `verdict()` doesn't look at loose answers or reversals.
-- In a reversal, just one input differs, and the original is tighter than the `vaguer` one. The vaguer input's answer rules out a value that the other's allows, and it `is_strictly_sharper` exactly when it's tighter. With several parts, that's exactly when it allows no new tuple, and each part that lost values is tighter.
-- A check never calls the two forms, added together, more often than its budget allows, counting the calls that simplify an escape. With less than the safety cost, it plans at most a quarter of the budget for vaguer inputs.
-- If a narrowing is `:safe`, each outcome occurs for some real input inside your summaries, and neither branch drops a real input that can take it.
-- Each input that a narrowing is said to drop is inside the given summaries, can have that outcome, and is outside the narrowed ones.
-- A tighter answer for a branch holds every real input that can take it. A narrowing's reversals are real and keep their outcome, and its two outcomes together keep to the budget.
+- With less than the safety cost, at most a quarter of the budget is set aside for vaguer inputs.
+- If a report says that it tried every vaguer input, it misses no reversal among the vaguer inputs that `Domain.new` found. That it finds them all is only tested.
+- A reversal `is_strictly_sharper` exactly when the new answer is tighter than the original. With several parts, that means that it allows no new tuple, and each part that lost values is tighter.
 
 ### Where the proofs stop
-- They're for calls that return, so they don't rule out a panic.
-- They're checked for the demo's types, and for Ints as the values and summaries, with arbitrary tables as the membership test, the order and the operation (proved.stet). There the inputs are `a`, `Pair(a, b)`, `Pair(a, Pair(b, c))` and `Pair(Pair(a, b), Pair(c, d))` with one output, or `a` with a `Pair` of outputs, and a narrowing's are `a` and `Pair(a, b)`. Other types and nestings run the same code, but have no proof of their own.
-- They don't say that every loose answer is reported, or when a report has to say that it tried every vaguer input, or that a check which finds no escape gets as far as `:safe`. A check that called nothing loose, tried no vaguer input, simplified nothing and was `:inconclusive` unless a result escaped would satisfy them, and only tests rule that out.
+- They're for calls that return, so they don't rule out a panic, or a call that takes very long.
+- They cover the demo's types, and Ints as the values and summaries with any membership test, order and operation (proved.stet). Other types, and nestings other than these, run the same code but have no proof of their own:
+  - `check` with one output, and the inputs `a`, `Pair(a, b)`, `Pair(a, Pair(b, c))` or `Pair(Pair(a, b), Pair(c, d))`.
+  - `check` with one input and a `Pair` of outputs.
+  - `check_narrowing` with `a` or `Pair(a, b)`.
+- They would still hold if a check called nothing loose, tried no vaguer input, simplified nothing, and said `:inconclusive` where it should say `:safe`. Only tests rule those out.
 
 ## What's only tested
 A plain model (tests/model.tests) is compared with `check` on random operations of one to four inputs. Their lists may have repeats, and their `is_within` may be absent, right or mistaken. It shows that:
