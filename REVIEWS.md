@@ -73,3 +73,104 @@ All of it was from a separate program that added the package with `stet add`.
 - `stet prove` calls four claims about safety "empty", but they do rule something out. It's no
   longer able to prove three of them if a report's escapes are thrown away, and the fourth follows
   from one of those.
+
+## 2027-01-08, a second review of the same code
+I looked where the review above didn't, and found two more bugs.
+
+### Bug 1: with an empty summary, a wrong union is called safe, and the right one loose
+**Input.** A union, checked as README.md says, with "`[x, y]` for a union". One summary holds
+nothing, which README.md tells an author to supply if she also checks a narrowing. This union has a
+likely slip: like an addition, it returns the empty range if either side is empty.
+
+```stet
+data Range { low: Int, high: Int }
+
+const empty = Range { low: 1, high: 0 }
+
+fn holds(range: Range, value: Int) -> Bool { range.low <= value <= range.high }
+
+fn wrong_union(a: Range, b: Range) -> Range {
+  if a == empty or b == empty { return empty }
+  Range { low: min(a.low, b.low), high: max(a.high, b.high) }
+}
+
+fn main() {
+  values = [0, 1, 2]
+  summaries = values.flat_map(low => values[low..].map(high => Range { low, high }))
+  ranges = Domain<Int, Range>.new(values, summaries + [empty], holds)
+  report = check(Pair(ranges, ranges), ranges, ((x, y)) => [x, y], ((a, b)) => wrong_union(a, b))
+  Console.print(report.describe())
+}
+```
+
+**The right answer** is `unsafe`. The union of nothing and [0, 2] holds 0, 1 and 2, and this one
+excludes them all. An analyzer would lose every value wherever a dead branch meets a live one.
+
+**What it did.** It gave the wrong union a perfect report:
+```
+safe: checked 49 of 49 combinations in full
+precision lost: 0.0%
+```
+The right union, which returns the other side, gets 12 loose answers and `precision lost: 18.5%`.
+Each of them tells the author to make that slip:
+```
+([1, 0], [0, 2]) gives [0, 2], but [1, 0] would do, which rules out 0
+```
+Passing `is_within` changes neither report. No claim is broken, and NOTES.md has a rule for a
+combination with no real results. But README.md offers this as the way to check a union, and neither
+it nor the report warns of this case.
+
+### Bug 2: a check of exact answers can take minutes, if the values are listed in order
+**Input.** One domain as both the input and the output, with the values from 0 up, and an operation
+whose answers are exact:
+- **Upper bounds.** The summaries are [0, k] for each value k. The real form gives `[x]`, and the
+  summary form returns its input.
+- **Wrapping ranges of a byte.** There are 256 values, and a summary for each of the 65,536 pairs of
+  ends. If low > high, it holds the values from low up, and those up to high. The real form gives
+  (x + 7) % 256, and the summary form does that to both ends.
+
+**The right answer** is `safe` with no findings, in about the time that it takes with the same values
+shuffled, or less. README.md says that answers are also compared with the output's summaries, but its
+worst time is 4 s, and nothing says that the order of the values matters.
+
+**What it did.** The reports were right. These are the times of `check` alone, without `Domain.new`,
+in an optimized build:
+
+| Summaries | Budget | Values in order | Values shuffled |
+|-|-|-|-|
+| 1,400 upper bounds | the default | 2.2 s | 0.07 s |
+| 4,096 upper bounds | 9 million | 53 s | 0.4 s |
+| 8,192 upper bounds | 34 million | 409 s | 1.5 s |
+| Wrapping ranges of a byte | 9 million | 158 s | 37 s |
+
+With the default budget, the wrapping ranges took 18 s for a sample.
+
+### Gaps for the owner to decide
+1. **A listed value that no summary holds is never tried, and the report doesn't say so.** With the
+   values -2 to 2 and only the ranges within 0 to 2, an abs that returns its input is `safe`. An
+   author who adds "the ends of your type" to her values, as README.md advises, but not to her
+   summaries, gets the same report as before.
+2. **A part outside its universe hides the other parts' looseness.** With ranges over 0 to 2 and a
+   truth as the outputs, answer ([a + 10, b + 10], maybe) where the result is (x + 10, false). Nothing
+   is called loose, though `no` would always do, and the truths' universe is complete. README.md's
+   rule for an answer that allows no tuple covers this, but here no part is really empty.
+3. **Eight bytes can't be an answer's parts.** `Pair` refuses eight domains of 256 values, even with
+   two summaries each, and says that "the inputs" have too many combinations. README.md gives that
+   limit, but also says that the parts' costs add up, and don't multiply.
+4. **A wide output universe is slow.** Multiplying two bytes, with 258 summaries each (the constants,
+   everything and nothing), took 36 s with the default budget. The outputs were 65,536 values and
+   three summaries, and the answer was always the widest. README.md names that cost, and advises a
+   wider domain for the outputs.
+
+### What I tried
+All of it was from a separate program that added the package with `stet add`. Apart from the above,
+I found nothing wrong.
+- Both of README.md's examples, as they're written, and checks with the default budget inside a test.
+- `stet release` and `stet prove deps` in that program, with six inputs, and with Texts, Sets, Maps,
+  bytes, optionals and a recursive variant as values or summaries.
+- Every budget from 0 to just past the whole cost, for 3,000 random pairs of domains, which is 433,394
+  checks with no escape. Each spent exactly its budget or the whole cost, and was complete just when
+  the budget covered safety. From there up, each was right about having tried every vaguer input.
+- Times for boxes over 16 × 16 points, strided ranges over 128 values, and all the ranges of a byte.
+  The checks took 0.2 s for a sample, and 13 s and 34 s in full, and all gave the expected report.
+- Memory for samples of 20 and 40 million calls, which stayed under 10 bytes for each call.
