@@ -67,6 +67,8 @@ In a narrowing, each combination counts as two, one for each outcome.
 - A check that covers every real and vaguer input gives the same report whatever its seed.
 - If one part of a vaguer input's answer is empty, it can be strictly sharper though another part
   gained values.
+- Inputs are refused if any Pair inside them has 2^63 or more combinations, even beside an input
+  that has none.
 - An outcome that a condition lists twice counts once.
 - Of two findings for the same summaries, the one when true comes first.
 - A sample or an unsafe narrowing never says that the condition was never true, or false.

@@ -35,7 +35,7 @@ demo/main.stet is a whole program, which finds the flaws in some operations on r
 ## Checking an operation
 `check(inputs, outputs, real, summarized, budget: 1_000_000, seed: 0)`
 
-- `inputs` is a `Domain` for one input, `Pair(a, b)` for two, `Pair(a, Pair(b, c))` for three, and so on. They can be of different kinds, and so can `outputs`, which pairs and nests in the same way. `Pair` fails if there are 2^63 combinations or more.
+- `inputs` is a `Domain` for one input, `Pair(a, b)` for two, `Pair(a, Pair(b, c))` for three, and so on. They can be of different kinds, and so can `outputs`, which pairs and nests in the same way. If the inputs have 2^63 or more combinations of values or of summaries, the check fails with `TooManyCombinations` before it calls your operation. The outputs have no such limit.
 - `real` returns a list of the possible results. That's usually one, but `[]` for a division by zero, and `[x, y]` for a union. A result needn't be in the universe, and an answer needn't be a supplied summary.
 - `budget` limits the calls of `real` and `summarized`, added together. It's spent on safety first, and `seed` chooses what to try when it can't cover everything.
 
@@ -206,7 +206,7 @@ A plain model (tests/model.tests) is compared with `check` on random operations 
 
 Another model (tests/tuples.tests) lists every tuple. It's compared with random operations whose answers have four parts, in two nestings, and with random narrowings of three inputs. It shows that a complete check has the right verdict and misses no finding, and that the tightest parts, the tuple that's named, the `surplus` and each part's share are right.
 
-Examples cover sampling and the seed, simplifying in a narrowing or with several parts, that a sample with no escape spends its whole budget and favors no input, outcome or place in your lists, what an incomplete report holds, `precision_lost()`, the order of findings, the defaults, the text, five inputs, the work that's outside the budget, and just when a `Pair` or a narrowing is refused. A script (test/large_narrowing.stet) checks the narrowing over 32 values.
+Examples cover sampling and the seed, simplifying in a narrowing or with several parts, that a sample with no escape spends its whole budget and favors no input, outcome or place in your lists, what an incomplete report holds, `precision_lost()`, the order of findings, the defaults, the text, five inputs, the work that's outside the budget, and just when a check is refused. A script (test/large_narrowing.stet) checks the narrowing over 32 values.
 
 ## What's checked at run time
-`Pair` and `check_narrowing` check that their combinations can be numbered. Some of the package's own indexes and arithmetic are checked as they run, and would panic if they were wrong.
+Each check makes sure that its inputs' combinations can be numbered. Some of the package's own indexes and arithmetic are checked as they run, and would panic if they were wrong.

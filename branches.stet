@@ -1,16 +1,13 @@
 // A narrowing's inputs, in which each combination of summaries comes once for each outcome.
 part proofs/branches
 
-import ./inputs { Inputs, TooManyCombinations, vaguer_before }
+import ./inputs { Inputs, vaguer_before }
 
 // Its summaries and values are those of `inputs` with an outcome, which is true at the even
 // indexes.
 pub type Branches<In: Inputs + Owned> { inputs: In }
 
-pub fn Branches.new(take inputs: In) -> Branches<In> fails TooManyCombinations {
-  if inputs.summary_count().checked_mul(2) is none { fail TooManyCombinations {} }
-  Branches { inputs }
-}
+pub fn Branches.new(take inputs: In) -> Branches<In> { Branches { inputs } }
 
 fn combination_at(index: Int) -> Int { index.floor_div(2) }
 fn outcome_at(index: Int) -> Bool { index % 2 == 0 }
@@ -21,6 +18,11 @@ pub Branches<In: Inputs + Owned> is Inputs {
 
   fn holds(self, summary: (In.Summary, Bool), value: (In.Value, Bool)) -> Bool {
     @inputs.holds(summary.0, value.0) and summary.1 == value.1
+  }
+
+  // A combination's real inputs all have its outcome, so only the summaries' numbers double.
+  fn can_be_numbered(self) -> Bool {
+    @inputs.can_be_numbered() and @inputs.summary_count().checked_mul(2) is not none
   }
 
   fn value_count(self) -> Int { 2 * @inputs.value_count() }

@@ -233,6 +233,7 @@ pub Domain<V: Owned + Copy, S: Owned + Copy> is Inputs {
     @membership(summary, value)
   }
 
+  fn can_be_numbered(self) -> Bool { true }
   fn value_count(self) -> Int { @values.size }
   fn summary_count(self) -> Int { @entries.size }
   fn summary(self, index: Int) -> S { @entries[index].summary }

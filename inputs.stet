@@ -8,6 +8,10 @@ pub trait Inputs {
   type Summary: Owned + Copy
 
   holds(self, summary: Self.Summary, value: Self.Value) -> Bool
+
+  // Whether the values and the summaries can each be counted by an Int. If not, this can only be
+  // an operation's outputs, which are never numbered.
+  can_be_numbered(self) -> Bool
   value_count(self) -> Int
   summary_count(self) -> Int
   summary(self, index: Int) -> Self.Summary
@@ -66,7 +70,7 @@ pub type Pair<Left: Inputs + Owned, Right: Inputs + Owned> {
   internal right: Right,
 }
 
-// The combinations of values, or of summaries, can't be numbered by an Int.
+// The inputs' combinations of values, or of summaries, can't be numbered by an Int.
 pub data TooManyCombinations {}
 
 TooManyCombinations is Shown {
@@ -76,12 +80,7 @@ TooManyCombinations is Shown {
 }
 
 // Either side can be a Pair too, for an operation with more inputs or more parts.
-pub fn Pair.new(take left: Left, take right: Right) -> Pair<Left, Right> fails TooManyCombinations {
-  values = left.value_count().checked_mul(right.value_count())
-  summaries = left.summary_count().checked_mul(right.summary_count())
-  if values is none or summaries is none { fail TooManyCombinations {} }
-  Pair { left, right }
-}
+pub fn Pair.new(take left: Left, take right: Right) -> Pair<Left, Right> { Pair { left, right } }
 
 // Returns the indexes of a combination's left and right summaries.
 fn Pair.split(self, index: Int) -> (Int, Int) {
@@ -100,6 +99,13 @@ pub Pair<Left: Inputs + Owned, Right: Inputs + Owned> is Inputs {
 
   fn holds(self, summary: (Left.Summary, Right.Summary), value: (Left.Value, Right.Value)) -> Bool {
     @left.holds(summary.0, value.0) and @right.holds(summary.1, value.1)
+  }
+
+  fn can_be_numbered(self) -> Bool {
+    @left.can_be_numbered()
+      and @right.can_be_numbered()
+      and @left.value_count().checked_mul(@right.value_count()) is not none
+      and @left.summary_count().checked_mul(@right.summary_count()) is not none
   }
 
   fn value_count(self) -> Int { @left.value_count() * @right.value_count() }

@@ -43,13 +43,17 @@ pub fn check_one(
   claim if succeeds { kept_to(budget) }
 
   // This is what the claims about an answer's parts come to when it has just one.
-  claim every loose in result.loose {
-    outputs.supplies(loose.tighter) and outputs.is_strictly_within(loose.tighter, loose.answer)
+  claim if succeeds {
+    every loose in result.loose {
+      outputs.supplies(loose.tighter) and outputs.is_strictly_within(loose.tighter, loose.answer)
+    }
   }
 
-  claim every reversed in result.reversals {
-    reversed.is_strictly_sharper
-      == outputs.is_strictly_within(reversed.vaguer_answer, reversed.answer)
+  claim if succeeds {
+    every reversed in result.reversals {
+      reversed.is_strictly_sharper
+        == outputs.is_strictly_within(reversed.vaguer_answer, reversed.answer)
+    }
   }
 
   check(inputs, outputs, x => operation.real(x), a => operation.answer(a), budget, seed)

@@ -40,6 +40,8 @@ pub const default_budget = 1_000_000
 //
 // A sample's first escape is simplified: each input's summary is tightened if the same result still
 // escapes. That takes up to one call for each input, and stops if the budget has none left.
+//
+// It fails if the inputs have 2^63 or more combinations. The outputs have no such limit.
 pub fn check<In: Inputs, Out: Outputs>(
   inputs: In,
   outputs: Out,
@@ -47,9 +49,13 @@ pub fn check<In: Inputs, Out: Outputs>(
   summarized: fn(In.Summary) -> Out.Summary,
   budget: Size = default_budget,
   seed: Int = 0,
-) -> Report<In.Value, In.Summary, Out.Value, Out.Summary> {
+) -> Report<In.Value, In.Summary, Out.Value, Out.Summary> fails TooManyCombinations {
+  // Only the inputs decide whether a check is refused, and the operation isn't called if it is.
+  claim fails == not inputs.can_be_numbered()
+  claim if fails { spend_call.calls.size == 0 }
+
   // Safe means that no real result escapes, for any combination of summaries.
-  claim if result.verdict() == :safe {
+  claim if succeeds and result.verdict() == :safe {
     every index in 0..inputs.summary_count() {
       every values: In.Value {
         if inputs.has_value(values) and inputs.holds(inputs.summary(index), values) {
@@ -62,16 +68,18 @@ pub fn check<In: Inputs, Out: Outputs>(
   }
 
   // The numbering leaves out no combination of the summaries that were supplied.
-  claim every summaries: In.Summary {
-    if inputs.supplies(summaries) {
-      inputs.index_of(summaries) is some(index)
-        and 0 <= index < inputs.summary_count()
-        and identical(inputs.summary(index), summaries)
+  claim if succeeds {
+    every summaries: In.Summary {
+      if inputs.supplies(summaries) {
+        inputs.index_of(summaries) is some(index)
+          and 0 <= index < inputs.summary_count()
+          and identical(inputs.summary(index), summaries)
+      }
     }
   }
 
   // So safe covers them all.
-  claim if result.verdict() == :safe {
+  claim if succeeds and result.verdict() == :safe {
     every summaries: In.Summary {
       every values: In.Value {
         if inputs.supplies(summaries)
@@ -86,9 +94,12 @@ pub fn check<In: Inputs, Out: Outputs>(
   }
 
   // A budget that covers the safety cost checks everything in full, and misses no unsafe answer.
-  claim if budget >= safety_cost(inputs) { result.combinations_checked == inputs.summary_count() }
-  claim result.combinations == inputs.summary_count()
-  claim if result.is_complete() {
+  claim if succeeds and budget >= safety_cost(inputs) {
+    result.combinations_checked == inputs.summary_count()
+  }
+
+  claim if succeeds { result.combinations == inputs.summary_count() }
+  claim if succeeds and result.is_complete() {
     every index in 0..inputs.summary_count() {
       result.escapes.any(escape => identical(escape.summaries, inputs.summary(index)))
         or every values: In.Value {
@@ -102,83 +113,103 @@ pub fn check<In: Inputs, Out: Outputs>(
   }
 
   // Every safety failure is real.
-  claim every escape in result.escapes {
-    inputs.holds(escape.summaries, escape.inputs)
-      and identical(escape.answer, summarized(escape.summaries))
-      and real(escape.inputs).any(each => identical(each, escape.result))
-      and not outputs.holds(escape.answer, escape.result)
+  claim if succeeds {
+    every escape in result.escapes {
+      inputs.holds(escape.summaries, escape.inputs)
+        and identical(escape.answer, summarized(escape.summaries))
+        and real(escape.inputs).any(each => identical(each, escape.result))
+        and not outputs.holds(escape.answer, escape.result)
+    }
   }
 
   // An answer is only loose if another allows strictly less, and holds every real result in all its
   // parts at once.
-  claim every loose in result.loose {
-    identical(loose.answer, summarized(loose.summaries))
-      and outputs.has_value(loose.needless)
-      and outputs.holds(loose.answer, loose.needless)
-      and not outputs.holds(loose.tighter, loose.needless)
+  claim if succeeds {
+    every loose in result.loose {
+      identical(loose.answer, summarized(loose.summaries))
+        and outputs.has_value(loose.needless)
+        and outputs.holds(loose.answer, loose.needless)
+        and not outputs.holds(loose.tighter, loose.needless)
+    }
   }
 
-  claim every loose in result.loose {
-    every value: Out.Value {
-      if outputs.has_value(value) and outputs.holds(loose.tighter, value) {
-        outputs.holds(loose.answer, value)
+  claim if succeeds {
+    every loose in result.loose {
+      every value: Out.Value {
+        if outputs.has_value(value) and outputs.holds(loose.tighter, value) {
+          outputs.holds(loose.answer, value)
+        }
       }
     }
   }
 
-  claim every loose in result.loose {
-    every values: In.Value {
-      if inputs.has_value(values) and inputs.holds(loose.summaries, values) {
-        every each in real(values) { outputs.holds(loose.tighter, each) }
+  claim if succeeds {
+    every loose in result.loose {
+      every values: In.Value {
+        if inputs.has_value(values) and inputs.holds(loose.summaries, values) {
+          every each in real(values) { outputs.holds(loose.tighter, each) }
+        }
       }
     }
   }
 
   // Each part that differs is a supplied summary, and the author's order agrees that it's tighter.
-  claim every loose in result.loose { outputs.is_tightening(loose.tighter, loose.answer) }
-
-  // A reversal's answer really rules out something, and its input loses none of the other's values.
-  claim every reversed in result.reversals {
-    identical(reversed.answer, summarized(reversed.summaries))
-      and identical(reversed.vaguer_answer, summarized(reversed.vaguer))
-      and outputs.has_value(reversed.dropped)
-      and outputs.holds(reversed.answer, reversed.dropped)
-      and not outputs.holds(reversed.vaguer_answer, reversed.dropped)
+  claim if succeeds {
+    every loose in result.loose { outputs.is_tightening(loose.tighter, loose.answer) }
   }
 
-  claim every reversed in result.reversals {
-    every values: In.Value {
-      if inputs.has_value(values) and inputs.holds(reversed.summaries, values) {
-        inputs.holds(reversed.vaguer, values)
+  // A reversal's answer really rules out something, and its input loses none of the other's values.
+  claim if succeeds {
+    every reversed in result.reversals {
+      identical(reversed.answer, summarized(reversed.summaries))
+        and identical(reversed.vaguer_answer, summarized(reversed.vaguer))
+        and outputs.has_value(reversed.dropped)
+        and outputs.holds(reversed.answer, reversed.dropped)
+        and not outputs.holds(reversed.vaguer_answer, reversed.dropped)
+    }
+  }
+
+  claim if succeeds {
+    every reversed in result.reversals {
+      every values: In.Value {
+        if inputs.has_value(values) and inputs.holds(reversed.summaries, values) {
+          inputs.holds(reversed.vaguer, values)
+        }
       }
     }
   }
 
   // Just one input differs, and that one is strictly vaguer.
-  claim every reversed in result.reversals {
-    inputs.is_strictly_within(reversed.summaries, reversed.vaguer)
-      and not identical(reversed.summaries, reversed.vaguer)
+  claim if succeeds {
+    every reversed in result.reversals {
+      inputs.is_strictly_within(reversed.summaries, reversed.vaguer)
+        and not identical(reversed.summaries, reversed.vaguer)
+    }
   }
 
-  claim every reversed in result.reversals {
-    reversed.is_strictly_sharper == only_tightens(outputs, reversed.vaguer_answer, reversed.answer)
+  claim if succeeds {
+    every reversed in result.reversals {
+      reversed.is_strictly_sharper
+        == only_tightens(outputs, reversed.vaguer_answer, reversed.answer)
+    }
   }
 
   // A report that says it tried every vaguer input has a reversal for each that drops a value.
-  claim if result.tried_every_vaguer_input {
+  claim if succeeds and result.tried_every_vaguer_input {
     every index in 0..inputs.summary_count() {
       misses_no_reversal(inputs, outputs, summarized, index, result.reversals)
     }
   }
 
   // A narrowing's outcome only counts as having occurred if it had a real result.
-  claim if result.held_when_true > 0 { has_result_when(inputs, real, true) }
-  claim if result.held_when_false > 0 { has_result_when(inputs, real, false) }
-  claim result.held_when_true <= result.results_held
+  claim if succeeds and result.held_when_true > 0 { has_result_when(inputs, real, true) }
+  claim if succeeds and result.held_when_false > 0 { has_result_when(inputs, real, false) }
+  claim if succeeds { result.held_when_true <= result.results_held }
 
   // The two forms together are never called more often than the budget allows.
   claim spend_call.calls.size <= budget
 
+  if not inputs.can_be_numbered() { fail TooManyCombinations {} }
   visits = plan(inputs, budget, seed)
   var found = Report<In.Value, In.Summary, Out.Value, Out.Summary> {
     combinations: inputs.summary_count(),

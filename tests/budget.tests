@@ -129,10 +129,10 @@ test "inputs whose combinations can't be numbered are refused" {
   one = if each(true, false) { many_values } else { many_summaries }
   two = Pair(one, one)
   four = Pair(two, two)
-  expect Pair(four, four) fails TooManyCombinations {}
+  expect check(Pair(four, four), one, _ => [], _ => range(1, 0), 1) fails TooManyCombinations {}
 }
 
-test "the most combinations of values that a Pair accepts can be sampled" {
+test "the most combinations of values that a check accepts can be sampled" {
   // These sizes multiply to 2^63 - 1.
   small = Pair(Pair(one_range(49), one_range(73)), Pair(one_range(127), one_range(337)))
   large = Pair(one_range(92_737), one_range(649_657))
@@ -152,17 +152,26 @@ fn sized(size: Int, is_values: Bool) -> Domain<Int, Range> {
   Domain<Int, Range>.new([0], List.filled_by(size, i => range(0, i)), in_range)
 }
 
-test "a Pair of unequal sides is refused from 2^63 combinations, and no sooner" {
+test "inputs of unequal sizes are refused from 2^63 combinations, and no sooner" {
   is_values = each(true, false)
   (under, at, side) = (sized(127, is_values), sized(128, is_values), sized(256, is_values))
   three = Pair(side, Pair(side, side))
   seven = Pair(side, Pair(three, three))
-  expect Pair(seven, under) succeeds
-  expect Pair(under, seven) succeeds
-  expect Pair(seven, at) fails TooManyCombinations {}
-  expect Pair(at, seven) fails TooManyCombinations {}
+  one = one_range(1)
+  expect check(Pair(seven, under), one, _ => [], _ => range(1, 0), 1) succeeds
+  expect check(Pair(under, seven), one, _ => [], _ => range(1, 0), 1) succeeds
+  expect check(Pair(seven, at), one, _ => [], _ => range(1, 0), 1) fails TooManyCombinations {}
+  expect check(Pair(at, seven), one, _ => [], _ => range(1, 0), 1) fails TooManyCombinations {}
   expect "{TooManyCombinations {}}"
     == "the inputs have 2^63 or more combinations of values or of summaries"
+}
+
+test "inputs that can't be numbered are refused even beside one that has no values or summaries" {
+  two = Pair(one_range(256), one_range(256))
+  eight = Pair(Pair(two, two), Pair(two, two))
+  nothing = Domain<Int, Range>.new([], [], in_range)
+  expect check(Pair(nothing, eight), nothing, _ => [], ((a, _)) => a) fails TooManyCombinations {}
+  expect check(Pair(eight, nothing), nothing, _ => [], ((_, b)) => b) fails TooManyCombinations {}
 }
 
 test "the largest budget finds an escape at the first of a trillion real inputs" {

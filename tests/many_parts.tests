@@ -1,6 +1,6 @@
 // Only an operation's inputs have to be numbered, so an answer can have any number of parts.
 import random
-import soundness { Domain, Pair, TooManyCombinations, check }
+import soundness { Domain, Pair, TooManyCombinations, check, check_narrowing }
 import ./ranges { Range, in_range, range, ranges }
 
 fn four<T: Owned + Copy>(x: T) -> ((T, T), (T, T)) { ((x, x), (x, x)) }
@@ -24,6 +24,23 @@ test "an answer can have eight parts of a byte each" {
   report = check(byte(), outputs, x => [(four(x), four(x))], a => (four(a), four(a)))
   expect report.verdict() == :safe and report.combinations_checked == 2
   expect report.precision_lost_by_part() == List.filled(8, 0.0)
+}
+
+test "eight bytes as inputs are refused before either function is called" {
+  two = Pair(byte(), byte())
+  four_bytes = Pair(two, two)
+  expect check(
+    Pair(four_bytes, four_bytes),
+    byte(),
+    _ => panic("the real form was called"),
+    _ => panic("the summary form was called"),
+  ) fails TooManyCombinations {}
+
+  expect check_narrowing(
+    Pair(four_bytes, four_bytes),
+    _ => panic("the condition was called"),
+    (_, _) => panic("the narrowing was called"),
+  ) fails TooManyCombinations {}
 }
 
 // Eight domains, of which one has another size than the rest. Each has that many values, or else
