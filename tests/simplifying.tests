@@ -1,6 +1,6 @@
 // Simplifying a sample's first escape.
 import soundness { Domain, Pair, Report, check, check_narrowing }
-import ./ranges { Range, in_range, range, ranges }
+import ./ranges { Range, add, in_range, range, ranges }
 
 type Two = (Range, Range)
 
@@ -149,4 +149,68 @@ test "each of a narrowing's three inputs can be tightened" (seed: Int) {
   ((x, y), z) = first.inputs
   expect first.outcome == outcome and first.summaries == ((range(x, x), range(y, y)), range(z, z))
   expect first.answer == (first.summaries.0, nothing)
+}
+
+test "an overflow's first escape is simplified, though it saves no calls" {
+  set_time_limit(120s)
+  side = ranges(0, 63)
+  inputs = Pair(side, side)
+  var firsts = List<Text>()
+  for seed in 0..20 {
+    report = check(inputs, side, ((x, y)) => [(x + y) % 126], ((a, b)) => add(a, b), seed: seed)
+    if report.escapes.first() is some(first) { firsts.push("{first}") }
+  }
+
+  expected = "([63, 63], [63, 63]) gives [126, 126], but (63, 63) really gives 0"
+  expect firsts.size > 10 and firsts.all(first => first == expected)
+}
+
+fn drops_top_when_true(given: Two, outcome: Bool) -> Two {
+  (a, b) = given
+  if outcome { (range(a.low, a.high - 1), b) } else { given }
+}
+
+test "a narrowing's first escape is simplified, though it saves no calls" {
+  set_time_limit(120s)
+  side = ranges(0, 63)
+  inputs = Pair(side, side)
+  var firsts = List<Text>()
+  for seed in 0..20 {
+    report = check_narrowing(inputs, ((x, y)) => [x + y > 125], drops_top_when_true, seed: seed)
+    if report.escapes.first() is some(first) { firsts.push("{first}") }
+  }
+
+  expected =
+    "([63, 63], [63, 63]) when true gives ([63, 62], [63, 63]), but (63, 63) really gives true"
+  expect firsts.size > 0 and firsts.all(first => first == expected)
+}
+
+test "from ten calls for each input, no budget leaves a sample's first escape wide" {
+  side = ranges(0, 3)
+  seed = each(0..5)
+  for budget in 0..=500 {
+    var real_calls = 0, summary_calls = 0
+    report = check(
+      Pair(side, side),
+      side,
+      ((x, y)) => {
+        real_calls += 1
+        [x + y]
+      },
+      ((a, b)) => {
+        summary_calls += 1
+        range(a.low + b.low, a.high + b.high - 1)
+      },
+      budget,
+      seed,
+    )
+
+    expect real_calls + summary_calls <= budget
+    if budget == 500 {
+      expect report.combinations_checked == 100 and report.escapes.size == 100
+    } else if budget >= 20 and report.escapes.first() is some(first) {
+      (x, y) = first.inputs
+      expect first.summaries == (range(x, x), range(y, y))
+    }
+  }
 }
