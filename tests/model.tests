@@ -409,6 +409,31 @@ test "only a sample's first escape is simplified, as far as the budget allows" (
   expect_true_findings(world, report)
 }
 
+// Only each input's last value has a result, which always escapes. So escapes save few calls.
+fn late_world(shape: Shape, seed: Int) -> World {
+  var world = unsafe_world(shape, seed)
+  last = world.inputs.map(side => side.values[side.values.size - 1])
+  for values, edit results in world.results {
+    results = if values == last { [0] } else { [] }
+  }
+
+  for _, edit answer in world.answers { answer &= ~1 }
+  world
+}
+
+test "with ten calls for each input, a sample's first escape is simplified in full" (seed: Int) {
+  shape = each(Shape.all)
+  world = late_world(shape, seed)
+  for budget in [10 * shape.inputs, 10 * shape.inputs + 1, world.safety_cost() - 1] {
+    if not (10 * shape.inputs <= budget < world.safety_cost()) { continue }
+    (report, calls) = world.record(budget, seed)
+    expect Trace { escapes: report.escapes, calls }
+      == world.simplified(world.drawn(budget, seed), Int.max_value())
+
+    expect calls.size <= budget
+  }
+}
+
 test "in some random samples, each input is tightened, one is refused, or the budget runs out" {
   shape = each(Shape.all)
   var tightened = Set<Int>(), was_refused = false, ran_out = false
