@@ -1,10 +1,7 @@
 # Notes
 
 ## Open questions about the spec
-- Should simplifying an escape be allowed to go over the budget? It calls the summary form up to once
-  for each input, but a sample's calls are all shared out, and setting some aside would change the
-  rest of the report. Rule 6 comes first for now, so it only gets the calls that escapes saved. If
-  those run out, the first escape is partly simplified, or not at all.
+None.
 
 ## Rules that must always hold
 The *safety cost* is one call for each combination of summaries, plus one for each of its real inputs.
@@ -29,6 +26,7 @@ In a narrowing, each combination counts as two, one for each outcome.
 12. A simplified escape is real: its inputs are inside the summaries shown, my operation gives the
     answer shown for them, and the result is outside it.
 13. Simplifying never changes the verdict, or the number of escapes.
+14. If my budget is at least ten calls for each input, a sample's first escape is simplified in full.
 
 ## Other rules
 - A reversal never fails the check.
@@ -42,14 +40,17 @@ In a narrowing, each combination counts as two, one for each outcome.
   inputs, and the seed chooses among them if it's too little.
 - With less, the check is a sample that the seed chooses, and is never safe. Vaguer inputs of the
   sampled combinations take at most a quarter of the budget, rounded down, and safety gets the rest.
+- If its budget is at least ten calls for each input, a sample first keeps back one for each, to
+  simplify with. They go unspent if there's nothing to try.
 - A sample favors no input of the operation, and no place in the author's lists.
 - The budget is shared out before any call, so the calls that an early escape saves are only spent on
   simplifying.
 - A sample's first escape is simplified, and stays first. Each input is taken once, from left to
   right. Of the tighter summaries that hold its real value, the one with the fewest values is tried,
   or the first that was supplied on a tie. It's kept, with the new answer, if the same result escapes.
-- Each summary that's tried takes one call, and an input with none to try takes no call. Once the
-  budget is spent, the remaining inputs stay as they were drawn.
+- Each summary that's tried takes one call, and an input with none to try takes no call. With
+  fewer than ten calls for each input, the budget can run out, and the remaining inputs stay as they
+  were drawn.
 - A combination is checked in full once the budget covers its answer and all its real inputs. It can
   then be loose, and counts toward precision, even if its vaguer inputs weren't tried.
 - A combination that the budget cut short can have an escape or a reversal, but is never called loose,

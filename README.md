@@ -109,7 +109,7 @@ For example, there are 153 ranges over 17 values, with 969 members and 272 steps
 |-|-|
 | Both parts | Every finding, whatever the seed. |
 | Safety, but not every vaguer input | The verdict, escapes, loose answers and precision lost of an unlimited budget, in the same order, whatever the seed. The calls that are left go to vaguer inputs that the seed chooses, so reversals may be missed. |
-| Less than the safety cost | A sample that the seed chooses, which can be `:unsafe` but never `:safe`. Vaguer inputs of the sampled combinations take at most a quarter of the budget, and safety gets the rest. Any kind of finding may be missed. |
+| Less than the safety cost | A sample that the seed chooses, which can be `:unsafe` but never `:safe`. Up to one call for each input is kept back for simplifying, vaguer inputs of the sampled combinations take at most a quarter of the budget, and safety gets the rest. Any kind of finding may be missed. |
 
 A combination is *checked in full* once the budget covers its answer and all its real inputs, even if its vaguer inputs weren't tried. Only then can it be loose, or count toward precision. It stops at its first escape, and the calls that this saves are only spent on simplifying.
 
@@ -127,7 +127,9 @@ The left range's width didn't matter, and the right one's did.
 - The simplified escape replaces the drawn one, in `escapes` and in the text. It has the same real inputs, result and outcome, and stays first even if it repeats a later escape.
 - The rest of the report doesn't change, and a check that covers every combination in full isn't simplified.
 
-**Simplifying keeps to the budget.** Each summary that's tried takes one call of the summary form, out of those that the sample saved by stopping at its escapes. If they run out, the remaining inputs stay as they were drawn, and the report doesn't say so. That's likeliest with a tiny budget, or a lone escape among a combination's last real inputs. Another seed or a larger budget may then simplify further.
+**Simplifying keeps to the budget.** Each summary that's tried takes one call of the summary form.
+- If the budget is **at least ten calls for each input**, such as 20 for a `Pair`, a sample keeps back one call for each, and its first escape is always simplified in full. Those calls go unspent if there's nothing to try.
+- With a smaller budget, simplifying only gets the calls that the sample saved by stopping at its escapes. If they run out, the remaining inputs stay as they were drawn, and the report doesn't say so.
 
 ## The report
 | | |
@@ -202,11 +204,11 @@ A plain model (tests/model.tests) is compared with `check` on random operations 
 - A complete check misses no loose answer and has the right counts, and one that tried every vaguer input misses no one-step reversal.
 - A loose answer names the tightest summary, and the first that was supplied if there's a tie, and has the right `surplus`.
 - A finding's input summaries and real inputs come from your lists.
-- A sample's first escape is simplified by the rules above, with just the calls that they need, and only stops short if the whole budget is spent.
+- A sample's first escape is simplified by the rules above, with just the calls that they need, and only stops short if the whole budget is spent. From ten calls for each input, it never does.
 
 Another model (tests/tuples.tests) lists every tuple. It's compared with random operations whose answers have four parts, in two nestings, and with random narrowings of three inputs. It shows that a complete check has the right verdict and misses no finding, and that the tightest parts, the tuple that's named, the `surplus` and each part's share are right.
 
-Examples cover sampling and the seed, simplifying in a narrowing or with several parts, that a sample with no escape spends its whole budget and favors no input, outcome or place in your lists, what an incomplete report holds, `precision_lost()`, the order of findings, the defaults, the text, five inputs, the work that's outside the budget, and just when a check is refused. A script (test/large_narrowing.stet) checks the narrowing over 32 values.
+Examples cover sampling and the seed, simplifying in a narrowing or with several parts, that a sample with no escape spends all of its budget that it doesn't keep back and favors no input, outcome or place in your lists, what an incomplete report holds, `precision_lost()`, the order of findings, the defaults, the text, five inputs, the work that's outside the budget, and just when a check is refused. A script (test/large_narrowing.stet) checks the narrowing over 32 values.
 
 ## What's checked at run time
 Each check makes sure that its inputs' combinations can be numbered. Some of the package's own indexes and arithmetic are checked as they run, and would panic if they were wrong.

@@ -42,10 +42,15 @@ pub fn plan(inputs: any Inputs, budget: Size, seed: Int) -> List<Visit> {
     result.sum(visit => visit.vaguer_calls) <= budget / 4
   }
 
+  // With ten calls for each input, a sample leaves one for each to simplify an escape.
+  claim if 10 * inputs.part_count() <= budget < safety_cost(inputs) {
+    result.sum(visit => 1 + visit.real_calls + visit.vaguer_calls) + inputs.part_count() <= budget
+  }
+
   var choice = if left_after_safety(inputs, budget) is some(left) {
     Choice { visits: shuffled_visits(inputs, seed), vaguer_calls: left }
   } else {
-    sample(inputs, budget, seed)
+    sample(inputs, budget - calls_kept_back(inputs, budget), seed)
   }
 
   var visits = take choice.visits
@@ -75,6 +80,12 @@ fn left_after_safety(inputs: any Inputs, budget: Size) -> Size? {
   }
 
   left
+}
+
+// The calls that a sample leaves for simplifying, since a late escape saves none. That's one for
+// each input, unless it would be more than a tenth of the budget.
+fn calls_kept_back(inputs: any Inputs, budget: Size) -> Size {
+  if inputs.part_count() <= budget / 10 { inputs.part_count() } else { 0 }
 }
 
 fn full_visit(inputs: any Inputs, index: Int) -> Visit {

@@ -4,8 +4,8 @@ import ./outputs { Outputs }
 import ./plan { spend_call }
 import ./report { Escape, Report }
 
-// `spare_calls` is what the rest of the check left of its budget. None is set aside beforehand,
-// since that would change the sample.
+// `spare_calls` is what the rest of the check left of its budget: the calls that the plan kept
+// back, and those that escapes saved.
 pub fn simplify_first_escape<In: Inputs, Out: Outputs>(
   inputs: In,
   outputs: Out,

@@ -39,7 +39,8 @@ pub const default_budget = 1_000_000
 // all. If it can't even cover the first part, `seed` chooses a sample, and the verdict isn't :safe.
 //
 // A sample's first escape is simplified: each input's summary is tightened if the same result still
-// escapes. That takes up to one call for each input, and stops if the budget has none left.
+// escapes. That takes up to one call for each input, which a sample keeps back if the budget is at
+// least ten for each. With less, simplifying stops if the budget has no calls left.
 //
 // It fails if the inputs have 2^63 or more combinations. The outputs have no such limit.
 pub fn check<In: Inputs, Out: Outputs>(

@@ -29,7 +29,9 @@ test "a check spends its budget and no more, and is safe once that's enough" {
   needed = safety_cost + 2 * 6 * 6
   budget = each(0..=needed + 2)
   (verdict, calls) = check_addition(budget, each(0, -7))
-  expect calls == min(budget, needed)
+
+  // From ten calls for each input, a sample keeps back one for each.
+  expect calls == if 20 <= budget < safety_cost { budget - 2 } else { min(budget, needed) }
   expect verdict == if budget >= safety_cost { :safe } else { :inconclusive }
 }
 
@@ -72,14 +74,14 @@ fn one_range(size: Int) -> Domain<Int, Range> {
 }
 
 test "another seed draws other real inputs for the same combination" {
-  samples = [1, 1, 2].map(seed => Set.of(inputs_tried(one_range(1000), 21, seed)))
+  samples = [1, 1, 2].map(seed => Set.of(inputs_tried(one_range(1000), 22, seed)))
   expect samples.all(sample => sample.size == 20)
   expect samples[0] == samples[1] and samples[0] != samples[2]
 }
 
 test "combinations with the same members don't all draw the same ones" {
   inputs = Domain.new(List.filled_by(1000, i => i), [range(0, 999), range(-1, 999)], in_range)
-  tried = inputs_tried(inputs, 42, each(0..3))
+  tried = inputs_tried(inputs, 43, each(0..3))
   expect tried.size == 40 and Set.of(tried[..20]) != Set.of(tried[20..])
 }
 
@@ -137,13 +139,15 @@ test "the most combinations of values that a check accepts can be sampled" {
   small = Pair(Pair(one_range(49), one_range(73)), Pair(one_range(127), one_range(337)))
   large = Pair(one_range(92_737), one_range(649_657))
   report = check(Pair(small, large), one_range(49), v => [v.0.0.0], s => s.0.0.0, budget: 100)
-  expect report.verdict() == :inconclusive and report.results_held == 99
+  expect report.verdict() == :inconclusive and report.results_held == 100 - 1 - 6
 }
 
 test "the default budget is a million calls" {
   inputs = Pair(one_range(1000), one_range(1001))
   report = check(inputs, one_range(1000), ((x, _)) => [x], ((a, _)) => a)
-  expect report.results_held == 999_999
+
+  // The answer takes a call, and one is kept back for each input.
+  expect report.results_held == 1_000_000 - 1 - 2
 }
 
 // A domain with that many values, or else that many summaries.

@@ -3,7 +3,7 @@ import random
 import soundness { Escape, Loose, Pair, Report, Reversal, check }
 import ./sides {
   Row, Side, in_mask, mask_count, product, random_side, row_of_four, row_of_one, row_of_three,
-  row_of_two, value_count,
+  row_of_two, sample_calls, value_count,
 }
 
 type Findings = Report<Row, Row, Int, Int>
@@ -316,7 +316,7 @@ test "a check is complete as soon as its budget covers the safety cost" (seed: I
   expect not short.is_complete() and calls < needed
 
   // A combination stops trying real inputs at its first escape.
-  if short.escapes.is_empty() { expect calls == needed - 1 }
+  if short.escapes.is_empty() { expect calls == sample_calls(needed - 1, world.inputs.size) }
   expect world.run(needed, seed).0.is_complete()
 }
 

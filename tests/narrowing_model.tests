@@ -1,7 +1,7 @@
 // Compares `check_narrowing` with a list of every tuple, on random narrowings of three inputs.
 import random
 import soundness { NarrowingReport, Pair, check_narrowing }
-import ./sides { Row, mask_count, product, random_side, row_of_three }
+import ./sides { Row, mask_count, product, random_side, row_of_three, sample_calls }
 import ./tuples { Parts, Trial, holds_row }
 
 type Three = (Int, (Int, Int))
@@ -156,7 +156,8 @@ test "both outcomes share one budget, and a sample's findings are true" (seed: I
   budget = each(needed / 3, needed - 1, needed)
   (report, calls) = world.run(budget, seed)
   expect_true_findings(world, report)
-  expect if report.escapes.is_empty() { calls == budget } else { calls <= budget }
+  planned = if budget < needed { sample_calls(budget, 3) } else { budget }
+  expect if report.escapes.is_empty() { calls == planned } else { calls <= budget }
   expect report.is_complete() == (budget == needed)
   if budget < needed { expect report.verdict() != :safe }
 }

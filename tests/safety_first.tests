@@ -1,6 +1,7 @@
 // How a budget is divided between safety and vaguer inputs.
 import soundness { Domain, Pair, Report, check }
 import ./ranges { Range, add, in_range, range, ranges }
+import ./sides { sample_calls }
 
 // Checks a summary form of the identity on the six ranges over 0 to 2, and counts the calls. The
 // safety cost is 16, and there are 6 vaguer inputs.
@@ -31,7 +32,8 @@ fn check_six(
 test "a check is safe at the safety cost, and says if it left vaguer inputs untried" (seed: Int) {
   budget = each(15..=22)
   (report, calls) = check_six(a => a, budget, seed)
-  expect calls == budget and report.tried_every_vaguer_input == (budget == 22)
+  expect calls == if budget == 15 { 14 } else { budget }
+  expect report.tried_every_vaguer_input == (budget == 22)
   safe = "safe: checked 6 of 6 combinations in full\nprecision lost: 0.0%"
   match budget {
     15 => expect report.verdict() == :inconclusive and not report.describe().contains("vaguer")
@@ -151,7 +153,8 @@ test "a sample gives vaguer inputs up to a quarter of its budget, and safety the
       seed,
     )
 
-    expect calls + report.results_held == budget and report.reversals.size <= budget / 4
+    expect calls + report.results_held == sample_calls(budget, 1)
+    expect report.reversals.size <= budget / 4
     if budget >= 100 { expect report.reversals.size > 0 }
   }
 }

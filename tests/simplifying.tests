@@ -39,7 +39,7 @@ test "an input is left as it was if the result needs its width to escape" {
     side,
     ((x, y)) => [x - y],
     ((a, b)) => range(a.low - b.low, a.high - b.high),
-    budget: 100,
+    budget: 102,
   )
 
   first = "([25, 25], [35, 59]) gives [-10, -34], but (25, 50) really gives -25"
