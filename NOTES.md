@@ -5,7 +5,8 @@ None.
 
 ## Rules that must always hold
 The *safety cost* is one call for each combination of summaries, plus one for each of its real inputs.
-In a narrowing, each combination counts as two, one for each outcome.
+In a narrowing, each combination counts as two, one for each outcome. In a union, the real inputs are
+the values of one side, and then those of the other.
 
 1. Every safety failure that I'm shown is real: its inputs are inside their summaries, and the
    operation gives a result for them that's outside the computed summary.
@@ -27,6 +28,9 @@ In a narrowing, each combination counts as two, one for each outcome.
     answer shown for them, and the result is outside it.
 13. Simplifying never changes the verdict, or the number of escapes.
 14. If my budget is at least ten calls for each input, a sample's first escape is simplified in full.
+15. I'm only told that a union is safe if each answer holds every value that either side holds.
+16. Each value that I'm told a union lost is inside one of the two summaries shown, and outside its
+    answer for them.
 
 ## Other rules
 - A reversal never fails the check.
@@ -70,6 +74,10 @@ In a narrowing, each combination counts as two, one for each outcome.
   gained values.
 - Inputs are refused if any Pair inside them has 2^63 or more combinations, even beside an input
   that has none.
+- A value that both sides of a union hold is tried twice, and counted twice.
+- A union that's checked in full names the first lost value on its left side, or else on its right.
+- A union is inconclusive if no summary holds a value.
+- A union is refused if its side has 2^62 or more values, or it has 2^63 or more pairs of summaries.
 - An outcome that a condition lists twice counts once.
 - Of two findings for the same summaries, the one when true comes first.
 - A sample or an unsafe narrowing never says that the condition was never true, or false.

@@ -36,7 +36,7 @@ demo/main.stet is a whole program, which finds the flaws in some operations on r
 `check(inputs, outputs, real, summarized, budget: 1_000_000, seed: 0)`
 
 - `inputs` is a `Domain` for one input, `Pair(a, b)` for two, `Pair(a, Pair(b, c))` for three, and so on. They can be of different kinds, and so can `outputs`, which pairs and nests in the same way. If the inputs have 2^63 or more combinations of values or of summaries, the check fails with `TooManyCombinations` before it calls your operation. The outputs have no such limit.
-- `real` returns a list of the possible results. That's usually one, but `[]` for a division by zero, and `[x, y]` for a union. A result needn't be in the universe, and an answer needn't be a supplied summary.
+- `real` returns a list of the possible results. That's usually one, but it can be several, or `[]` for a division by zero. A result needn't be in the universe, and an answer needn't be a supplied summary.
 - `budget` limits the calls of `real` and `summarized`, added together. It's spent on safety first, and `seed` chooses what to try when it can't cover everything.
 
 Both forms have to give the same output whenever they get the same input. A panic in your code isn't caught.
@@ -98,6 +98,36 @@ You get a `NarrowingReport`, which has the fields and methods of the report belo
 
 A narrowing is only `:safe` if both outcomes occurred. If a complete check with no escape saw just one, it's `:inconclusive`, and the text's second line is `the condition was never true`, or `false`.
 
+## Checking a union
+Where two branches meet, an analyzer takes the union of their summaries. With the `Range`, `holds` and `ranges` above:
+
+```stet
+import you/soundness { check_union }
+
+fn union(a: Range, b: Range) -> Range {
+  if a.low > a.high { return b }
+  if b.low > b.high { return a }
+  Range { low: min(a.low, b.low), high: max(a.high, b.high) }
+}
+
+  // In the test:
+  expect check_union(ranges, union).verdict() == :safe
+```
+
+`check_union(side, union, budget: 1_000_000, seed: 0)`
+
+- `side` is the domain of both sides and of the answer. It can be a `Pair`, for summaries with several parts.
+- The real results are the values that either side holds, even if the other holds none, so there's no real form to write.
+- Each value of each side counts as one real input, and takes one call of the budget. For n summaries with m members in all, the safety cost is n × n + 2 × n × m. The 136 ranges over 16 values and an empty one have 816 members, so theirs is 242,353.
+
+You get a `UnionReport`, which has the fields and methods of the report below. An escape has the two `summaries`, the `answer` and a `lost` value:
+
+```
+([1, 0], [2, 2]) gives [1, 0], which loses 2
+```
+
+**Don't use `check` with `[x, y]` as the real results.** It takes a value from both sides at once, so it has nothing to try if one side holds none. That's right for an addition. But a union that wrongly gives nothing there would be called safe, and the right one loose.
+
 ## Choosing a budget
 A check has two parts:
 - **Safety** takes one call for each combination of summaries, plus one for each of its real inputs. That total is the *safety cost*. It finds the escapes, the loose answers and the precision lost.
@@ -114,7 +144,7 @@ For example, there are 153 ranges over 17 values, with 969 members and 272 steps
 A combination is *checked in full* once the budget covers its answer and all its real inputs, even if its vaguer inputs weren't tried. Only then can it be loose, or count toward precision. It stops at its first escape, and the calls that this saves are only spent on simplifying.
 
 ## A sample's first escape is simplified
-A sample's escapes have whatever summaries happened to be drawn. So `check` and `check_narrowing` tighten those of the first one, to show you which matter. If x − y wrongly gives [a − c, b − d] for ([a, b], [c, d]), a sample might draw the first line here, and you'd get the second:
+A sample's escapes have whatever summaries happened to be drawn. So each kind of check tightens those of the first one, to show you which matter. If x − y wrongly gives [a − c, b − d] for ([a, b], [c, d]), a sample might draw the first line here, and you'd get the second:
 
 ```
 ([23, 25], [35, 59]) gives [-12, -34], but (25, 50) really gives -25
@@ -123,6 +153,7 @@ A sample's escapes have whatever summaries happened to be drawn. So `check` and 
 
 The left range's width didn't matter, and the right one's did.
 - Each input is taken once, from left to right whatever the nesting. Of your summaries that are tighter and still hold its real value, the one with the fewest values is tried, or the first that you supplied if there's a tie.
+- A union's inputs are its two sides, or each of their parts. The real value of a side is the lost value if it holds that, and otherwise the first that it holds. A side that holds none stays as it is.
 - If the same result escapes the new answer, that summary and answer are kept. Otherwise the input stays as it was, and no other summary is tried for it.
 - The simplified escape replaces the drawn one, in `escapes` and in the text. It has the same real inputs, result and outcome, and stays first even if it repeats a later escape.
 - The rest of the report doesn't change, and a check that covers every combination in full isn't simplified.

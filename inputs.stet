@@ -83,7 +83,7 @@ TooManyCombinations is Shown {
 pub fn Pair.new(take left: Left, take right: Right) -> Pair<Left, Right> { Pair { left, right } }
 
 // Returns the indexes of a combination's left and right summaries.
-fn Pair.split(self, index: Int) -> (Int, Int) {
+internal fn Pair.split(self, index: Int) -> (Int, Int) {
   (index / @right.summary_count(), index % @right.summary_count())
 }
 

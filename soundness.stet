@@ -12,7 +12,9 @@ import ./outputs { Outputs }
 import ./plan { counts_vaguer_inputs, plan, safety_cost, spend_call }
 import ./precision { looseness, misses_no_reversal, only_tightens, reversals, still_misses_none }
 import ./report
+import ./sides { Sides }
 import ./simplify { simplify_first_escape }
+import ./union_report { name_lost_values }
 
 pub type Domain<Value: Owned + Copy, Summary: Owned + Copy> = domain.Domain<Value, Summary>
 pub type Pair<Left: Inputs + Owned, Right: Inputs + Owned> = inputs.Pair<Left, Right>
@@ -24,6 +26,8 @@ pub type NarrowingReport<Value, Summary> = narrowing_report.NarrowingReport<Valu
 pub type BranchEscape<Value, Summary> = narrowing_report.BranchEscape<Value, Summary>
 pub type BranchLoose<Value, Summary> = narrowing_report.BranchLoose<Value, Summary>
 pub type BranchReversal<Value, Summary> = narrowing_report.BranchReversal<Value, Summary>
+pub type UnionReport<Value, Summary> = union_report.UnionReport<Value, Summary>
+pub type UnionEscape<Value, Summary> = union_report.UnionEscape<Value, Summary>
 pub type PartTotals = report.PartTotals
 pub type Verdict = report.Verdict
 pub type TooManyCombinations = inputs.TooManyCombinations
@@ -31,8 +35,8 @@ pub type TooManyCombinations = inputs.TooManyCombinations
 pub const default_budget = 1_000_000
 
 // Compares the two forms of an operation. `real` lists the results that it can have for real
-// inputs: usually one, but none for a division by zero, and both inputs for a union. If `outputs`
-// is a Pair, results and answers are tuples, and each part is judged by its own domain.
+// inputs: usually one, but none for a division by zero. If `outputs` is a Pair, results and answers
+// are tuples, and each part is judged by its own domain. For a union, use `check_union`.
 //
 // `budget` limits the calls of the two forms, added together. It goes first to each combination's
 // answer and real inputs, and then to vaguer inputs, which `seed` chooses if it can't cover them
@@ -437,4 +441,68 @@ pub fn check_narrowing<In: Outputs + Owned + Copy>(
   }
 
   name_outcomes(found)
+}
+
+// Checks the union of two summaries from `side`, which also judges the answers. The real results
+// are the values that either summary holds, even if the other holds none.
+//
+// Each of those values counts as a call of the real form. Otherwise `budget` and `seed` work as
+// they do in `check`, and a sample's first escape is simplified.
+pub fn check_union<Side: Outputs + Owned + Copy>(
+  side: Side,
+  union: fn(Side.Summary, Side.Summary) -> Side.Summary,
+  budget: Size = default_budget,
+  seed: Int = 0,
+) -> UnionReport<Side.Value, Side.Summary> fails TooManyCombinations {
+  // Safe means that each answer holds every value that either side holds.
+  claim if succeeds and result.verdict() == :safe {
+    every summaries: (Side.Summary, Side.Summary) {
+      every value: Side.Value {
+        (a, b) = summaries
+        if side.supplies(a)
+            and side.supplies(b)
+            and side.has_value(value)
+            and (side.holds(a, value) or side.holds(b, value)) {
+          side.holds(union(a, b), value)
+        }
+      }
+    }
+  }
+
+  // Each value that's said to be lost really was.
+  claim if succeeds {
+    every escape in result.escapes {
+      (a, b) = escape.summaries
+      (side.holds(a, escape.lost) or side.holds(b, escape.lost))
+        and identical(escape.answer, union(a, b))
+        and not side.holds(escape.answer, escape.lost)
+    }
+  }
+
+  // A tighter answer is made of supplied summaries, and loses no value of either side.
+  claim if succeeds {
+    every loose in result.loose {
+      identical(loose.answer, union(loose.summaries.0, loose.summaries.1))
+        and side.is_tightening(loose.tighter, loose.answer)
+        and side.has_value(loose.needless)
+        and side.holds(loose.answer, loose.needless)
+        and not side.holds(loose.tighter, loose.needless)
+    }
+  }
+
+  claim if succeeds {
+    every loose in result.loose {
+      every value: Side.Value {
+        (a, b) = loose.summaries
+        if side.has_value(value) and (side.holds(a, value) or side.holds(b, value)) {
+          side.holds(loose.tighter, value)
+        }
+      }
+    }
+  }
+
+  claim spend_call.calls.size <= budget
+
+  found = check(Sides(side), side, value => [value], ((a, b)) => union(a, b), budget, seed)
+  name_lost_values(found)
 }

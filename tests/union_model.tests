@@ -1,6 +1,6 @@
 // Compares the check of a union with its definition, on random unions.
 import random
-import soundness { Pair, Report, check }
+import soundness { UnionReport, check_union }
 import ./sides { Side, in_mask, mask_count, random_side }
 
 type Two = (Int, Int)
@@ -45,10 +45,8 @@ fn World.tightest(self, masks: Two) -> Int? {
   would_do.min_by(mask => @side.members(mask).size)
 }
 
-// This is how README.md says to check a union.
-fn World.run(self) -> Report<Two, Two, Int, Int> {
-  side = @side.domain()
-  check(Pair(side, side), side, ((x, y)) => [x, y], masks => @answer(masks))
+fn World.run(self) -> UnionReport<Int, Int> {
+  check_union(@side.domain(), (a, b) => @answer((a, b)))
 }
 
 test "a union is unsafe just where it loses a value, and no tighter answer loses one" (seed: Int) {

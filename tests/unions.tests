@@ -1,5 +1,5 @@
 // Checking a union, whose real results are the values that either side holds.
-import soundness { Domain, Pair, Report, check }
+import soundness { Domain, Pair, check, check_union }
 import ./ranges { Range, add, hull, in_range, range }
 
 const nothing = range(1, 0)
@@ -9,14 +9,6 @@ fn with_empty(top: Int) -> Domain<Int, Range> {
   values = List.filled_by(top + 1, i => i)
   summaries = values.flat_map(low => values[low..].map(high => range(low, high)))
   Domain.new(values, summaries + [nothing], in_range)
-}
-
-// This is how README.md says to check a union.
-fn check_union(
-  side: Domain<Int, Range>,
-  union: fn(Range, Range) -> Range,
-) -> Report<(Int, Int), (Range, Range), Int, Range> {
-  check(Pair(side, side), side, ((x, y)) => [x, y], ((a, b)) => union(a, b))
 }
 
 fn right_union(a: Range, b: Range) -> Range {
@@ -39,6 +31,12 @@ test "a union that gives nothing when a side is empty is unsafe" {
 
   right = check_union(with_empty(top), empty_if_right_is)
   expect right.escapes.size == escapes / 2 and right.combinations_checked == combinations
+}
+
+test "an escape gives both summaries, the answer and a lost value" {
+  report = check_union(with_empty(2), empty_if_either_is)
+  lost = report.escapes.first_where(escape => escape.summaries == (nothing, range(2, 2)))
+  expect lost is some(escape) and "{escape}" == "([1, 0], [2, 2]) gives [1, 0], which loses 2"
 }
 
 test "the right union is safe and exact" {
