@@ -1,5 +1,5 @@
 // Checking a union, whose real results are the values that either side holds.
-import soundness { Domain, Pair, check, check_union }
+import soundness { Domain, Pair, TooManyCombinations, check, check_union }
 import ./ranges { Range, add, hull, in_range, range }
 
 const nothing = range(1, 0)
@@ -56,6 +56,73 @@ test "a union that gives everything is loose, but has to keep a side that meets 
   expect report.loose
     .map(loose => "{loose}")
     .has("([1, 0], [0, 0]) gives [0, 2], but [0, 0] would do, which rules out 1")
+}
+
+test "each value of each side takes one call of the budget" {
+  expect check_union(with_empty(15), right_union, 242_352).verdict() == :inconclusive
+  expect check_union(with_empty(15), right_union, 242_353).verdict() == :safe
+}
+
+test "a sample's first escape is simplified to the lost value, beside the empty side" (seed: Int) {
+  report = check_union(with_empty(5), empty_if_either_is, each(20, 200, 2000), seed)
+  if report.escapes.first() is some(first) {
+    point = range(first.lost, first.lost)
+    expect first.summaries == (nothing, point) or first.summaries == (point, nothing)
+  }
+}
+
+// This is right if a side is empty, and otherwise loses the greatest value.
+fn drops_top(a: Range, b: Range) -> Range {
+  if a == nothing or b == nothing { return right_union(a, b) }
+  range(min(a.low, b.low), max(a.high, b.high) - 1)
+}
+
+test "a late escape is simplified in full, and a side without the lost value keeps its first" {
+  side = with_empty(7)
+  var firsts = List<(Range, Range)>()
+  for budget in 20..400 {
+    report = check_union(side, drops_top, budget, budget)
+    first = report.escapes.first() else continue
+    (a, b) = first.summaries
+    expect a.low == a.high and b.low == b.high and max(a.high, b.high) == first.lost
+    expect first.answer == drops_top(a, b)
+    firsts.push((a, b))
+  }
+
+  expect firsts.any(((a, b)) => a.low < b.low) and firsts.any(((a, b)) => a.low > b.low)
+  expect firsts.any(((a, b)) => a == b)
+}
+
+type Box = (Range, Range)
+
+fn is_empty(box: Box) -> Bool { box.0 == nothing or box.1 == nothing }
+
+// This forgets the right side's second part.
+fn keeps_left_height(a: Box, b: Box) -> Box { (right_union(a.0, b.0), a.1) }
+
+test "a union's sides can have several parts, and each is simplified" (seed: Int) {
+  boxes = Pair(with_empty(2), with_empty(2))
+  right = check_union(boxes, (a, b) => {
+    if is_empty(a) { b } else if is_empty(b) { a } else { (hull(a.0, b.0), hull(a.1, b.1)) }
+  })
+
+  expect right.verdict() == :safe and right.precision_lost_by_part() == [0.0, 0.0]
+  if check_union(boxes, keeps_left_height, 40, seed).escapes.first() is some(first) {
+    ((a, b), (x, y)) = (first.summaries, first.lost)
+    expect b == (range(x, x), range(y, y))
+    expect is_empty(a) or (a.0.low == a.0.high and a.1.low == a.1.high)
+  }
+}
+
+test "a union's values add up, so it's only refused from 2^62 on a side" {
+  byte = Domain.new(List.filled_by(256, i => i), [range(0, 255)], in_range)
+  three = Pair(byte, Pair(byte, byte))
+  seven = Pair(byte, Pair(three, three))
+  (under, at) = (List.filled(63, 0), List.filled(64, 0))
+  most = Pair(seven, Domain.new(under, [range(0, 0)], in_range))
+  expect check_union(most, (a, _) => a, 100).verdict() == :inconclusive
+  too_many = Pair(seven, Domain.new(at, [range(0, 0)], in_range))
+  expect check_union(too_many, (_, _) => panic("it was called")) fails TooManyCombinations {}
 }
 
 test "adding an empty range rightly gives nothing" {
