@@ -1,4 +1,5 @@
 // The budget only counts calls of the operation, so these tests limit the rest of the work.
+import random
 import soundness { Domain, Pair, check }
 import tasks
 import ./ranges { Range, in_range, range, ranges }
@@ -79,6 +80,42 @@ test "building a domain doesn't go through the members that each two summaries s
   summaries = List.filled_by(200, index => overlapping(overlap, index))
   values = List.filled_by(2000, i => i)
   expect tasks.isolated(limits: limits, () => Domain.new(values, summaries, in_range)) succeeds
+}
+
+type Listing = upward | downward | shuffled
+
+fn listed<T: Owned + Copy>(take items: List<T>, listing: Listing, seed: Int) -> List<T> {
+  var rng = random.new(seed)
+  match listing {
+    :upward => {}
+    :downward => items.reverse()
+    :shuffled => rng.shuffle(edit items)
+  }
+
+  items
+}
+
+fn is_within(narrow: Range, wide: Range) -> Bool {
+  wide.low <= narrow.low and narrow.high <= wide.high
+}
+
+test "a domain is as quick to build whichever values it has" (
+  seed: Int,
+  listing: Listing,
+  has_order: Bool,
+) {
+  // These are 1,176 ranges, and a pass over their pairs takes well under the limit.
+  ends = List.filled_by(48, i => i)
+  summaries = listed(ends.flat_map(low => ends[low..].map(high => range(low, high))), listing, seed)
+  var rng = random.new(seed)
+  values = List.filled_by(1 << rng.below(6), _ => rng.below(48))
+  expect tasks.isolated(limits: limits, () => {
+    if has_order {
+      Domain.new(values, summaries, in_range, is_within)
+    } else {
+      Domain.new(values, summaries, in_range)
+    }
+  }) succeeds
 }
 
 test "the vaguer inputs that a check can't afford cost it nothing" {
