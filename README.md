@@ -193,7 +193,8 @@ These times are for a simple operation, in an optimized build.
 - Each answer is also compared with the output's values and summaries, outside the budget. With 25,000 output ranges, the check over 16 values takes 2 s.
 - Each part of an answer is compared with its own domain, so the parts' costs add up, and don't multiply.
 - Narrowing every pair of ranges over 32 values by x < y takes 74 million calls, and 4 s.
-- `Domain.new` is outside the budget too, and compares every pair of summaries. That takes 0.1 s for 5,000 ranges and 1 s for 20,000, but a few seconds for 5,000 if hundreds of them hold the same values.
+- `Domain.new` is outside the budget too, and compares every pair of summaries. That takes 0.1 s for 5,000 ranges, and 1 to 4 s for the 32,896 of a byte, however few the values are.
+- A domain keeps each summary's steps to a vaguer one. With your own order, and thousands of summaries that hold the same values, that can take hundreds of megabytes.
 - A check keeps a list of the combinations that it will try, and the real results of one at a time. With Ints as the results, that's typically 8 to 40 bytes for each call, besides the findings.
 
 ## What's proved

@@ -13,8 +13,9 @@ pub type Domain<Value: Owned + Copy, Summary: Owned + Copy> {
   entries: List<Entry<Value, Summary>>,
   membership: fn(Summary, Value) -> Bool,
   order: fn(Summary, Summary) -> Bool,
-  // For each entry, the indexes of those that are one step vaguer.
-  steps_up: List<List<Int>>,
+  // For each entry, the indexes of those that are one step vaguer. If many entries hold the same
+  // values, there can be hundreds of millions, so they're small and equal lists are shared.
+  steps_up: List<Frozen<List<u32>>>,
 }
   claim every entry in @entries {
     (every member in entry.members { @membership(entry.summary, member) })
@@ -84,7 +85,7 @@ pub fn Domain.new(
   }
 
   held = domain.entries.map(entry => domain.positions_held(entry.summary))
-  domain.steps_up = List.filled_by(held.size, index => domain.find_steps_up(held, index))
+  domain.steps_up = domain.find_steps_up(held)
   domain
 }
 
@@ -109,37 +110,124 @@ spec fn Domain.are_positions_held(self, summary: Summary, positions: BitSet) -> 
   }
 }
 
-// Finds the entries that are vaguer than the one at `narrow` with no other in between. Those steps
-// lead to every vaguer entry, so a check needn't compare all the pairs.
-fn Domain.find_steps_up(self, held: [BitSet], narrow: Int) -> List<Int> {
-  proved require held.size == @entries.size and 0 <= narrow < @entries.size
+// Finds, for each entry, those that are vaguer with no other in between. Those steps lead to every
+// vaguer entry, so a check needn't compare all the pairs.
+fn Domain.find_steps_up(self, held: [BitSet]) -> List<Frozen<List<u32>>> {
+  proved require held.size == @entries.size
   proved require every index, entry in @entries { @are_positions_held(entry.summary, held[index]) }
-  claim every step in result {
-    0 <= step < @entries.size
-      and @is_strictly_within(@entries[narrow].summary, @entries[step].summary)
-      and every member in @entries[narrow].members { @membership(@entries[step].summary, member) }
-  }
-
-  var steps = List<Int>()
-  for wide in narrow + 1..@entries.size {
-    // An entry in between has fewer members than `wide`, so it has already been seen.
-    if @is_below(held, narrow, wide) and not steps.any(step => @is_below(held, step, wide)) {
-      steps.push(wide)
+  claim result.size == @entries.size
+  claim every narrow, steps in result {
+    every step in steps {
+      step < @entries.size and @is_tighter(@entries[narrow], @entries[step])
     }
   }
 
-  steps
+  classes = number_classes(held)
+  var steps_up = List<Frozen<List<u32>>>()
+  var previous = List<u32>(), steps = Frozen.of(List<u32>())
+  for narrow in 0..@entries.size {
+    // Entries that hold the same values often have the same vaguer ones, and so the same steps.
+    vaguer = @find_vaguer(held, narrow)
+    if vaguer != previous {
+      steps = Frozen.of(@keep_tightest(held, classes, vaguer))
+      previous = vaguer
+    }
+
+    steps_up.push(steps)
+  }
+
+  steps_up
 }
 
-// This is `is_tighter` for the entries at two indexes, without a pass over their members.
-fn Domain.is_below(self, held: [BitSet], narrow: Int, wide: Int) -> Bool {
-  proved require held.size == @entries.size and 0 <= narrow < wide < @entries.size
-  proved require every index, entry in @entries { @are_positions_held(entry.summary, held[index]) }
-  claim result == @is_tighter(@entries[narrow], @entries[wide])
+// Finds the entries that the one at `index` is tighter than, without a pass over their members.
+fn Domain.find_vaguer(self, held: [BitSet], index: Int) -> List<u32> {
+  proved require held.size == @entries.size and 0 <= index < @entries.size
+  proved require every at, entry in @entries { @are_positions_held(entry.summary, held[at]) }
+  claim every wide in result {
+    wide < @entries.size and @is_tighter(@entries[index], @entries[wide])
+  }
 
-  @entries[narrow].members.size < @entries[wide].members.size
-    and @order(@entries[narrow].summary, @entries[wide].summary)
-    and held[wide].has_all(held[narrow])
+  narrow = @entries[index]
+  positions = held[index]
+  first = @entries.partition_point(entry => entry.members.size <= narrow.members.size)
+  var vaguer = List<u32>()
+  for wide in first..@entries.size {
+    if @order(narrow.summary, @entries[wide].summary) and held[wide].has_all(positions) {
+      vaguer.push(u32(wide))
+    }
+  }
+
+  vaguer
+}
+
+// Gives each entry a class, which is the same number for those that hold the same values.
+fn number_classes(held: [BitSet]) -> List<Int> {
+  var numbers = Map<List<u64>, Int>()
+  held.map(positions => numbers.get_or_insert(positions.key(), numbers.size))
+}
+
+// Some entries of one class, so that one test of their values does for them all.
+data Group {
+  class: Int,
+  member_count: Int,
+  held: read BitSet,
+  indexes: List<u32>,
+  last_found: Int = 0,
+}
+
+// Keeps each of the entries that isn't vaguer than another that's kept. They have to be in order,
+// so that any tighter one has already been seen.
+fn Domain.keep_tightest(self, held: [BitSet], classes: [Int], indexes: [u32]) -> List<u32> {
+  claim every index in result { indexes.has(index) }
+
+  var kept = List<u32>(), groups = List<Group>()
+  for index in indexes {
+    entry = @entries[index]
+    if @has_tighter(edit groups, entry, held[index]) { continue }
+    kept.push(index)
+    class = classes[index]
+    if edit groups.last_where(group => group.class == class) is some(group) {
+      group.indexes.push(index)
+    } else {
+      groups.push(Group {
+        class,
+        member_count: entry.members.size,
+        held: held[index],
+        indexes: [index],
+      })
+    }
+  }
+
+  kept
+}
+
+// Whether any of the groups' entries is tighter than `wide`, which holds the positions in `held`.
+fn Domain.has_tighter(
+  self,
+  edit groups: [Group],
+  wide: Entry<Value, Summary>,
+  held: BitSet,
+) -> Bool {
+  for edit group in groups {
+    if group.member_count >= wide.members.size { break }
+    if not held.has_all(group.held) { continue }
+
+    // The entry that was tighter last time usually is again, or else one that's just after it.
+    found = find_from(group.indexes, group.last_found, index => {
+      @order(@entries[index].summary, wide.summary)
+    })
+
+    group.last_found = found else continue
+    return true
+  }
+
+  false
+}
+
+// Returns the position of an item that passes the test, from `start` on if there's one there.
+fn find_from<T>(items: [T], start: Int, passes: fn(T) -> Bool) -> Int? {
+  if items[start..].find_where(passes) is some(offset) { return start + offset }
+  items[..start].find_where(passes)
 }
 
 // Whether `wide` holds every value of the universe that `narrow` does, and more, and the author's
@@ -208,11 +296,7 @@ inline fn Domain.tighten(
 
 // Returns the position of a value that `summary` rules out, from `start` on if there's one there.
 fn Domain.find_missed(self, summary: Summary, values: [Value], start: Int) -> Int? {
-  if values[start..].find_where(value => not @membership(summary, value)) is some(offset) {
-    return start + offset
-  }
-
-  values[..start].find_where(value => not @membership(summary, value))
+  find_from(values, start, value => not @membership(summary, value))
 }
 
 // Whether an entry lists just the values of the universe that its summary holds.
