@@ -118,6 +118,45 @@ test "a domain is as quick to build whichever values it has" (
   }) succeeds
 }
 
+// Its ranges wrap around if the low end is above the high one.
+fn in_wrapping_range(bounds: Range, value: Int) -> Bool {
+  if bounds.low <= bounds.high {
+    in_range(bounds, value)
+  } else {
+    value >= bounds.low or value <= bounds.high
+  }
+}
+
+type Family = upper_bounds | lower_bounds | around_a_point | wrapping
+
+const value_count = 256
+
+fn random_summaries(family: Family, seed: Int) -> List<Range> {
+  var rng = random.new(seed)
+  List.filled_by(value_count, _ => {
+    (a, b) = (rng.below(value_count), rng.below(value_count))
+    match family {
+      :upper_bounds => range(0, a)
+      :lower_bounds => range(a, value_count - 1)
+      :around_a_point => range(a / 2, value_count / 2 + b / 2)
+      :wrapping => range(a, b)
+    }
+  })
+}
+
+test "values in order take at most about twice as long as shuffled ones" (seed: Int) {
+  (family, listing) = (each(Family.all), each(Listing.all))
+  values = listed(List.filled_by(value_count, i => i), listing, seed)
+  domain = Domain.new(values, random_summaries(family, seed), in_wrapping_range)
+
+  // This is about twice what the slowest family takes with its values shuffled.
+  report = tasks.isolated(limits: tasks.Limits { cpu: :total(30ms) }, () => {
+    check(domain, domain, x => [x], a => a)
+  })
+
+  expect report.verdict() == :safe and report.loose.is_empty()
+}
+
 test "the vaguer inputs that a check can't afford cost it nothing" {
   // The narrow ranges each have 300 vaguer ones, so there are 108 million steps between the pairs.
   summaries = List.filled(300, range(0, 0)) + List.filled(300, range(0, 1))
