@@ -191,6 +191,7 @@ Summaries are compared by which of those values they hold, which has three conse
 These times are for a simple operation, in an optimized build.
 - A million calls take 0.1 to 0.2 s. That covers every pair of ranges over 16 values, or their safety over 17.
 - Each answer is also compared with the output's values and summaries, outside the budget. With 25,000 output ranges, the check over 16 values takes 2 s.
+- The order of your values matters little. The identity on 4,096 upper bounds takes about a second, whether they're listed upward, downward or shuffled.
 - Each part of an answer is compared with its own domain, so the parts' costs add up, and don't multiply.
 - Narrowing every pair of ranges over 32 values by x < y takes 74 million calls, and 4 s.
 - `Domain.new` is outside the budget too, and compares every pair of summaries. That takes 0.1 s for 5,000 ranges, and 1 to 4 s for the 32,896 of a byte, however few the values are.

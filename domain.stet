@@ -6,6 +6,9 @@ import ./inputs { Inputs, vaguer_before }
 import ./outputs { Outputs, Tighter, allows_all }
 import ./report { PartTotals }
 
+// 0.618… of 2^64. However few of its multiples are taken, they're spread evenly over a u64.
+const golden_fraction: u64 = 0x9E37_79B9_7F4A_7C15
+
 // A universe of values, the summaries that stand for sets of them, and the test that links the two.
 pub type Domain<Value: Owned + Copy, Summary: Owned + Copy> {
   values: List<Value>,
@@ -150,11 +153,14 @@ fn Domain.find_vaguer(self, held: [BitSet], index: Int) -> List<u32> {
   narrow = @entries[index]
   positions = held[index]
   first = @entries.partition_point(entry => entry.members.size <= narrow.members.size)
+  last = positions.last()
   var vaguer = List<u32>()
   for wide in first..@entries.size {
-    if @order(narrow.summary, @entries[wide].summary) and held[wide].has_all(positions) {
-      vaguer.push(u32(wide))
-    }
+    if not @order(narrow.summary, @entries[wide].summary) { continue }
+
+    // If the values are in order, `has_all` is slow to reach a position that's missing.
+    if last is some(at) and not held[wide].has(at) { continue }
+    if held[wide].has_all(positions) { vaguer.push(u32(wide)) }
   }
 
   vaguer
@@ -239,7 +245,7 @@ fn Domain.is_tighter(self, narrow: Entry<Value, Summary>, wide: Entry<Value, Sum
 
   narrow.members.size < wide.members.size
     and @order(narrow.summary, wide.summary)
-    and @holds_all(wide.summary, narrow.members)
+    and @find_missed(wide.summary, narrow.members, 0) is none
 }
 
 // The default order, which leaves the decision to the membership test.
@@ -286,6 +292,7 @@ inline fn Domain.tighten(
       not (@is_tighter(done, answer) and @holds_all(done.summary, results))
     }
 
+    if entry.members.size >= answer.members.size { break }
     if not @holds_all(entry.summary, missed) or not @is_tighter(entry, answer) { continue }
     at = @find_missed(entry.summary, results, at) else return entry
     missed.insert(0, results[at])
@@ -294,8 +301,19 @@ inline fn Domain.tighten(
   none
 }
 
-// Returns the position of a value that `summary` rules out, from `start` on if there's one there.
+// Returns the position of a value that `summary` rules out.
+//
+// Values often come in order, and those that are ruled out are then together. A search from
+// `start` would be slow to reach them, and would find the one that rules out the fewest other
+// summaries. So this first tries places all over the list, as if it were shuffled.
 fn Domain.find_missed(self, summary: Summary, values: [Value], start: Int) -> Int? {
+  var fraction: u64 = 0
+  for _ in 0..values.size / 8 {
+    fraction = fraction +% golden_fraction
+    at = Int((i128(fraction) * values.size) >> 64)
+    if not @membership(summary, values[at]) { return at }
+  }
+
   find_from(values, start, value => not @membership(summary, value))
 }
 

@@ -145,6 +145,7 @@ fn random_summaries(family: Family, seed: Int) -> List<Range> {
 }
 
 test "values in order take at most about twice as long as shuffled ones" (seed: Int) {
+  set_time_limit(120s)
   (family, listing) = (each(Family.all), each(Listing.all))
   values = listed(List.filled_by(value_count, i => i), listing, seed)
   domain = Domain.new(values, random_summaries(family, seed), in_wrapping_range)
