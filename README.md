@@ -30,7 +30,7 @@ test "adding signs never excludes a real sum" {
 }
 ```
 
-demo/main.stet is a whole program, which finds the flaws in some operations on ranges, and in a narrowing.
+demo/main.stet is a whole program, which finds the flaws in some operations on ranges, in a narrowing and in a union.
 
 ## Checking an operation
 `check(inputs, outputs, real, summarized, budget: 1_000_000, seed: 0)`

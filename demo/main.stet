@@ -1,6 +1,6 @@
 // Checks some operations that a query planner might have on ranges of integers. Each has a
 // different flaw, apart from the first.
-import soundness { Domain, Pair, check, check_narrowing }
+import soundness { Domain, Pair, check, check_narrowing, check_union }
 
 data Range { low: Int, high: Int }
 
@@ -53,6 +53,12 @@ fn narrow_less(x: Range, y: Range, outcome: Bool) -> (Range, Range) {
   }
 }
 
+// Like an addition, this gives nothing if either side is empty, which is wrong for a union.
+fn union(a: Range, b: Range) -> Range {
+  if a.low > a.high or b.low > b.high { return Range { low: 1, high: 0 } }
+  Range { low: min(a.low, b.low), high: max(a.high, b.high) }
+}
+
 fn main() {
   one = ranges(3)
   two = Pair(one, one)
@@ -80,5 +86,7 @@ fn main() {
     ((x, y)) => [x < y],
     ((a, b), outcome) => narrow_less(a, b, outcome),
   )
-  Console.print("narrow_less is {branches.describe(examples: 1)}")
+  Console.print("narrow_less is {branches.describe(examples: 1)}\n")
+
+  Console.print("union is {check_union(or_empty, union).describe(examples: 1)}")
 }

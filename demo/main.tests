@@ -32,5 +32,10 @@ test "the demo finds each operation's flaw" {
       ([-3, -3], [-3, -2]) when true gives ([-3, -3], [-3, -2]), but ([-3, -3], [-2, -2]) would do, which rules out (-3, -3)
     precision lost: 12.4% (by part: 0.0%, 22.1%)
 
+    union is unsafe: checked 841 of 841 combinations in full
+    escaped results: 56
+      ([1, 0], [-3, -3]) gives [1, 0], which loses -3
+    precision lost: 0.0%
+
     """
 }
