@@ -241,7 +241,7 @@ A plain model (tests/model.tests) is compared with `check` on random operations 
 
 Another model (tests/tuples.tests) lists every tuple. It's compared with random operations whose answers have four parts, in two nestings, and with random narrowings of three inputs. It shows that a complete check has the right verdict and misses no finding, and that the tightest parts, the tuple that's named, the `surplus` and each part's share are right.
 
-Examples cover sampling and the seed, simplifying in a narrowing or with several parts, that a sample with no escape spends all of its budget that it doesn't keep back and favors no input, outcome or place in your lists, what an incomplete report holds, `precision_lost()`, the order of findings, the defaults, the text, five inputs, the work that's outside the budget, and just when a check is refused. A script (test/large_narrowing.stet) checks the narrowing over 32 values.
+Examples cover sampling and the seed, simplifying in a narrowing or with several parts, that a sample with no escape spends all of its budget that it doesn't keep back and favors no input, outcome or place in your lists, what an incomplete report holds, `precision_lost()`, the order of findings, the defaults, the text, five inputs, the work that's outside the budget, and just when a check is refused. A program (large/main.stet) checks a narrowing over 32 values and a union over 48, and times some large domains.
 
 ## What's checked at run time
 Each check makes sure that its inputs' combinations can be numbered. Some of the package's own indexes and arithmetic are checked as they run, and would panic if they were wrong.
