@@ -120,15 +120,19 @@ fn Domain.find_steps_up(self, held: [BitSet]) -> List<Frozen<List<u32>>> {
   proved require every index, entry in @entries { @are_positions_held(entry.summary, held[index]) }
   claim result.size == @entries.size
   claim every narrow, steps in result {
-    every step in steps {
-      step < @entries.size and @is_tighter(@entries[narrow], @entries[step])
-    }
+    every step in steps { @is_below(narrow, step) }
   }
 
   classes = number_classes(held)
   var steps_up = List<Frozen<List<u32>>>()
   var previous = List<u32>(), steps = Frozen.of(List<u32>())
   for narrow in 0..@entries.size {
+    invariant steps_up.size == narrow
+    invariant every step in steps { previous.has(step) }
+    invariant every done, found in steps_up {
+      every step in found { @is_below(done, step) }
+    }
+
     // Entries that hold the same values often have the same vaguer ones, and so the same steps.
     vaguer = @find_vaguer(held, narrow)
     if vaguer != previous {
@@ -146,9 +150,7 @@ fn Domain.find_steps_up(self, held: [BitSet]) -> List<Frozen<List<u32>>> {
 fn Domain.find_vaguer(self, held: [BitSet], index: Int) -> List<u32> {
   proved require held.size == @entries.size and 0 <= index < @entries.size
   proved require every at, entry in @entries { @are_positions_held(entry.summary, held[at]) }
-  claim every wide in result {
-    wide < @entries.size and @is_tighter(@entries[index], @entries[wide])
-  }
+  claim every wide in result { @is_below(index, wide) }
 
   narrow = @entries[index]
   positions = held[index]
@@ -156,14 +158,32 @@ fn Domain.find_vaguer(self, held: [BitSet], index: Int) -> List<u32> {
   last = positions.last()
   var vaguer = List<u32>()
   for wide in first..@entries.size {
+    invariant every found in vaguer { @is_below(index, found) }
+
     if not @order(narrow.summary, @entries[wide].summary) { continue }
 
     // If the values are in order, `has_all` is slow to reach a position that's missing.
     if last is some(at) and not held[wide].has(at) { continue }
-    if held[wide].has_all(positions) { vaguer.push(u32(wide)) }
+    if held[wide].has_all(positions) {
+      prove narrow.members.size < @entries[wide].members.size
+      prove every member in narrow.members { @membership(@entries[wide].summary, member) }
+      proof counts_members(self, narrow.summary, @entries[wide].summary)
+      prove @is_below(index, wide)
+      vaguer.push(u32(wide))
+    }
   }
 
   vaguer
+}
+
+// Whether the entry at one index is tighter than the entry at another.
+spec fn Domain.is_below(self, narrow: Int, wide: Int) -> Bool {
+  claim if result { narrow != wide }
+
+  0 <= narrow < @entries.size
+    and 0 <= wide < @entries.size
+    and @is_strictly_within(@entries[narrow].summary, @entries[wide].summary)
+    and every member in @entries[narrow].members { @membership(@entries[wide].summary, member) }
 }
 
 // Gives each entry a class, which is the same number for those that hold the same values.
@@ -307,6 +327,12 @@ inline fn Domain.tighten(
 // `start` would be slow to reach them, and would find the one that rules out the fewest other
 // summaries. So this first tries places all over the list, as if it were shuffled.
 fn Domain.find_missed(self, summary: Summary, values: [Value], start: Int) -> Int? {
+  claim if result is some(found) {
+    0 <= found < values.size and not @membership(summary, values[found])
+  } else {
+    every value in values { @membership(summary, value) }
+  }
+
   var fraction: u64 = 0
   for _ in 0..values.size / 8 {
     fraction = fraction +% golden_fraction

@@ -2,7 +2,9 @@
 // it's given, so this gives it tables, which can stand for any membership test or operation.
 import ./inputs { Inputs }
 import ./plan { spend_call }
-import ./soundness { Domain, NarrowingReport, Pair, Report, check, check_narrowing }
+import ./soundness {
+  Domain, NarrowingReport, Pair, Report, UnionReport, check, check_narrowing, check_union,
+}
 
 type Two = (Int, Int)
 
@@ -226,4 +228,22 @@ pub fn narrow_two(
     budget,
     seed,
   )
+}
+
+// A union's answers. Those that it doesn't list are 0.
+pub data Union { answers: Map<Two, Int> }
+
+fn Union.answer(self, a: Int, b: Int) -> Int { @answers.get((a, b)) else 0 }
+
+pub fn unite(
+  side: Domain<Int, Int>,
+  union: Union,
+  budget: Size,
+  seed: Int,
+) -> UnionReport<Int, Int> {
+  claim if succeeds {
+    Union.answer.calls.size <= spend_call.calls.size and spend_call.calls.size <= budget
+  }
+
+  check_union(side, (a, b) => union.answer(a, b), budget, seed)
 }

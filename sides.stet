@@ -11,12 +11,16 @@ pub fn Sides.new<Side: Outputs + Owned + Copy>(side: Side) -> Sides<Side> {
   Sides { pair: Pair(side, side) }
 }
 
-// The value that a side has to keep when it's tightened. One that lacks the lost value keeps its
-// first, since an empty side tends to take another path through a union.
-fn Sides.value_to_keep(self, summary: Side.Summary, lost: Side.Value) -> Side.Value? {
-  side = @pair.left
-  if side.holds(summary, lost) { return some(lost) }
-  side.first_allowed(side.entry_for(summary))
+// A side that holds the lost value has to keep it. One that doesn't keeps its first value, since an
+// empty side tends to take another path through a union.
+fn tighten_side<Side: Outputs>(
+  side: Side,
+  summary: Side.Summary,
+  lost: Side.Value,
+  at: Int,
+) -> Side.Summary? {
+  if side.holds(summary, lost) { return side.tighten_input(summary, lost, at) }
+  side.tighten_input(summary, try side.first_allowed(side.entry_for(summary)), at)
 }
 
 pub Sides<Side: Outputs + Owned> is Inputs {
@@ -35,7 +39,14 @@ pub Sides<Side: Outputs + Owned> is Inputs {
   }
 
   fn value_count(self) -> Int { @pair.left.value_count() + @pair.right.value_count() }
-  fn summary_count(self) -> Int { @pair.summary_count() }
+
+  fn summary_count(self) -> Int {
+    claim every summary: (Side.Summary, Side.Summary) {
+      if @index_of(summary) is some(found) { 0 <= found < result }
+    }
+
+    @pair.summary_count()
+  }
 
   fn summary(self, index: Int) -> (Side.Summary, Side.Summary) {
     claim every value: Side.Value {
@@ -65,21 +76,58 @@ pub Sides<Side: Outputs + Owned> is Inputs {
     value: Side.Value,
     at: Int,
   ) -> (Side.Summary, Side.Summary)? {
-    given = if at < @pair.left.part_count() { summary.0 } else { summary.1 }
-    kept = try @value_to_keep(given, value)
-    @pair.tighten_input(summary, (kept, kept), at)
+    claim if @holds(summary, value) and result is some(tighter) { @holds(tighter, value) }
+
+    on_left = @pair.left.part_count()
+    if at < on_left {
+      return (try tighten_side(@pair.left, summary.0, value, at), summary.1)
+    }
+
+    (summary.0, try tighten_side(@pair.right, summary.1, value, at - on_left))
   }
 
-  fn vaguer_count(self, index: Int) -> Int { @pair.vaguer_count(index) }
+  fn vaguer_count(self, index: Int) -> Int {
+    claim result == @vaguer_inputs(index)
+
+    @pair.vaguer_count(index)
+  }
 
   fn vaguer(self, index: Int, position: Int) -> Int {
     claim every value: Side.Value {
-      if @position_of(index, value) is not none { @holds(@summary(result), value) }
+      if @position_of(index, value) is not none and @summary(index) returns _ {
+        @holds(@summary(result), value)
+      }
     }
 
     claim if @summary(index) returns narrow { @is_strictly_within(narrow, @summary(result)) }
 
-    @pair.vaguer(index, position)
+    wide = @pair.vaguer(index, position)
+
+    // The Pair's own claim says nothing if a side is empty, so this goes by each side's values.
+    prove if @summary(index) returns narrow and @summary(wide) returns vaguer {
+      every value: Side.Value {
+        if @pair.left.has_value(value) and @pair.left.holds(narrow.0, value) {
+          @pair.left.holds(vaguer.0, value)
+        }
+      }
+    }
+
+    prove if @summary(index) returns narrow and @summary(wide) returns vaguer {
+      every value: Side.Value {
+        if @pair.right.has_value(value) and @pair.right.holds(narrow.1, value) {
+          @pair.right.holds(vaguer.1, value)
+        }
+      }
+    }
+
+    prove every value: Side.Value {
+      if @position_of(index, value) is not none and @summary(index) returns narrow {
+        (@pair.left.has_value(value) and @pair.left.holds(narrow.0, value))
+          or (@pair.right.has_value(value) and @pair.right.holds(narrow.1, value))
+      }
+    }
+
+    wide
   }
 
   fn vaguer_total(self) -> i128 {
@@ -112,8 +160,9 @@ pub Sides<Side: Outputs + Owned> is Inputs {
   }
 
   spec fn position_of(self, index: Int, value: Side.Value) -> Int? {
-    (left, right) = @pair.split(index)
-    @pair.left.position_of(left, value)
-      else (@pair.left.member_count(left) + try @pair.right.position_of(right, value))
+    width = @pair.right.summary_count()
+    if index < 0 or width <= 0 { return none }
+    if @pair.left.position_of(index / width, value) is some(found) { return found }
+    @pair.left.real_inputs(index / width) + try @pair.right.position_of(index % width, value)
   }
 }

@@ -227,6 +227,14 @@ pub fn check<In: Inputs, Out: Outputs>(
   spec unplanned = spare_calls
   spec tried_all = found.tried_every_vaguer_input
   for at, visit in visits {
+    // Without this, the proof that every escape is real takes the longer search.
+    invariant every escape in found.escapes {
+      inputs.holds(escape.summaries, escape.inputs)
+        and identical(escape.answer, summarized(escape.summaries))
+        and real(escape.inputs).any(each => identical(each, escape.result))
+        and not outputs.holds(escape.answer, escape.result)
+    }
+
     invariant if found.held_when_true > 0 { has_result_when(inputs, real, true) }
     invariant if found.held_when_false > 0 { has_result_when(inputs, real, false) }
     invariant found.held_when_true <= found.results_held
@@ -239,7 +247,7 @@ pub fn check<In: Inputs, Out: Outputs>(
 
     invariant spend_call.calls.size + spare_calls - unplanned
       <= visits[..at].sum(each => 1 + each.real_calls + each.vaguer_calls)
-    invariant spare_calls >= 0
+    invariant spare_calls >= unplanned >= 0
     invariant found.combinations == inputs.summary_count() and found.combinations_checked <= at
     invariant if budget >= safety_cost(inputs) { found.combinations_checked == at }
     invariant if found.combinations_checked == at {
@@ -308,6 +316,13 @@ pub fn check<In: Inputs, Out: Outputs>(
 
   found.values_allowed = totals.sum(part => part.values_allowed)
   if totals.size > 1 { found.parts = totals }
+
+  // With ten calls for each input, simplifying has one left for each. This is a step because a
+  // `claim before` on the call loses the proofs that count the author's calls, in proved.stet.
+  prove if 10 * inputs.part_count() <= budget < safety_cost(inputs) {
+    spare_calls >= inputs.part_count()
+  }
+
   simplify_first_escape(inputs, outputs, summarized, edit found, spare_calls)
   found
 }
@@ -348,8 +363,9 @@ pub fn check_narrowing<In: Outputs + Owned + Copy>(
         if inputs.supplies(summaries)
             and inputs.has_value(values)
             and inputs.holds(summaries, values)
-            and condition(values).has(outcome) {
-          inputs.holds(narrow(summaries, outcome), values)
+            and condition(values).has(outcome)
+            and narrow(summaries, outcome) returns answer {
+          inputs.holds(answer, values)
         }
       }
     }
@@ -423,8 +439,9 @@ pub fn check_narrowing<In: Outputs + Owned + Copy>(
         if branches.supplies(branch)
             and branches.has_value((values, branch.1))
             and branches.holds(branch, (values, branch.1))
-            and condition(values).has(branch.1) {
-          inputs.holds(narrow(branch.0, branch.1), values)
+            and condition(values).has(branch.1)
+            and narrow(branch.0, branch.1) returns answer {
+          inputs.holds(answer, values)
         }
       }
     }
