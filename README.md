@@ -193,6 +193,7 @@ These times are for a simple operation, in an optimized build.
 - Each answer is also compared with the output's values and summaries, outside the budget. With 25,000 output ranges, the check over 16 values takes 2 s.
 - The order of your values matters little. The identity on 4,096 upper bounds takes about a second, whether they're listed upward, downward or shuffled.
 - Each part of an answer is compared with its own domain, so the parts' costs add up, and don't multiply.
+- A union of every two ranges over 48 values takes 53 million calls, and a few seconds.
 - Narrowing every pair of ranges over 32 values by x < y takes 74 million calls, and 4 s.
 - `Domain.new` is outside the budget too, and compares every pair of summaries. That takes 0.1 s for 5,000 ranges, and 1 to 4 s for the 32,896 of a byte, however few the values are.
 - A domain keeps each summary's steps to a vaguer one. With your own order, and thousands of summaries that hold the same values, that can take hundreds of megabytes.
@@ -201,12 +202,14 @@ These times are for a simple operation, in an optimized build.
 ## What's proved
 Here one summary is *tighter* than another if it holds a strict subset of the other's values in the universe, and your `is_within` agrees, if you gave one.
 
-For both `check` and `check_narrowing`:
+For `check`, `check_narrowing` and `check_union`:
 - The verdict is `:unsafe` exactly when there's an escape. `verdict()` doesn't look at loose answers or reversals.
-- Your two functions, added together, are never called more often than the budget allows. That includes the calls that simplify an escape.
+- Your functions, added together, are never called more often than the budget allows. That includes the calls that simplify an escape.
 - An answer is only called loose if a supplied summary is tighter and holds every real result. With several parts, `tighter` replaces one or more parts with tighter supplied summaries, keeps the others, and holds every real result.
-- Every reversal is real: just one input differs, that input is vaguer, and the new answer rules out a value that the original answer allows. In a narrowing, both answers are for the same outcome.
 - Simplifying changes only the first escape's summaries and answer, so it keeps the verdict and the number of escapes. It changes nothing if every combination was checked in full. Which summaries it tries and keeps is only tested.
+
+For `check` and `check_narrowing`:
+- Every reversal is real: just one input differs, that input is vaguer, and the new answer rules out a value that the original answer allows. In a narrowing, both answers are for the same outcome.
 
 For `check`:
 - If the verdict is `:safe`, no real result escapes, for any combination of your summaries and any of the universe's values inside them.
@@ -216,7 +219,13 @@ For `check_narrowing`:
 - If the verdict is `:safe`, each outcome occurs for some real input inside your summaries, and neither branch drops a real input that can take it.
 - Every escape is real, even a simplified one: its inputs are inside the summaries shown, can have that outcome, and are outside the narrowed summaries.
 
-These are proved for `check` alone. `check_narrowing` calls it, but that they carry over to a narrowing is only tested:
+For `check_union`:
+- If the verdict is `:safe`, the answer for each two of your summaries holds every value of the universe that either of them holds.
+- Every escape is real, even a simplified one: the lost value is inside one of the two summaries shown, your union gives the answer shown, and the value is outside it.
+
+These are proved for `check` alone. The other two call it, but that they carry over is only tested, as are a union's reversals:
+- Whether a check is refused depends on its inputs alone, and your operation isn't called if it is. Just where the limit lies is only tested.
+- With at least ten calls for each input, a sample has a call left for each when it starts to simplify.
 - If the budget covers the safety cost, every combination is checked in full, and each unsafe answer has an escape in the report.
 - With less than the safety cost, at most a quarter of the budget is set aside for vaguer inputs.
 - If a report says that it tried every vaguer input, it misses no reversal among the vaguer inputs that `Domain.new` found. That it finds them all is only tested.
@@ -228,6 +237,7 @@ These are proved for `check` alone. `check_narrowing` calls it, but that they ca
   - `check` with one output, and the inputs `a`, `Pair(a, b)`, `Pair(a, Pair(b, c))` or `Pair(Pair(a, b), Pair(c, d))`.
   - `check` with one input and a `Pair` of outputs.
   - `check_narrowing` with `a` or `Pair(a, b)`.
+  - `check_union` with one domain.
 - They would still hold if a check called nothing loose, tried no vaguer input, simplified nothing, and said `:inconclusive` where it should say `:safe`. Only tests rule those out.
 
 ## What's only tested
@@ -241,7 +251,9 @@ A plain model (tests/model.tests) is compared with `check` on random operations 
 
 Another model (tests/tuples.tests) lists every tuple. It's compared with random operations whose answers have four parts, in two nestings, and with random narrowings of three inputs. It shows that a complete check has the right verdict and misses no finding, and that the tightest parts, the tuple that's named, the `surplus` and each part's share are right.
 
-Examples cover sampling and the seed, simplifying in a narrowing or with several parts, that a sample with no escape spends all of its budget that it doesn't keep back and favors no input, outcome or place in your lists, what an incomplete report holds, `precision_lost()`, the order of findings, the defaults, the text, five inputs, the work that's outside the budget, and just when a check is refused. A program (large/main.stet) checks a narrowing over 32 values and a union over 48, and times some large domains.
+A third (tests/union_model.tests) is compared with random unions, many with an empty summary. It shows that a complete check has the right verdict and precision and misses no finding, and that a sample's findings are true.
+
+Examples cover sampling and the seed, simplifying in a narrowing, in a union or with several parts, that a sample with no escape spends all of its budget that it doesn't keep back and favors no input, outcome or place in your lists, what an incomplete report holds, `precision_lost()`, the order of findings, the defaults, the text, five inputs, the work that's outside the budget, and just when a check is refused. A program (large/main.stet) checks a narrowing over 32 values and a union over 48, and times some large domains.
 
 ## What's checked at run time
 Each check makes sure that its inputs' combinations can be numbered. Some of the package's own indexes and arithmetic are checked as they run, and would panic if they were wrong.
