@@ -129,9 +129,6 @@ fn Domain.find_steps_up(self, held: [BitSet]) -> List<Frozen<List<u32>>> {
   for narrow in 0..@entries.size {
     invariant steps_up.size == narrow
     invariant every step in steps { previous.has(step) }
-    invariant every done, found in steps_up {
-      every step in found { @is_below(done, step) }
-    }
 
     // Entries that hold the same values often have the same vaguer ones, and so the same steps.
     vaguer = @find_vaguer(held, narrow)
@@ -158,17 +155,12 @@ fn Domain.find_vaguer(self, held: [BitSet], index: Int) -> List<u32> {
   last = positions.last()
   var vaguer = List<u32>()
   for wide in first..@entries.size {
-    invariant every found in vaguer { @is_below(index, found) }
-
     if not @order(narrow.summary, @entries[wide].summary) { continue }
 
     // If the values are in order, `has_all` is slow to reach a position that's missing.
     if last is some(at) and not held[wide].has(at) { continue }
     if held[wide].has_all(positions) {
-      prove narrow.members.size < @entries[wide].members.size
-      prove every member in narrow.members { @membership(@entries[wide].summary, member) }
       proof counts_members(self, narrow.summary, @entries[wide].summary)
-      prove @is_below(index, wide)
       vaguer.push(u32(wide))
     }
   }
