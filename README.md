@@ -99,19 +99,30 @@ You get a `NarrowingReport`, which has the fields and methods of the report belo
 A narrowing is only `:safe` if both outcomes occurred. If a complete check with no escape saw just one, it's `:inconclusive`, and the text's second line is `the condition was never true`, or `false`.
 
 ## Checking a union
-Where two branches meet, an analyzer takes the union of their summaries. With the `Range`, `holds` and `ranges` above:
+Where two branches meet, an analyzer takes the union of their summaries:
 
 ```stet
-import you/soundness { check_union }
+import you/soundness { Domain, check_union }
+
+data Range { low: Int, high: Int }
+
+const empty = Range { low: 1, high: 0 }
+
+fn holds(range: Range, value: Int) -> Bool { range.low <= value <= range.high }
 
 fn union(a: Range, b: Range) -> Range {
-  if a.low > a.high { return b }
-  if b.low > b.high { return a }
+  if a == empty { return b }
+  if b == empty { return a }
   Range { low: min(a.low, b.low), high: max(a.high, b.high) }
 }
 
-  // In the test:
-  expect check_union(ranges, union).verdict() == :safe
+test "a union keeps every value of either side" {
+  values = [0, 1, 2]
+  summaries = values.flat_map(low => values[low..].map(high => Range { low, high }))
+  ranges = Domain<Int, Range>.new(values, summaries + [empty], holds)
+  report = check_union(ranges, union)
+  expect report.verdict() == :safe and report.loose.is_empty()
+}
 ```
 
 `check_union(side, union, budget: 1_000_000, seed: 0)`
@@ -195,7 +206,7 @@ These times are for a simple operation, in an optimized build.
 - Each part of an answer is compared with its own domain, so the parts' costs add up, and don't multiply.
 - A union of every two ranges over 48 values takes 53 million calls, and a few seconds.
 - Narrowing every pair of ranges over 32 values by x < y takes 74 million calls, and 4 s.
-- `Domain.new` is outside the budget too, and compares every pair of summaries. That takes 0.1 s for 5,000 ranges, and 1 to 4 s for the 32,896 of a byte, however few the values are.
+- `Domain.new` is outside the budget too, and compares every pair of summaries. That takes 0.1 s for 5,000 ranges, and a few seconds for the 32,896 of a byte, however few the values are.
 - A domain keeps each summary's steps to a vaguer one. With your own order, and thousands of summaries that hold the same values, that can take hundreds of megabytes.
 - A check keeps a list of the combinations that it will try, and the real results of one at a time. With Ints as the results, that's typically 8 to 40 bytes for each call, besides the findings.
 
