@@ -128,7 +128,7 @@ test "a union keeps every value of either side" {
 `check_union(side, union, budget: 1_000_000, seed: 0)`
 
 - `side` is the domain of both sides and of the answer. It can be a `Pair`, for summaries with several parts.
-- The real results are the values that either side holds, even if the other holds none, so there's no real form to write.
+- The real results are the values that either side holds, even if the other holds none, so there's no real form to write. If no summary holds a value, the check is `:inconclusive`.
 - Each value of each side counts as one real input, and takes one call of the budget. For n summaries with m members in all, the safety cost is n × n + 2 × n × m. The 136 ranges over 16 values and an empty one have 816 members, so theirs is 242,353.
 
 You get a `UnionReport`, which has the fields and methods of the report below. An escape has the two `summaries`, the `answer` and a `lost` value:
@@ -142,7 +142,7 @@ You get a `UnionReport`, which has the fields and methods of the report below. A
 ## Choosing a budget
 A check has two parts:
 - **Safety** takes one call for each combination of summaries, plus one for each of its real inputs. That total is the *safety cost*. It finds the escapes, the loose answers and the precision lost.
-- **The search for reversals** takes one call for each *vaguer input* of each combination, which is the same combination with one input a step vaguer.
+- **The search for reversals** takes one call for each *vaguer input* of each combination, which is the same combination with one input a step vaguer. A summary is a step vaguer than a tighter one if no supplied summary lies between them.
 
 For example, there are 153 ranges over 17 values, with 969 members and 272 steps to a vaguer range in all. For a `Pair` of them, the safety cost is 153 × 153 + 969 × 969 = 962,370, and the vaguer inputs take 2 × 153 × 272 = 83,232 more.
 
@@ -150,7 +150,7 @@ For example, there are 153 ranges over 17 values, with 969 members and 272 steps
 |-|-|
 | Both parts | Every finding, whatever the seed. |
 | Safety, but not every vaguer input | The verdict, escapes, loose answers and precision lost of an unlimited budget, in the same order, whatever the seed. The calls that are left go to vaguer inputs that the seed chooses, so reversals may be missed. |
-| Less than the safety cost | A sample that the seed chooses, which can be `:unsafe` but never `:safe`. Up to one call for each input is kept back for simplifying, vaguer inputs of the sampled combinations take at most a quarter of the budget, and safety gets the rest. Any kind of finding may be missed. |
+| Less than the safety cost | A sample that the seed chooses, which can be `:unsafe` but never `:safe`. Up to one call for each input is kept back for simplifying, vaguer inputs of the sampled combinations take at most a quarter of the budget, rounded down, and safety gets the rest. It favors no input, and no place in your lists. Any kind of finding may be missed. |
 
 A combination is *checked in full* once the budget covers its answer and all its real inputs, even if its vaguer inputs weren't tried. Only then can it be loose, or count toward precision. It stops at its first escape, and the calls that this saves are only spent on simplifying.
 
@@ -178,7 +178,7 @@ The left range's width didn't matter, and the right one's did.
 |-|-|
 | `verdict()` | `:unsafe` if a result escaped. `:safe` if none did and every combination was checked in full. `:inconclusive` if the budget was less than the safety cost, or there were no real results to compare. |
 | `escapes` | For each combination whose answer is too narrow, real `inputs` inside their `summaries`, and a real `result` outside the `answer`. In a sample, the first is simplified. |
-| `loose` | Each safe `answer` for which a supplied summary, `tighter`, would do. That's the one that holds the fewest values. |
+| `loose` | Each safe `answer` for which a supplied summary, `tighter`, would do. That's the one that holds the fewest values, or the first that you supplied if there's a tie. |
 | `reversals` | Each case where making one input a step `vaguer` gave an answer that rules out a value, `dropped`, which was allowed before. |
 | `precision_lost()` | The share of the values in the safe answers that tighter summaries would have ruled out, from 0 to 1. |
 | `precision_lost_by_part()` | A list of that share for each part, from left to right whatever the nesting. Both are none if there was nothing to measure. |
