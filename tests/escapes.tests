@@ -68,3 +68,22 @@ test "values can be optional, and a null can escape or be needless" {
   wide = check(nullable, nullable, x => [x], _ => :either)
   expect wide.loose.map(loose => loose.needless) == [1, none]
 }
+
+test "a listed value that no summary holds is never tried" {
+  ends = [0, 1, 2]
+  summaries = ends.flat_map(low => ends[low..].map(high => range(low, high)))
+  domain = Domain.new([-2, -1, 0, 1, 2], summaries, in_range)
+  var tried = List<Int>()
+  report = check(
+    domain,
+    domain,
+    x => {
+      tried.push(x)
+      [x.abs()]
+    },
+    a => a,
+  )
+
+  expect report.describe() == "safe: checked 6 of 6 combinations in full\nprecision lost: 0.0%"
+  expect tried.size == 10 and tried.all(x => x >= 0)
+}

@@ -1,5 +1,5 @@
 // Answers with several parts.
-import soundness { Domain, Pair, check }
+import soundness { Domain, Pair, Report, check }
 import ./ranges { Range, range, ranges }
 
 type Truth = yes | no | maybe
@@ -51,6 +51,26 @@ test "an answer with an empty part is never loose, adds nothing to precision, an
   report = check(ranges(0, 2), two(), _ => [], a => (range(a.high - a.low, 2), range(1, 0)))
   expect report.loose.is_empty() and report.reversals.is_empty()
   expect report.precision_lost() is none and report.precision_lost_by_part() is none
+}
+
+// The second part could always be `no`.
+fn check_shifted(first: Domain<Int, Range>) -> Report<Int, Range, (Int, Bool), (Range, Truth)> {
+  outputs = Pair(first, Domain<Bool, Truth>.new([false, true], Truth.all, allows))
+  check(
+    ranges(0, 2),
+    outputs,
+    x => [(x + 10, false)],
+    a => (range(a.low + 10, a.high + 10), :maybe),
+  )
+}
+
+test "a part that lies wholly outside its universe hides the other parts' looseness" {
+  expect check_shifted(ranges(0, 2)).describe() == "safe: checked 6 of 6 combinations in full"
+  expect check_shifted(ranges(10, 12)).describe(examples: 0) == """
+    safe: checked 6 of 6 combinations in full
+    loose answers: 6
+    precision lost: 27.3% (by part: 0.0%, 50.0%)
+    """
 }
 
 // The tuple that's dropped when a vaguer input turns ([0, 1], [0, 1]) into (a, b), and whether

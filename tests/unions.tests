@@ -1,6 +1,6 @@
 // Checking a union, whose real results are the values that either side holds.
 import soundness { Domain, Pair, TooManyCombinations, check, check_union }
-import ./ranges { Range, add, hull, in_range, range }
+import ./ranges { Range, add, hull, in_range, range, ranges }
 
 const nothing = range(1, 0)
 
@@ -39,6 +39,26 @@ test "an escape gives both summaries, the answer and a lost value" {
   expect lost is some(escape) and "{escape}" == "([1, 0], [2, 2]) gives [1, 0], which loses 2"
 }
 
+test "an escape names the first lost value on its left side, or else on its right" {
+  report = check_union(ranges(0, 2), (_, _) => range(1, 1))
+  lines = report.escapes.map(escape => "{escape}")
+  expect lines.size == 35
+  expect lines.has("([2, 2], [0, 0]) gives [1, 1], which loses 2")
+  expect lines.has("([0, 2], [2, 2]) gives [1, 1], which loses 0")
+  expect lines.has("([1, 1], [0, 2]) gives [1, 1], which loses 0")
+  for escape in report.escapes {
+    (a, b) = escape.summaries
+    in_order = [a, b].flat_map(side => [0, 1, 2].filter(value => in_range(side, value)))
+    expect in_order.first_where(value => value != 1) == escape.lost
+  }
+}
+
+test "a union is inconclusive if no summary holds a value" {
+  side = Domain<Int, Range>.new([0, 1, 2], [nothing], in_range)
+  expect check_union(side, (a, _) => a).describe()
+    == "inconclusive: checked 1 of 1 combinations in full\nno real result was compared"
+}
+
 test "the right union is safe and exact" {
   (top, count) = each((2, "49"), (15, "18,769"))
   expect check_union(with_empty(top), right_union).describe()
@@ -61,6 +81,31 @@ test "a union that gives everything is loose, but has to keep a side that meets 
 test "each value of each side takes one call of the budget" {
   expect check_union(with_empty(15), right_union, 242_352).verdict() == :inconclusive
   expect check_union(with_empty(15), right_union, 242_353).verdict() == :safe
+}
+
+fn widens_zero(a: Range, b: Range) -> Range {
+  if a == range(0, 0) and b == a { range(0, 2) } else { hull(a, b) }
+}
+
+test "a union's budget goes to safety first, and then to vaguer inputs" {
+  expect check_union(ranges(0, 2), widens_zero, 155).verdict() == :inconclusive
+  for budget in [156, 227] {
+    short = check_union(ranges(0, 2), widens_zero, budget)
+    expect short.verdict() == :safe
+    expect short.describe().ends_with("\nnot every vaguer input was tried")
+  }
+
+  report = check_union(ranges(0, 2), widens_zero, 228)
+  expect report.results_held == 120
+  expect report.describe() == """
+    safe: checked 36 of 36 combinations in full
+    loose answers: 1
+      ([0, 0], [0, 0]) gives [0, 2], but [0, 0] would do, which rules out 1
+    vaguer inputs with sharper outputs: 2
+      ([0, 0], [0, 0]) gives [0, 2], but the vaguer ([0, 1], [0, 0]) gives [0, 1], which rules out 2
+      ([0, 0], [0, 0]) gives [0, 2], but the vaguer ([0, 0], [0, 1]) gives [0, 1], which rules out 2
+    precision lost: 2.2%
+    """
 }
 
 test "a sample's first escape is simplified to the lost value, beside the empty side" (seed: Int) {
@@ -123,6 +168,18 @@ test "a union's values add up, so it's only refused from 2^62 on a side" {
   expect check_union(most, (a, _) => a, 100).verdict() == :inconclusive
   too_many = Pair(seven, Domain.new(at, [range(0, 0)], in_range))
   expect check_union(too_many, (_, _) => panic("it was called")) fails TooManyCombinations {}
+}
+
+fn upper_bounds(count: Int) -> Domain<Int, Range> {
+  Domain<Int, Range>.new([0], List.filled_by(count, i => range(0, i + 1)), in_range)
+}
+
+test "a union is refused from 2^63 pairs of summaries, and no sooner" {
+  three = Pair(upper_bounds(256), Pair(upper_bounds(256), upper_bounds(256)))
+  most = check_union(Pair(three, upper_bounds(181)), (a, _) => a, 100)
+  expect most.verdict() == :inconclusive and most.combinations == 9_221_401_712_017_801_216
+  too_many = Pair(three, upper_bounds(182))
+  expect check_union(too_many, (_, _) => panic("it was called"), 100) fails TooManyCombinations {}
 }
 
 test "adding an empty range rightly gives nothing" {
