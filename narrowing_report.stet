@@ -1,9 +1,7 @@
 // What a check of a narrowing found. Its findings are like an operation's, with an outcome each.
 // They have their own types because a new field would break a user's pattern that names them all.
-import ./report {
-  PartTotals, Report, Verdict, finding_lines, precision_lines, share_lost, shares_by_part,
-  verdict_lines,
-}
+import ./overview { HasSurplus, Overview, Shortfall }
+import ./report { PartTotals, Report, Verdict }
 
 // A safety failure. `inputs` is inside `summaries` and can have the `outcome`, but is outside the
 // narrowed summaries, which are the `answer`.
@@ -52,10 +50,31 @@ pub data NarrowingReport<Value, Summary> {
   held_when_false: Int,
 }
 
-pub fn NarrowingReport.is_complete(self) -> Bool { @combinations_checked == @combinations }
+fn NarrowingReport.overview(
+  self,
+) -> Overview<BranchEscape<Value, Summary>, BranchLoose<Value, Summary>, BranchReversal<Value, Summary>> {
+  Overview {
+    escapes: @escapes,
+    loose: @loose,
+    reversals: @reversals,
+    combinations: @combinations,
+    combinations_checked: @combinations_checked,
+    values_allowed: @values_allowed,
+    tried_every_vaguer_input: @tried_every_vaguer_input,
+    parts: @parts,
+    shortfall: @shortfall(),
+  }
+}
 
-// A narrowing is also inconclusive if an outcome never occurred, since that branch would then pass
-// whatever its answers were.
+// This is the one way in which a narrowing is judged differently. It's also inconclusive if an
+// outcome never occurred, since that branch would then pass whatever its answers were.
+fn NarrowingReport.shortfall(self) -> Shortfall? {
+  if @held_when_true > 0 and @held_when_false > 0 { return none }
+  if @results_held == 0 { :no_results } else { :never_had(@held_when_true == 0) }
+}
+
+pub fn NarrowingReport.is_complete(self) -> Bool { @overview().is_complete() }
+
 pub fn NarrowingReport.verdict(self) -> Verdict {
   // Only an escape fails the check, and the other findings have no say in whether it passes.
   claim (result == :unsafe) == (@escapes.size > 0)
@@ -65,36 +84,17 @@ pub fn NarrowingReport.verdict(self) -> Verdict {
       and @held_when_true > 0
       and @held_when_false > 0)
 
-  if not @escapes.is_empty() { return :unsafe }
-  if @is_complete() and @held_when_true > 0 and @held_when_false > 0 {
-    :safe
-  } else {
-    :inconclusive
-  }
+  @overview().verdict()
 }
 
-pub fn NarrowingReport.precision_lost(self) -> F64? {
-  share_lost(@loose.sum(each => each.surplus), @values_allowed)
-}
+pub fn NarrowingReport.precision_lost(self) -> F64? { @overview().precision_lost() }
 
 pub fn NarrowingReport.precision_lost_by_part(self) -> List<F64>? {
-  shares_by_part(try @precision_lost(), @parts)
+  @overview().precision_lost_by_part()
 }
 
 pub fn NarrowingReport.describe<Value: Shown, Summary: Shown>(self, examples: Size = 3) -> Text {
-  has_results = not @escapes.is_empty() or @results_held != 0
-  var lines = verdict_lines(@verdict(), @combinations_checked, @combinations, has_results)
-
-  // A sample or an escape leaves inputs untried, which might have had the outcome that's missing.
-  if has_results and @is_complete() and @verdict() == :inconclusive {
-    missing = @held_when_true == 0
-    lines.push("the condition was never {missing}")
-  }
-
-  lines.append(finding_lines(@escapes, @loose, @reversals, examples))
-  skipped_vaguer = @is_complete() and not @tried_every_vaguer_input
-  lines.append(precision_lines(@precision_lost(), @parts, skipped_vaguer))
-  lines.join("\n")
+  @overview().describe(examples)
 }
 
 // Takes a report on Branches, and moves each finding's outcome to a field of its own.
@@ -134,6 +134,10 @@ pub fn name_outcomes<Value: Owned + Copy, Summary: Owned + Copy>(
     held_when_true: found.held_when_true,
     held_when_false: found.held_when_false,
   }
+}
+
+pub BranchLoose<Value, Summary> is HasSurplus {
+  fn needless_values(self) -> Int { @surplus }
 }
 
 BranchEscape<Value: Shown, Summary: Shown> is Shown {

@@ -1,4 +1,5 @@
 // What a check found.
+import ./overview { HasSurplus, Overview }
 
 // A safety failure. `inputs` is inside `summaries`, and the real operation gives `result` for it,
 // which is outside the `answer` that the summary form gives.
@@ -61,7 +62,23 @@ pub data Report<Value, Summary, Result, Answer> {
   held_when_false: Int = 0,
 }
 
-pub fn Report.is_complete(self) -> Bool { @combinations_checked == @combinations }
+type ReportOverview<V, S, R, A> = Overview<Escape<V, S, R, A>, Loose<S, R, A>, Reversal<S, R, A>>
+
+fn Report.overview(self) -> ReportOverview<Value, Summary, Result, Answer> {
+  Overview {
+    escapes: @escapes,
+    loose: @loose,
+    reversals: @reversals,
+    combinations: @combinations,
+    combinations_checked: @combinations_checked,
+    values_allowed: @values_allowed,
+    tried_every_vaguer_input: @tried_every_vaguer_input,
+    parts: @parts,
+    shortfall: if @results_held > 0 { none } else { :no_results },
+  }
+}
+
+pub fn Report.is_complete(self) -> Bool { @overview().is_complete() }
 
 // A check is inconclusive if the budget didn't cover every real input, or if it had no results to
 // compare, since it would then pass whatever the answers were.
@@ -71,82 +88,26 @@ pub fn Report.verdict(self) -> Verdict {
   claim (result == :safe)
     == (@escapes.size == 0 and @combinations_checked == @combinations and @results_held > 0)
 
-  if not @escapes.is_empty() { return :unsafe }
-  if @is_complete() and @results_held > 0 { :safe } else { :inconclusive }
+  @overview().verdict()
 }
 
 // The share of `values_allowed`, from 0 to 1, that tighter summaries would have ruled out. It's
 // none if there was nothing to measure.
-pub fn Report.precision_lost(self) -> F64? {
-  share_lost(@loose.sum(each => each.surplus), @values_allowed)
-}
-
-pub fn share_lost(surplus: Int, values_allowed: Int) -> F64? {
-  if values_allowed == 0 { return none }
-  F64(surplus) / F64(values_allowed)
-}
+pub fn Report.precision_lost(self) -> F64? { @overview().precision_lost() }
 
 // The same share for each part of the answers, from left to right whatever the nesting.
-pub fn Report.precision_lost_by_part(self) -> List<F64>? {
-  shares_by_part(try @precision_lost(), @parts)
-}
-
-pub fn shares_by_part(whole: F64, parts: [PartTotals]) -> List<F64> {
-  if parts.is_empty() { return [whole] }
-  parts.map(part => F64(part.surplus) / F64(part.values_allowed))
-}
+pub fn Report.precision_lost_by_part(self) -> List<F64>? { @overview().precision_lost_by_part() }
 
 // Gives the verdict, the totals and the first few findings of each kind, on separate lines.
 pub fn Report.describe<Value: Shown, Summary: Shown, Result: Shown, Answer: Shown>(
   self,
   examples: Size = 3,
 ) -> Text {
-  has_results = not @escapes.is_empty() or @results_held != 0
-  var lines = verdict_lines(@verdict(), @combinations_checked, @combinations, has_results)
-  lines.append(finding_lines(@escapes, @loose, @reversals, examples))
-  skipped_vaguer = @is_complete() and not @tried_every_vaguer_input
-  lines.append(precision_lines(@precision_lost(), @parts, skipped_vaguer))
-  lines.join("\n")
+  @overview().describe(examples)
 }
 
-pub fn verdict_lines(verdict: Verdict, checked: Int, total: Int, has_results: Bool) -> List<Text> {
-  coverage = "{checked.with_commas()} of {total.with_commas()}"
-  var lines: List<Text> = ["{verdict}: checked {coverage} combinations in full"]
-  if not has_results { lines.push("no real result was compared") }
-  lines
-}
-
-pub fn finding_lines(
-  escapes: [any Shown],
-  loose: [any Shown],
-  reversals: [any Shown],
-  examples: Size,
-) -> List<Text> {
-  section("escaped results", escapes, examples)
-    + section("loose answers", loose, examples)
-    + section("vaguer inputs with sharper outputs", reversals, examples)
-}
-
-pub fn precision_lines(lost: F64?, parts: [PartTotals], skipped_vaguer: Bool) -> List<Text> {
-  var lines = List<Text>()
-  if lost is some(share) {
-    var line: Text = "precision lost: {percent(share)}"
-    shares = shares_by_part(share, parts)
-    if shares.size > 1 { line += " (by part: {shares.map(percent).join(", ")})" }
-    lines.push(line)
-  }
-
-  if skipped_vaguer { lines.push("not every vaguer input was tried") }
-  lines
-}
-
-fn percent(share: F64) -> Text { "{(100 * share).to_fixed(1)}%" }
-
-fn section(title: Str, findings: [any Shown], examples: Size) -> List<Text> {
-  if findings.is_empty() { return [] }
-  var lines: List<Text> = ["{title}: {findings.size.with_commas()}"]
-  for finding in findings.first_items(examples) { lines.push("  {finding}") }
-  lines
+pub Loose<Summary, Result, Answer> is HasSurplus {
+  fn needless_values(self) -> Int { @surplus }
 }
 
 Escape<Value: Shown, Summary: Shown, Result: Shown, Answer: Shown> is Shown {

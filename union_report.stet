@@ -1,17 +1,18 @@
 // What a check of a union found. It's like an operation's report, but an escape has no real inputs.
-import ./report {
-  Loose, PartTotals, Report, Reversal, Verdict, finding_lines, precision_lines, share_lost,
-  shares_by_part, verdict_lines,
-}
+import ./overview { Overview }
+import ./report { Loose, PartTotals, Report, Reversal, Verdict }
 
 // A safety failure. `lost` is inside one of the two `summaries`, and outside their `answer`.
 pub data UnionEscape<Value, Summary> { summaries: (Summary, Summary), answer: Summary, lost: Value }
 
+type UnionLoose<Value, Summary> = Loose<(Summary, Summary), Value, Summary>
+type UnionReversal<Value, Summary> = Reversal<(Summary, Summary), Value, Summary>
+
 // The fields and methods mean what a Report's do.
 pub data UnionReport<Value, Summary> {
   escapes: List<UnionEscape<Value, Summary>>,
-  loose: List<Loose<(Summary, Summary), Value, Summary>>,
-  reversals: List<Reversal<(Summary, Summary), Value, Summary>>,
+  loose: List<UnionLoose<Value, Summary>>,
+  reversals: List<UnionReversal<Value, Summary>>,
   combinations: Int,
   combinations_checked: Int,
   // A value that both sides hold counts twice.
@@ -21,7 +22,23 @@ pub data UnionReport<Value, Summary> {
   parts: List<PartTotals>,
 }
 
-pub fn UnionReport.is_complete(self) -> Bool { @combinations_checked == @combinations }
+fn UnionReport.overview(
+  self,
+) -> Overview<UnionEscape<Value, Summary>, UnionLoose<Value, Summary>, UnionReversal<Value, Summary>> {
+  Overview {
+    escapes: @escapes,
+    loose: @loose,
+    reversals: @reversals,
+    combinations: @combinations,
+    combinations_checked: @combinations_checked,
+    values_allowed: @values_allowed,
+    tried_every_vaguer_input: @tried_every_vaguer_input,
+    parts: @parts,
+    shortfall: if @results_held > 0 { none } else { :no_results },
+  }
+}
+
+pub fn UnionReport.is_complete(self) -> Bool { @overview().is_complete() }
 
 pub fn UnionReport.verdict(self) -> Verdict {
   // Only an escape fails the check, and the other findings have no say in whether it passes.
@@ -29,25 +46,17 @@ pub fn UnionReport.verdict(self) -> Verdict {
   claim (result == :safe)
     == (@escapes.size == 0 and @combinations_checked == @combinations and @results_held > 0)
 
-  if not @escapes.is_empty() { return :unsafe }
-  if @is_complete() and @results_held > 0 { :safe } else { :inconclusive }
+  @overview().verdict()
 }
 
-pub fn UnionReport.precision_lost(self) -> F64? {
-  share_lost(@loose.sum(each => each.surplus), @values_allowed)
-}
+pub fn UnionReport.precision_lost(self) -> F64? { @overview().precision_lost() }
 
 pub fn UnionReport.precision_lost_by_part(self) -> List<F64>? {
-  shares_by_part(try @precision_lost(), @parts)
+  @overview().precision_lost_by_part()
 }
 
 pub fn UnionReport.describe<Value: Shown, Summary: Shown>(self, examples: Size = 3) -> Text {
-  has_results = not @escapes.is_empty() or @results_held != 0
-  var lines = verdict_lines(@verdict(), @combinations_checked, @combinations, has_results)
-  lines.append(finding_lines(@escapes, @loose, @reversals, examples))
-  skipped_vaguer = @is_complete() and not @tried_every_vaguer_input
-  lines.append(precision_lines(@precision_lost(), @parts, skipped_vaguer))
-  lines.join("\n")
+  @overview().describe(examples)
 }
 
 // Takes a report on Sides, in which each real input is its own result.
