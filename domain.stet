@@ -84,8 +84,7 @@ pub fn Domain.new(
     steps_up: [],
   }
 
-  held = domain.entries.map(entry => domain.positions_held(entry.summary))
-  domain.steps_up = domain.find_steps_up(held)
+  domain.steps_up = domain.find_steps_up()
   domain
 }
 
