@@ -1,8 +1,17 @@
 // The search for the tightest summary that holds some results.
+//
+// There are two ways to ask whether a summary holds a list of values. `holds_all` goes through them
+// in order, which suits a claim, or a list whose likeliest misses come first. `find_missed` is for
+// asking many summaries about a long list that's in the author's order, or for learning which value
+// was missed.
 part of domain
 
 // 0.618… of 2^64. However few of its multiples are taken, they're spread evenly over a u64.
 const golden_fraction: u64 = 0x9E37_79B9_7F4A_7C15
+
+// `find_missed` tries one in this many values out of order. That adds an eighth to the work if none
+// is missed, and is enough to land in any run of 16 that are.
+const values_per_probe = 8
 
 // Whether `wide` holds every value of the universe that `narrow` does, and more, and the author's
 // order agrees.
@@ -14,10 +23,6 @@ fn Domain.is_tighter(self, narrow: Entry<Value, Summary>, wide: Entry<Value, Sum
   narrow.members.size < wide.members.size
     and @order(narrow.summary, wide.summary)
     and @find_missed(wide.summary, narrow.members, 0) is none
-}
-
-fn Domain.holds_all(self, summary: Summary, values: [Value]) -> Bool {
-  values.all(value => @membership(summary, value))
 }
 
 // Of the supplied summaries that are strictly tighter than the answer and hold all the results,
@@ -48,8 +53,8 @@ inline fn Domain.tighten(
     }
   }
 
-  // A result that rules out one summary tends to rule out many, so those are tried first. Results
-  // often come in order too, so each search for another starts where the last one ended.
+  // A result that rules out one summary tends to rule out many, so each summary is asked about
+  // those first, with the latest at the front. `at` is where that one is among the results.
   var missed = List<Value>(), at = 0
   for index, entry in @entries {
     invariant every value in missed { results.any(each => identical(each, value)) }
@@ -66,11 +71,16 @@ inline fn Domain.tighten(
   none
 }
 
+fn Domain.holds_all(self, summary: Summary, values: [Value]) -> Bool {
+  values.all(value => @membership(summary, value))
+}
+
 // Returns the position of a value that `summary` rules out.
 //
-// Values often come in order, and those that are ruled out are then together. A search from
-// `start` would be slow to reach them, and would find the one that rules out the fewest other
-// summaries. So this first tries places all over the list, as if it were shuffled.
+// Values often come in order, and those that are ruled out are then together. A search in order
+// would be slow to reach them, and would find the one that rules out the fewest other summaries. So
+// this first probes places all over the list, as if it were shuffled. Only then does it go through
+// them all, from `start`, since the next miss is often just after the last.
 fn Domain.find_missed(self, summary: Summary, values: [Value], start: Int) -> Int? {
   claim if result is some(found) {
     0 <= found < values.size and not @membership(summary, values[found])
@@ -79,7 +89,7 @@ fn Domain.find_missed(self, summary: Summary, values: [Value], start: Int) -> In
   }
 
   var fraction: u64 = 0
-  for _ in 0..values.size / 8 {
+  for _ in 0..values.size / values_per_probe {
     fraction = fraction +% golden_fraction
     at = Int((i128(fraction) * values.size) >> 64)
     if not @membership(summary, values[at]) { return at }
