@@ -5,6 +5,7 @@ import random
 import ./inputs { Inputs }
 import ./outputs { Outputs, allows_all }
 import ./plan { Visit, spend_call }
+import ./promises { misses_no_reversal, only_tightens }
 import ./report { Loose, PartTotals, Reversal }
 import ./shuffle { Shuffle }
 
@@ -115,43 +116,4 @@ fn sharpens<Out: Outputs>(outputs: Out, after: Out.Summary, before: Out.Entry) -
   // An answer with an empty part allows no new tuple, whatever its other parts gain.
   entry = outputs.entry_for(after)
   outputs.is_sharper(entry, before, outputs.first_allowed(entry) is none)
-}
-
-// Whether an answer allows no new tuple, and each part that lost values is tighter.
-pub spec fn only_tightens<Out: Outputs>(
-  outputs: Out,
-  after: Out.Summary,
-  before: Out.Summary,
-) -> Bool {
-  opaque
-
-  claim if result { outputs.is_tighter_where_lost(after, before) }
-
-  allows_all(outputs, before, after) and outputs.is_tighter_where_lost(after, before)
-}
-
-// Whether `found` has each vaguer input of a combination whose answer drops a value.
-pub spec fn misses_no_reversal<In: Inputs, Out: Outputs>(
-  inputs: In,
-  outputs: Out,
-  summarized: fn(In.Summary) -> Out.Summary,
-  index: Int,
-  found: [Reversal<In.Summary, Out.Value, Out.Summary>],
-) -> Bool {
-  opaque
-
-  every position in 0..inputs.vaguer_inputs(index) {
-    if inputs.summary(index) returns narrow
-        and inputs.vaguer(index, position) returns step
-        and inputs.summary(step) returns wide
-        and summarized(narrow) returns answer
-        and summarized(wide) returns vaguer_answer {
-      found.any(each => identical(each.summaries, narrow) and identical(each.vaguer, wide))
-        or every value: Out.Value {
-          if outputs.has_value(value) and outputs.holds(answer, value) {
-            outputs.holds(vaguer_answer, value)
-          }
-        }
-    }
-  }
 }

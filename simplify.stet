@@ -2,6 +2,7 @@
 import ./inputs { Inputs }
 import ./outputs { Outputs }
 import ./plan { spend_call }
+import ./promises { excludes_its_result }
 import ./report { Escape, Report }
 
 // `spare_calls` is what the rest of the check left of its budget: the calls that the plan kept
@@ -23,17 +24,7 @@ pub fn simplify_first_escape<In: Inputs, Out: Outputs>(
     if at > 0 {
       identical(escape, drawn)
     } else {
-      identical(escape.inputs, drawn.inputs) and identical(escape.result, drawn.result)
-    }
-  }
-
-  // It's as real as the one that was drawn.
-  claim every at, escape in report.escapes {
-    drawn = (old report).escapes[at]
-    if inputs.holds(drawn.summaries, drawn.inputs) and not identical(escape, drawn) {
-      inputs.holds(escape.summaries, escape.inputs)
-        and identical(escape.answer, summarized(escape.summaries))
-        and not outputs.holds(escape.answer, escape.result)
+      is_simplified(inputs, outputs, summarized, escape, drawn)
     }
   }
 
@@ -52,22 +43,12 @@ fn simplified<In: Inputs, Out: Outputs>(
   drawn: Escape<In.Value, In.Summary, Out.Value, Out.Summary>,
   spare_calls: Int,
 ) -> Escape<In.Value, In.Summary, Out.Value, Out.Summary> {
-  claim identical(result.inputs, drawn.inputs) and identical(result.result, drawn.result)
-  claim if inputs.holds(drawn.summaries, drawn.inputs) and not identical(result, drawn) {
-    inputs.holds(result.summaries, result.inputs)
-      and identical(result.answer, summarized(result.summaries))
-      and not outputs.holds(result.answer, result.result)
-  }
-
+  claim is_simplified(inputs, outputs, summarized, result, drawn)
   claim spend_call.calls.size <= max(spare_calls, 0)
 
   var escape = drawn, calls = 0
   for at in 0..inputs.part_count() {
-    invariant if inputs.holds(drawn.summaries, drawn.inputs) and not identical(escape, drawn) {
-      inputs.holds(escape.summaries, escape.inputs)
-        and identical(escape.answer, summarized(escape.summaries))
-        and not outputs.holds(escape.answer, escape.result)
-    }
+    invariant is_simplified(inputs, outputs, summarized, escape, drawn)
 
     if calls >= spare_calls { break }
     summaries = inputs.tighten_input(escape.summaries, escape.inputs, at) else continue
@@ -77,4 +58,19 @@ fn simplified<In: Inputs, Out: Outputs>(
   }
 
   escape
+}
+
+// Whether `escape` has the real inputs and the result that were drawn, and is as real as that one.
+spec fn is_simplified<In: Inputs, Out: Outputs>(
+  inputs: In,
+  outputs: Out,
+  summarized: fn(In.Summary) -> Out.Summary,
+  escape: Escape<In.Value, In.Summary, Out.Value, Out.Summary>,
+  drawn: Escape<In.Value, In.Summary, Out.Value, Out.Summary>,
+) -> Bool {
+  identical(escape.inputs, drawn.inputs)
+    and identical(escape.result, drawn.result)
+    and (identical(escape, drawn)
+      or not inputs.holds(drawn.summaries, drawn.inputs)
+      or excludes_its_result(inputs, outputs, summarized, escape))
 }

@@ -10,7 +10,11 @@ import ./inputs { Inputs }
 import ./narrowing_report { name_outcomes }
 import ./outputs { Outputs }
 import ./plan { counts_vaguer_inputs, plan, safety_cost, spend_call }
-import ./precision { looseness, misses_no_reversal, only_tightens, reversals, still_misses_none }
+import ./precision { looseness, reversals, still_misses_none }
+import ./promises {
+  holds_every_result, is_real_escape, is_real_reversal, is_really_loose, is_safe_for,
+  misses_no_reversal,
+}
 import ./report
 import ./sides { Sides }
 import ./simplify { simplify_first_escape }
@@ -59,16 +63,10 @@ pub fn check<In: Inputs, Out: Outputs>(
   claim fails == not inputs.can_be_numbered()
   claim if fails { spend_call.calls.size == 0 }
 
-  // Safe means that no real result escapes, for any combination of summaries.
+  // Safe means that no real result escapes, for any combination of the supplied summaries.
   claim if succeeds and result.verdict() == :safe {
-    every index in 0..inputs.summary_count() {
-      every values: In.Value {
-        if inputs.has_value(values) and inputs.holds(inputs.summary(index), values) {
-          if real(values) returns results and summarized(inputs.summary(index)) returns answer {
-            every each in results { outputs.holds(answer, each) }
-          }
-        }
-      }
+    every summaries: In.Summary {
+      if inputs.supplies(summaries) { is_safe_for(inputs, outputs, real, summarized, summaries) }
     }
   }
 
@@ -83,21 +81,6 @@ pub fn check<In: Inputs, Out: Outputs>(
     }
   }
 
-  // So safe covers them all.
-  claim if succeeds and result.verdict() == :safe {
-    every summaries: In.Summary {
-      every values: In.Value {
-        if inputs.supplies(summaries)
-            and inputs.has_value(values)
-            and inputs.holds(summaries, values) {
-          if real(values) returns results and summarized(summaries) returns answer {
-            every each in results { outputs.holds(answer, each) }
-          }
-        }
-      }
-    }
-  }
-
   // A budget that covers the safety cost checks everything in full, and misses no unsafe answer.
   claim if succeeds and budget >= safety_cost(inputs) {
     result.combinations_checked == inputs.summary_count()
@@ -107,96 +90,21 @@ pub fn check<In: Inputs, Out: Outputs>(
   claim if succeeds and result.is_complete() {
     every index in 0..inputs.summary_count() {
       result.escapes.any(escape => identical(escape.summaries, inputs.summary(index)))
-        or every values: In.Value {
-          if inputs.has_value(values) and inputs.holds(inputs.summary(index), values) {
-            if real(values) returns results and summarized(inputs.summary(index)) returns answer {
-              every each in results { outputs.holds(answer, each) }
-            }
-          }
-        }
+        or is_safe_for(inputs, outputs, real, summarized, inputs.summary(index))
     }
   }
 
-  // Every safety failure is real.
+  // Every finding is real.
   claim if succeeds {
-    every escape in result.escapes {
-      inputs.holds(escape.summaries, escape.inputs)
-        and identical(escape.answer, summarized(escape.summaries))
-        and real(escape.inputs).any(each => identical(each, escape.result))
-        and not outputs.holds(escape.answer, escape.result)
-    }
-  }
-
-  // An answer is only loose if another allows strictly less, and holds every real result in all its
-  // parts at once.
-  claim if succeeds {
-    every loose in result.loose {
-      identical(loose.answer, summarized(loose.summaries))
-        and outputs.has_value(loose.needless)
-        and outputs.holds(loose.answer, loose.needless)
-        and not outputs.holds(loose.tighter, loose.needless)
-    }
+    every escape in result.escapes { is_real_escape(inputs, outputs, real, summarized, escape) }
   }
 
   claim if succeeds {
-    every loose in result.loose {
-      every value: Out.Value {
-        if outputs.has_value(value) and outputs.holds(loose.tighter, value) {
-          outputs.holds(loose.answer, value)
-        }
-      }
-    }
+    every loose in result.loose { is_really_loose(inputs, outputs, real, summarized, loose) }
   }
 
   claim if succeeds {
-    every loose in result.loose {
-      every values: In.Value {
-        if inputs.has_value(values) and inputs.holds(loose.summaries, values) {
-          every each in real(values) { outputs.holds(loose.tighter, each) }
-        }
-      }
-    }
-  }
-
-  // Each part that differs is a supplied summary, and the author's order agrees that it's tighter.
-  claim if succeeds {
-    every loose in result.loose { outputs.is_tightening(loose.tighter, loose.answer) }
-  }
-
-  // A reversal's answer really rules out something, and its input loses none of the other's values.
-  claim if succeeds {
-    every reversed in result.reversals {
-      identical(reversed.answer, summarized(reversed.summaries))
-        and identical(reversed.vaguer_answer, summarized(reversed.vaguer))
-        and outputs.has_value(reversed.dropped)
-        and outputs.holds(reversed.answer, reversed.dropped)
-        and not outputs.holds(reversed.vaguer_answer, reversed.dropped)
-    }
-  }
-
-  claim if succeeds {
-    every reversed in result.reversals {
-      every values: In.Value {
-        if inputs.has_value(values) and inputs.holds(reversed.summaries, values) {
-          inputs.holds(reversed.vaguer, values)
-        }
-      }
-    }
-  }
-
-  // Just one input differs, and that one is strictly vaguer.
-  claim if succeeds {
-    every reversed in result.reversals {
-      inputs.is_strictly_within(reversed.summaries, reversed.vaguer)
-        and not identical(reversed.summaries, reversed.vaguer)
-    }
-  }
-
-  claim if succeeds {
-    every reversed in result.reversals {
-      reversed.is_strictly_sharper
-        == only_tightens(outputs, reversed.vaguer_answer, reversed.answer)
-    }
+    every reversed in result.reversals { is_real_reversal(inputs, outputs, summarized, reversed) }
   }
 
   // A report that says it tried every vaguer input has a reversal for each that drops a value.
@@ -227,12 +135,8 @@ pub fn check<In: Inputs, Out: Outputs>(
   spec unplanned = spare_calls
   spec tried_all = found.tried_every_vaguer_input
   for at, visit in visits {
-    // Without this, the proof that every escape is real takes the longer search.
     invariant every escape in found.escapes {
-      inputs.holds(escape.summaries, escape.inputs)
-        and identical(escape.answer, summarized(escape.summaries))
-        and real(escape.inputs).any(each => identical(each, escape.result))
-        and not outputs.holds(escape.answer, escape.result)
+      is_real_escape(inputs, outputs, real, summarized, escape)
     }
 
     invariant if found.held_when_true > 0 { has_result_when(inputs, real, true) }
@@ -253,13 +157,7 @@ pub fn check<In: Inputs, Out: Outputs>(
     invariant if found.combinations_checked == at {
       every done in visits[..at] {
         found.escapes.any(escape => identical(escape.summaries, inputs.summary(done.index)))
-          or every values: In.Value {
-            if inputs.has_value(values) and inputs.holds(inputs.summary(done.index), values) {
-              every each in real(values) {
-                outputs.holds(summarized(inputs.summary(done.index)), each)
-              }
-            }
-          }
+          or is_safe_for(inputs, outputs, real, summarized, inputs.summary(done.index))
       }
     }
 
@@ -282,21 +180,9 @@ pub fn check<In: Inputs, Out: Outputs>(
 
         // After a sample, a result that wasn't seen might need the whole answer.
         if visit.is_full {
-          // Without this step, the search reaches its limit for four inputs.
-          prove every values: In.Value {
-            if inputs.has_value(values) and inputs.holds(summaries, values) {
-              every each in real(values) { outputs.holds(answer, each) }
-            }
-          }
-
+          prove holds_every_result(inputs, outputs, real, summaries, answer)
           if looseness(outputs, summaries, answer, entry, results, edit totals) is some(loose) {
-            // This step is needed for the same reason.
-            prove every values: In.Value {
-              if inputs.has_value(values) and inputs.holds(loose.summaries, values) {
-                every each in real(values) { outputs.holds(loose.tighter, each) }
-              }
-            }
-
+            prove is_really_loose(inputs, outputs, real, summarized, loose)
             found.loose.push(loose)
           }
         }
