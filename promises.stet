@@ -126,6 +126,21 @@ pub spec fn only_tightens<Out: Outputs>(
   allows_all(outputs, before, after) and outputs.is_tighter_where_lost(after, before)
 }
 
+// Whether `found` has an escape for a combination, or else its answer is safe.
+pub spec fn misses_no_escape<In: Inputs, Out: Outputs>(
+  inputs: In,
+  outputs: Out,
+  real: fn(In.Value) -> List<Out.Value>,
+  summarized: fn(In.Summary) -> Out.Summary,
+  index: Int,
+  found: [Escape<In.Value, In.Summary, Out.Value, Out.Summary>],
+) -> Bool {
+  if inputs.summary(index) returns summaries {
+    found.any(escape => identical(escape.summaries, summaries))
+      or is_safe_for(inputs, outputs, real, summarized, summaries)
+  }
+}
+
 // Whether `found` has each vaguer input of a combination whose answer drops a value.
 pub spec fn misses_no_reversal<In: Inputs, Out: Outputs>(
   inputs: In,

@@ -4,13 +4,12 @@
 pub module
 
 import ./branches { Branches }
-import ./compare { compare, has_result_when }
+import ./compare { has_result_when }
 import ./domain
 import ./inputs { Inputs }
 import ./narrowing_report { name_outcomes }
 import ./outputs { Outputs }
 import ./plan { counts_vaguer_inputs, plan, safety_cost, spend_call }
-import ./precision { looseness, reversals, still_misses_none }
 import ./promises {
   holds_every_result, is_real_escape, is_real_reversal, is_really_loose, is_safe_for,
   misses_no_reversal,
@@ -18,6 +17,7 @@ import ./promises {
 import ./report
 import ./sides { Sides }
 import ./simplify { simplify_first_escape }
+import ./survey { make_visits }
 import ./union_report { name_lost_values }
 
 pub type Domain<Value: Owned + Copy, Summary: Owned + Copy> = domain.Domain<Value, Summary>
@@ -124,84 +124,11 @@ pub fn check<In: Inputs, Out: Outputs>(
 
   if not inputs.can_be_numbered() { fail TooManyCombinations {} }
   visits = plan(inputs, budget, seed)
-  var found = Report<In.Value, In.Summary, Out.Value, Out.Summary> {
-    combinations: inputs.summary_count(),
-    tried_every_vaguer_input: visits.sum(visit => visit.vaguer_calls) == inputs.vaguer_total(),
-  }
-
-  var totals = List.filled(outputs.part_count(), PartTotals {})
-  var spare_calls = budget - visits.sum(visit => 1 + visit.real_calls + visit.vaguer_calls)
   proof counts_vaguer_inputs(inputs, visits, inputs.summary_count())
-  spec unplanned = spare_calls
-  spec tried_all = found.tried_every_vaguer_input
-  for at, visit in visits {
-    invariant every escape in found.escapes {
-      is_real_escape(inputs, outputs, real, summarized, escape)
-    }
-
-    invariant if found.held_when_true > 0 { has_result_when(inputs, real, true) }
-    invariant if found.held_when_false > 0 { has_result_when(inputs, real, false) }
-    invariant found.held_when_true <= found.results_held
-    invariant found.tried_every_vaguer_input == tried_all
-    invariant every done in visits[..at] {
-      if done.vaguer_calls == inputs.vaguer_inputs(done.index) {
-        misses_no_reversal(inputs, outputs, summarized, done.index, found.reversals)
-      }
-    }
-
-    invariant spend_call.calls.size + spare_calls - unplanned
-      <= visits[..at].sum(each => 1 + each.real_calls + each.vaguer_calls)
-    invariant spare_calls >= unplanned >= 0
-    invariant found.combinations == inputs.summary_count() and found.combinations_checked <= at
-    invariant if budget >= safety_cost(inputs) { found.combinations_checked == at }
-    invariant if found.combinations_checked == at {
-      every done in visits[..at] {
-        found.escapes.any(escape => identical(escape.summaries, inputs.summary(done.index)))
-          or is_safe_for(inputs, outputs, real, summarized, inputs.summary(done.index))
-      }
-    }
-
-    summaries = inputs.summary(visit.index)
-    answer = spend_call(summarized, summaries)
-    entry = outputs.entry_for(answer)
-    if visit.is_full { found.combinations_checked += 1 }
-    match compare(inputs, outputs, real, answer, visit, seed) {
-      :escaped(values, result, calls) => {
-        spare_calls += visit.real_calls - calls
-        found.escapes.push(Escape { summaries, answer, inputs: values, result })
-      }
-      :held(results) => {
-        found.results_held += results.size
-        match inputs.outcome(summaries) {
-          true => found.held_when_true += results.size
-          false => found.held_when_false += results.size
-          none => {}
-        }
-
-        // After a sample, a result that wasn't seen might need the whole answer.
-        if visit.is_full {
-          prove holds_every_result(inputs, outputs, real, summaries, answer)
-          if looseness(outputs, summaries, answer, entry, results, edit totals) is some(loose) {
-            prove is_really_loose(inputs, outputs, real, summarized, loose)
-            found.loose.push(loose)
-          }
-        }
-      }
-    }
-
-    reversed = reversals(inputs, outputs, summarized, summaries, answer, entry, visit, seed)
-
-    // Without these steps, the proof that no reversal is missed takes the longer search.
-    prove if visit.vaguer_calls == inputs.vaguer_inputs(visit.index) {
-      misses_no_reversal(inputs, outputs, summarized, visit.index, reversed)
-    }
-
-    proof still_misses_none(inputs, outputs, summarized, found.reversals, reversed)
-    found.reversals.append(reversed)
-  }
-
-  found.values_allowed = totals.sum(part => part.values_allowed)
-  if totals.size > 1 { found.parts = totals }
+  var survey = make_visits(inputs, outputs, real, summarized, visits, seed)
+  survey.report.tried_every_vaguer_input =
+    visits.sum(visit => visit.vaguer_calls) == inputs.vaguer_total()
+  spare_calls = budget - survey.calls
 
   // With ten calls for each input, simplifying has one left for each. This is a step because a
   // `claim before` on the call loses the proofs that count the author's calls, in proved.stet.
@@ -209,8 +136,8 @@ pub fn check<In: Inputs, Out: Outputs>(
     spare_calls >= inputs.part_count()
   }
 
-  simplify_first_escape(inputs, outputs, summarized, edit found, spare_calls)
-  found
+  simplify_first_escape(inputs, outputs, summarized, edit survey.report, spare_calls)
+  survey.report
 }
 
 // Checks how summaries are narrowed by a condition. `condition` lists the outcomes that real inputs
