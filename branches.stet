@@ -10,7 +10,7 @@ pub type Branches<In: Inputs + Owned> { inputs: In }
 pub fn Branches.new(take inputs: In) -> Branches<In> { Branches { inputs } }
 
 fn combination_at(index: Int) -> Int { index.floor_div(2) }
-fn outcome_at(index: Int) -> Bool { index % 2 == 0 }
+pub fn outcome_at(index: Int) -> Bool { index % 2 == 0 }
 
 pub Branches<In: Inputs + Owned> is Inputs {
   Value = (In.Value, Bool)
@@ -36,7 +36,6 @@ pub Branches<In: Inputs + Owned> is Inputs {
     (@inputs.summary(combination_at(index)), outcome_at(index))
   }
 
-  fn outcome(self, summary: (In.Summary, Bool)) -> Bool? { summary.1 }
   fn member_count(self, index: Int) -> Int { @inputs.member_count(combination_at(index)) }
 
   fn member(self, index: Int, position: Int) -> (In.Value, Bool) {

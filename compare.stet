@@ -3,6 +3,7 @@ import random
 import ./inputs { Inputs }
 import ./outputs { Outputs }
 import ./plan { Visit, spend_call }
+import ./promises { has_result }
 import ./shuffle { Shuffle }
 
 // An escape comes with the number of calls that it took to find.
@@ -29,11 +30,7 @@ pub fn compare<In: Inputs, Out: Outputs>(
     every each in held { outputs.holds(answer, each) }
   }
 
-  claim if result is :held(held)
-      and held.size > 0
-      and inputs.outcome(inputs.summary(visit.index)) is some(outcome) {
-    has_result_when(inputs, real, outcome)
-  }
+  claim if result is :held(held) and held.size > 0 { has_result(inputs, real, visit.index) }
 
   claim if result is :escaped(values, escaped, _) {
     inputs.holds(inputs.summary(visit.index), values)
@@ -52,10 +49,7 @@ pub fn compare<In: Inputs, Out: Outputs>(
   var shuffle = Shuffle(member_count, random.stream(seed, visit.index))
   var results = List<Out.Value>()
   for at in 0..calls {
-    invariant if results.size > 0 and inputs.outcome(inputs.summary(visit.index)) is some(outcome) {
-      has_result_when(inputs, real, outcome)
-    }
-
+    invariant if results.size > 0 { has_result(inputs, real, visit.index) }
     invariant if visit.is_full {
       every value: In.Value {
         if inputs.position_of(visit.index, value) is some(done) and done < at {
@@ -75,28 +69,4 @@ pub fn compare<In: Inputs, Out: Outputs>(
   }
 
   :held(results)
-}
-
-// Whether some real input has a result, in supplied summaries that are narrowed for `outcome`.
-pub spec fn has_result_when<In: Inputs, Result: Owned + Copy>(
-  inputs: In,
-  real: fn(In.Value) -> List<Result>,
-  outcome: Bool,
-) -> Bool {
-  opaque
-
-  // Like Domain's spec functions, this has a claim so that it's only proved for the types in use.
-  claim if result {
-    any values: In.Value { inputs.has_value(values) }
-  }
-
-  any summaries: In.Summary {
-    any values: In.Value {
-      inputs.supplies(summaries)
-        and inputs.outcome(summaries) == outcome
-        and inputs.has_value(values)
-        and inputs.holds(summaries, values)
-        and real(values).size > 0
-    }
-  }
 }

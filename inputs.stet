@@ -25,9 +25,6 @@ pub trait Inputs {
   // still holds its part of `value`. It returns none if no such summary is tighter.
   tighten_input(self, summary: Self.Summary, value: Self.Value, at: Int) -> Self.Summary?
 
-  // In a narrowing, the outcome of the condition that these summaries are narrowed for.
-  outcome(self, _summary: Self.Summary) -> Bool? { none }
-
   // How many summaries are one step vaguer, in one input, and the index of each.
   vaguer_count(self, index: Int) -> Int
   vaguer(self, index: Int, position: Int) -> Int

@@ -100,6 +100,8 @@ pub fn NarrowingReport.describe<Value: Shown, Summary: Shown>(self, examples: Si
 // Takes a report on Branches, and moves each finding's outcome to a field of its own.
 pub fn name_outcomes<Value: Owned + Copy, Summary: Owned + Copy>(
   found: Report<(Value, Bool), (Summary, Bool), Value, Summary>,
+  held_when_true: Int,
+  held_when_false: Int,
 ) -> NarrowingReport<Value, Summary> {
   NarrowingReport {
     escapes: found.escapes.map(each => BranchEscape {
@@ -131,8 +133,8 @@ pub fn name_outcomes<Value: Owned + Copy, Summary: Owned + Copy>(
     values_allowed: found.values_allowed,
     tried_every_vaguer_input: found.tried_every_vaguer_input,
     parts: found.parts,
-    held_when_true: found.held_when_true,
-    held_when_false: found.held_when_false,
+    held_when_true,
+    held_when_false,
   }
 }
 

@@ -126,6 +126,44 @@ pub spec fn only_tightens<Out: Outputs>(
   allows_all(outputs, before, after) and outputs.is_tighter_where_lost(after, before)
 }
 
+// Whether some real input inside the supplied summaries gives a narrowing's condition that outcome.
+pub spec fn has_outcome<In: Inputs>(
+  inputs: In,
+  condition: fn(In.Value) -> List<Bool>,
+  outcome: Bool,
+) -> Bool {
+  opaque
+
+  any summaries: In.Summary {
+    any values: In.Value {
+      inputs.supplies(summaries)
+        and inputs.has_value(values)
+        and inputs.holds(summaries, values)
+        and condition(values).has(outcome)
+    }
+  }
+}
+
+// Whether a combination is made of supplied summaries, and some real input inside it has a result.
+pub spec fn has_result<In: Inputs, Result: Owned + Copy>(
+  inputs: In,
+  real: fn(In.Value) -> List<Result>,
+  index: Int,
+) -> Bool {
+  opaque
+
+  // Like Domain's spec functions, this has a claim so that it's only proved for the types in use.
+  claim if result {
+    any values: In.Value { inputs.has_value(values) }
+  }
+
+  inputs.supplies(inputs.summary(index)) and any values: In.Value {
+    inputs.has_value(values)
+      and inputs.holds(inputs.summary(index), values)
+      and real(values).size > 0
+  }
+}
+
 // Whether `found` has an escape for a combination, or else its answer is safe.
 pub spec fn misses_no_escape<In: Inputs, Out: Outputs>(
   inputs: In,

@@ -57,7 +57,7 @@ pub data Report<Value, Summary, Result, Answer> {
   tried_every_vaguer_input: Bool = false,
   // The totals for each part, from left to right. It's empty unless the answers have several.
   parts: List<PartTotals> = [],
-  // `check_narrowing` makes its report from one of these. For an operation, both counts are 0.
+  // These are always 0, since only a narrowing has outcomes. They stay because users may name them.
   held_when_true: Int = 0,
   held_when_false: Int = 0,
 }

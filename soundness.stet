@@ -3,16 +3,14 @@
 
 pub module
 
-import ./branches { Branches }
-import ./compare { has_result_when }
+import ./branches { Branches, outcome_at }
 import ./domain
 import ./inputs { Inputs }
 import ./narrowing_report { name_outcomes }
 import ./outputs { Outputs }
 import ./plan { counts_vaguer_inputs, plan, safety_cost, spend_call }
 import ./promises {
-  holds_every_result, is_real_escape, is_real_reversal, is_really_loose, is_safe_for,
-  misses_no_reversal,
+  has_outcome, is_real_escape, is_real_reversal, is_really_loose, is_safe_for, misses_no_reversal,
 }
 import ./report
 import ./sides { Sides }
@@ -114,18 +112,27 @@ pub fn check<In: Inputs, Out: Outputs>(
     }
   }
 
-  // A narrowing's outcome only counts as having occurred if it had a real result.
-  claim if succeeds and result.held_when_true > 0 { has_result_when(inputs, real, true) }
-  claim if succeeds and result.held_when_false > 0 { has_result_when(inputs, real, false) }
-  claim if succeeds { result.held_when_true <= result.results_held }
-
   // The two forms together are never called more often than the budget allows.
   claim spend_call.calls.size <= budget
 
+  run_check(inputs, outputs, real, summarized, budget, seed, (_, _) => {})
+}
+
+// The steps of every kind of check. `on_held` is for a caller that counts the real results in its
+// own way, and gets what `make_visits` gives it.
+fn run_check<In: Inputs, Out: Outputs>(
+  inputs: In,
+  outputs: Out,
+  real: fn(In.Value) -> List<Out.Value>,
+  summarized: fn(In.Summary) -> Out.Summary,
+  budget: Size,
+  seed: Int,
+  on_held: fn(Int, Int),
+) -> Report<In.Value, In.Summary, Out.Value, Out.Summary> fails TooManyCombinations {
   if not inputs.can_be_numbered() { fail TooManyCombinations {} }
   visits = plan(inputs, budget, seed)
   proof counts_vaguer_inputs(inputs, visits, inputs.summary_count())
-  var survey = make_visits(inputs, outputs, real, summarized, visits, seed)
+  var survey = make_visits(inputs, outputs, real, summarized, visits, seed, on_held)
   survey.report.tried_every_vaguer_input =
     visits.sum(visit => visit.vaguer_calls) == inputs.vaguer_total()
   spare_calls = budget - survey.calls
@@ -157,16 +164,7 @@ pub fn check_narrowing<In: Outputs + Owned + Copy>(
 ) -> NarrowingReport<In.Value, In.Summary> fails TooManyCombinations {
   // Safe means that both outcomes occur, and neither branch drops a real input that can take it.
   claim if succeeds and result.verdict() == :safe {
-    every outcome: Bool {
-      any summaries: In.Summary {
-        any values: In.Value {
-          inputs.supplies(summaries)
-            and inputs.has_value(values)
-            and inputs.holds(summaries, values)
-            and condition(values).has(outcome)
-        }
-      }
-    }
+    has_outcome(inputs, condition, true) and has_outcome(inputs, condition, false)
   }
 
   claim if succeeds and result.verdict() == :safe {
@@ -232,17 +230,24 @@ pub fn check_narrowing<In: Outputs + Owned + Copy>(
   claim spend_call.calls.size <= budget
 
   branches = Branches(inputs)
-  found = check(
+  var held_when_true = 0, held_when_false = 0
+  found = run_check(
     branches,
     inputs,
     ((values, outcome)) => if condition(values).has(outcome) { [values] } else { [] },
     ((summaries, outcome)) => narrow(summaries, outcome),
     budget,
     seed,
+    (index, results) => {
+      invariant if held_when_true > 0 { has_outcome(inputs, condition, true) }
+      invariant if held_when_false > 0 { has_outcome(inputs, condition, false) }
+
+      if outcome_at(index) { held_when_true += results } else { held_when_false += results }
+    },
   )
 
   // These steps apply the claims of `check` to each real input together with an outcome.
-  prove if found.escapes.is_empty() and found.is_complete() and found.held_when_true > 0 {
+  prove if found.escapes.is_empty() and found.is_complete() and held_when_true > 0 {
     found.verdict() == :safe
   }
 
@@ -270,7 +275,7 @@ pub fn check_narrowing<In: Outputs + Owned + Copy>(
     }
   }
 
-  name_outcomes(found)
+  name_outcomes(found, held_when_true, held_when_false)
 }
 
 // Checks the union of two summaries from `side`, which also judges the answers. The real results

@@ -1,5 +1,5 @@
 // Makes the visits that a plan lists, and gathers what they find.
-import ./compare { compare, has_result_when }
+import ./compare { compare }
 import ./inputs { Inputs }
 import ./outputs { Outputs }
 import ./plan { Visit, spend_call }
@@ -16,6 +16,7 @@ pub data Survey<In: Inputs, Out: Outputs> {
   calls: Int,
 }
 
+// Calls `on_held` after each visit, with its index and how many real results its answer held.
 pub fn make_visits<In: Inputs, Out: Outputs>(
   inputs: In,
   outputs: Out,
@@ -23,6 +24,7 @@ pub fn make_visits<In: Inputs, Out: Outputs>(
   summarized: fn(In.Summary) -> Out.Summary,
   visits: [Visit],
   seed: Int,
+  on_held: fn(Int, Int),
 ) -> Survey<In, Out> {
   claim every escape in result.report.escapes {
     is_real_escape(inputs, outputs, real, summarized, escape)
@@ -66,12 +68,7 @@ pub fn make_visits<In: Inputs, Out: Outputs>(
     report.reversals.append(found.reversals)
     if visit.is_full { report.combinations_checked += 1 }
     report.results_held += found.results_held
-    match inputs.outcome(inputs.summary(visit.index)) {
-      true => report.held_when_true += found.results_held
-      false => report.held_when_false += found.results_held
-      none => {}
-    }
-
+    on_held(visit.index, found.results_held)
     calls += found.calls
   }
 
