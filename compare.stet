@@ -30,7 +30,9 @@ pub fn compare<In: Inputs, Out: Outputs>(
     every each in held { outputs.holds(answer, each) }
   }
 
-  claim if result is :held(held) and held.size > 0 { has_result(inputs, real, visit.index) }
+  claim if result is :held(held) and held.size > 0 {
+    has_result(inputs, real, inputs.summary(visit.index))
+  }
 
   claim if result is :escaped(values, escaped, _) {
     inputs.holds(inputs.summary(visit.index), values)
@@ -49,7 +51,7 @@ pub fn compare<In: Inputs, Out: Outputs>(
   var shuffle = Shuffle(member_count, random.stream(seed, visit.index))
   var results = List<Out.Value>()
   for at in 0..calls {
-    invariant if results.size > 0 { has_result(inputs, real, visit.index) }
+    invariant if results.size > 0 { has_result(inputs, real, inputs.summary(visit.index)) }
     invariant if visit.is_full {
       every value: In.Value {
         if inputs.position_of(visit.index, value) is some(done) and done < at {
@@ -65,6 +67,8 @@ pub fn compare<In: Inputs, Out: Outputs>(
       return :escaped(values, escaped, at + 1)
     }
 
+    prove inputs.has_value(values) and inputs.holds(inputs.summary(visit.index), values)
+    prove if batch.size > 0 { has_result(inputs, real, inputs.summary(visit.index)) }
     results.append(batch)
   }
 

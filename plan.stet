@@ -29,13 +29,7 @@ pub fn spend_call<Input, Output: Owned>(form: fn(Input) -> Output, input: Input)
 // need the fewest calls come first, whatever the budget, so that the simplest findings do too.
 pub fn plan(inputs: any Inputs, budget: Size, seed: Int) -> List<Visit> {
   claim result.sum(visit => 1 + visit.real_calls + visit.vaguer_calls) <= budget
-  claim result.size <= inputs.summary_count() and covers_if_enough(result, inputs.summary_count())
-  claim every visit in result {
-    if visit.is_full { visit.real_calls == inputs.real_inputs(visit.index) }
-  }
-
-  claim is_selection(result, inputs.summary_count())
-  claim every visit in result { visit.vaguer_calls <= inputs.vaguer_inputs(visit.index) }
+  claim is_plan(inputs, result)
   claim if budget >= safety_cost(inputs) {
     result.size == inputs.summary_count() and every visit in result { visit.is_full }
   } else {
@@ -209,8 +203,20 @@ fn limit_vaguer_calls(edit visits: [Visit], limit: Int, seed: Int) {
   }
 }
 
+// Whether no combination is visited twice, none gets more vaguer calls than it has vaguer inputs,
+// and a full visit has a call for each real input.
+pub spec fn is_plan(inputs: any Inputs, visits: [Visit]) -> Bool {
+  visits.size <= inputs.summary_count()
+    and is_selection(visits, inputs.summary_count())
+    and covers_if_enough(visits, inputs.summary_count())
+    and (every visit in visits { visit.vaguer_calls <= inputs.vaguer_inputs(visit.index) })
+    and every visit in visits {
+      if visit.is_full { visit.real_calls == inputs.real_inputs(visit.index) }
+    }
+}
+
 // If there are as many visits as combinations, then every combination has one.
-pub spec fn covers_if_enough(visits: [Visit], combinations: Int) -> Bool {
+spec fn covers_if_enough(visits: [Visit], combinations: Int) -> Bool {
   if visits.size >= combinations {
     every index in 0..combinations { visits.any(visit => visit.index == index) }
   } else {

@@ -144,11 +144,11 @@ pub spec fn has_outcome<In: Inputs>(
   }
 }
 
-// Whether a combination is made of supplied summaries, and some real input inside it has a result.
+// Whether the summaries were supplied, and some real input inside them has a result.
 pub spec fn has_result<In: Inputs, Result: Owned + Copy>(
   inputs: In,
   real: fn(In.Value) -> List<Result>,
-  index: Int,
+  summaries: In.Summary,
 ) -> Bool {
   opaque
 
@@ -157,10 +157,8 @@ pub spec fn has_result<In: Inputs, Result: Owned + Copy>(
     any values: In.Value { inputs.has_value(values) }
   }
 
-  inputs.supplies(inputs.summary(index)) and any values: In.Value {
-    inputs.has_value(values)
-      and inputs.holds(inputs.summary(index), values)
-      and real(values).size > 0
+  inputs.supplies(summaries) and any values: In.Value {
+    inputs.has_value(values) and inputs.holds(summaries, values) and real(values).size > 0
   }
 }
 
@@ -173,6 +171,8 @@ pub spec fn misses_no_escape<In: Inputs, Out: Outputs>(
   index: Int,
   found: [Escape<In.Value, In.Summary, Out.Value, Out.Summary>],
 ) -> Bool {
+  opaque
+
   if inputs.summary(index) returns summaries {
     found.any(escape => identical(escape.summaries, summaries))
       or is_safe_for(inputs, outputs, real, summarized, summaries)

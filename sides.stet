@@ -6,6 +6,7 @@ import ./outputs { Outputs }
 // Its summaries are those of the Pair. A combination's real inputs are the values on its left, and
 // then those on its right.
 pub type Sides<Side: Outputs + Owned> { pair: Pair<Side, Side> }
+  claim identical(@pair.left, @pair.right)
 
 pub fn Sides.new<Side: Outputs + Owned + Copy>(side: Side) -> Sides<Side> {
   Sides { pair: Pair(side, side) }

@@ -8,9 +8,10 @@ import ./domain
 import ./inputs { Inputs }
 import ./narrowing_report { name_outcomes }
 import ./outputs { Outputs }
-import ./plan { counts_vaguer_inputs, plan, safety_cost, spend_call }
+import ./plan { plan, safety_cost, spend_call }
 import ./promises {
-  has_outcome, is_real_escape, is_real_reversal, is_really_loose, is_safe_for, misses_no_reversal,
+  has_outcome, is_real_escape, is_real_reversal, is_really_loose, is_safe_for, misses_no_escape,
+  misses_no_reversal,
 }
 import ./report
 import ./sides { Sides }
@@ -61,13 +62,6 @@ pub fn check<In: Inputs, Out: Outputs>(
   claim fails == not inputs.can_be_numbered()
   claim if fails { spend_call.calls.size == 0 }
 
-  // Safe means that no real result escapes, for any combination of the supplied summaries.
-  claim if succeeds and result.verdict() == :safe {
-    every summaries: In.Summary {
-      if inputs.supplies(summaries) { is_safe_for(inputs, outputs, real, summarized, summaries) }
-    }
-  }
-
   // The numbering leaves out no combination of the summaries that were supplied.
   claim if succeeds {
     every summaries: In.Summary {
@@ -87,8 +81,14 @@ pub fn check<In: Inputs, Out: Outputs>(
   claim if succeeds { result.combinations == inputs.summary_count() }
   claim if succeeds and result.is_complete() {
     every index in 0..inputs.summary_count() {
-      result.escapes.any(escape => identical(escape.summaries, inputs.summary(index)))
-        or is_safe_for(inputs, outputs, real, summarized, inputs.summary(index))
+      misses_no_escape(inputs, outputs, real, summarized, index, result.escapes)
+    }
+  }
+
+  // So safe means that no real result escapes, for any combination of the supplied summaries.
+  claim if succeeds and result.verdict() == :safe {
+    every summaries: In.Summary {
+      if inputs.supplies(summaries) { is_safe_for(inputs, outputs, real, summarized, summaries) }
     }
   }
 
@@ -131,10 +131,7 @@ fn run_check<In: Inputs, Out: Outputs>(
 ) -> Report<In.Value, In.Summary, Out.Value, Out.Summary> fails TooManyCombinations {
   if not inputs.can_be_numbered() { fail TooManyCombinations {} }
   visits = plan(inputs, budget, seed)
-  proof counts_vaguer_inputs(inputs, visits, inputs.summary_count())
   var survey = make_visits(inputs, outputs, real, summarized, visits, seed, on_held)
-  survey.report.tried_every_vaguer_input =
-    visits.sum(visit => visit.vaguer_calls) == inputs.vaguer_total()
   spare_calls = budget - survey.calls
 
   // With ten calls for each input, simplifying has one left for each. This is a step because a
@@ -239,19 +236,15 @@ pub fn check_narrowing<In: Outputs + Owned + Copy>(
     budget,
     seed,
     (index, results) => {
-      invariant if held_when_true > 0 { has_outcome(inputs, condition, true) }
-      invariant if held_when_false > 0 { has_outcome(inputs, condition, false) }
-
       if outcome_at(index) { held_when_true += results } else { held_when_false += results }
     },
   )
 
-  // These steps apply the claims of `check` to each real input together with an outcome.
-  prove if found.escapes.is_empty() and found.is_complete() and held_when_true > 0 {
-    found.verdict() == :safe
-  }
+  prove if held_when_true > 0 { has_outcome(inputs, condition, true) }
+  prove if held_when_false > 0 { has_outcome(inputs, condition, false) }
 
-  prove if found.verdict() == :safe {
+  // These steps apply the claims of `check` to each real input together with an outcome.
+  prove if found.escapes.is_empty() and found.is_complete() {
     every branch: (In.Summary, Bool) {
       every values: In.Value {
         if branches.supplies(branch)
