@@ -1,10 +1,9 @@
 // Compares one answer with the real results that it has to hold.
-import random
 import ./inputs { Inputs }
 import ./outputs { Outputs }
 import ./plan { Visit, spend_call }
 import ./promises { has_result }
-import ./shuffle { Shuffle }
+import ./shuffle { next_position, shuffle_unless }
 
 // An escape comes with the number of calls that it took to find.
 pub type Comparison<Value, Result> = held(List<Result>) | escaped(Value, Result, Int)
@@ -48,9 +47,10 @@ pub fn compare<In: Inputs, Out: Outputs>(
   // There may be too many positions to list, so each is chosen when it's needed.
   member_count = inputs.member_count(visit.index)
   calls = if visit.is_full { member_count } else { visit.real_calls }
-  var shuffle = Shuffle(member_count, random.stream(seed, visit.index))
+  var shuffle = shuffle_unless(visit.is_full, member_count, seed, visit.index)
   var results = List<Out.Value>()
   for at in 0..calls {
+    invariant (shuffle is none) == visit.is_full
     invariant if results.size > 0 { has_result(inputs, real, inputs.summary(visit.index)) }
     invariant if visit.is_full {
       every value: In.Value {
@@ -60,7 +60,7 @@ pub fn compare<In: Inputs, Out: Outputs>(
       }
     }
 
-    position = if visit.is_full { at } else { shuffle.draw() else panic("each call has a member") }
+    position = next_position(edit shuffle, at)
     values = inputs.member(visit.index, position)
     batch = spend_call(real, values)
     if batch.first_where(each => not outputs.holds(answer, each)) is some(escaped) {

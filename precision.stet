@@ -1,13 +1,12 @@
 // Finds the flaws in an answer that cost precision, and not safety.
 part proofs/precision
 
-import random
 import ./inputs { Inputs }
 import ./outputs { Outputs, allows_all }
 import ./plan { Visit, spend_call }
 import ./promises { misses_no_reversal, only_tightens }
 import ./report { Loose, PartTotals, Reversal }
-import ./shuffle { Shuffle }
+import ./shuffle { next_position, shuffle_unless }
 
 // `results` has to be all the real results for the summaries, and not a sample. The answer's parts
 // are added to `totals`, whether or not they're loose.
@@ -78,9 +77,12 @@ pub fn reversals<In: Inputs, Out: Outputs>(
   claim spend_call.calls.size <= visit.vaguer_calls
 
   var found = List<Reversal<In.Summary, Out.Value, Out.Summary>>()
-  var shuffle = Shuffle(inputs.vaguer_count(visit.index), random.stream(seed, visit.index))
-  tries_all = visit.vaguer_calls == shuffle.size
+  vaguer_count = inputs.vaguer_count(visit.index)
+  tries_all = visit.vaguer_calls == vaguer_count
+  var shuffle = shuffle_unless(tries_all, vaguer_count, seed, visit.index)
   for at in 0..visit.vaguer_calls {
+    invariant (shuffle is none) == tries_all
+
     // Without this, the first claim takes the longer search.
     invariant every reversed in found {
       identical(reversed.summaries, summaries)
@@ -97,7 +99,7 @@ pub fn reversals<In: Inputs, Out: Outputs>(
       }
     }
 
-    position = if tries_all { at } else { shuffle.draw() else panic("each call has an input") }
+    position = next_position(edit shuffle, at)
     vaguer = inputs.summary(inputs.vaguer(visit.index, position))
     vaguer_answer = spend_call(summarized, vaguer)
     dropped = outputs.ruled_out(entry, vaguer_answer) else continue

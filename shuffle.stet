@@ -49,3 +49,14 @@ pub fn Shuffle.draw(edit self) -> Int? {
 pub spec fn Shuffle.remains(self, number: Int) -> Bool {
   any place in @drawn..@size { (@moved.get(place) else place) == number }
 }
+
+// A visit that tries all its real or vaguer inputs takes them in order, so it needs no shuffle.
+pub inline fn shuffle_unless(tries_all: Bool, size: Int, seed: Int, stream: Int) -> Shuffle? {
+  if tries_all { none } else { Shuffle(size, random.stream(seed, stream)) }
+}
+
+// The position of the input to try after `tried` others.
+pub inline fn next_position(edit shuffle: Shuffle?, tried: Int) -> Int {
+  edit order = shuffle else return tried
+  order.draw() else panic("each call has an input")
+}
