@@ -9,6 +9,9 @@ import ./shuffle { Shuffle }
 const combination_stream = -1
 const vaguer_stream = -2
 
+// A visit needs a call for its answer and one for a real input, or it can't find an escape.
+const least_safety_calls = 2
+
 // The work to do for one combination: a call of the summary form, some of the real form, and some
 // more of the summary form on vaguer inputs. It's full if it covers every real input.
 pub data Visit {
@@ -111,13 +114,14 @@ fn shuffled_visits(inputs: any Inputs, seed: Int) -> List<Visit> {
   visits
 }
 
-// Draws combinations until they would use up the budget, of which their vaguer inputs get at most a
-// quarter. It draws at least the budget's square root, so that one combination with a great many
+// Draws combinations until they would use up `allowance`, which is the author's budget less the
+// calls that are kept back. Their vaguer inputs get at most a quarter of it, and none that safety
+// is owed. It draws at least the allowance's square root, so that one combination with a great many
 // real inputs can't crowd out all the others.
-fn sample(inputs: any Inputs, budget: Size, seed: Int) -> Choice {
+fn sample(inputs: any Inputs, allowance: Size, seed: Int) -> Choice {
   claim is_selection(result.visits, inputs.summary_count())
-  claim 0 <= result.vaguer_calls <= budget / 4
-  claim result.visits.sum(visit => 1 + visit.real_calls) + result.vaguer_calls <= budget
+  claim 0 <= result.vaguer_calls <= allowance / 4
+  claim result.visits.sum(visit => 1 + visit.real_calls) + result.vaguer_calls <= allowance
   claim every visit in result.visits { visit.vaguer_calls == inputs.vaguer_inputs(visit.index) }
   claim every visit in result.visits {
     if visit.is_full { visit.real_calls == inputs.real_inputs(visit.index) }
@@ -125,8 +129,8 @@ fn sample(inputs: any Inputs, budget: Size, seed: Int) -> Choice {
 
   var shuffle = Shuffle(inputs.summary_count(), random.stream(seed, combination_stream))
   var visits = List<Visit>(), safety_calls: i128 = 0, vaguer_calls = 0
-  fewest = budget.isqrt()
-  while safety_calls + vaguer_calls < budget or visits.size < fewest {
+  fewest_visits = allowance.isqrt()
+  while safety_calls + vaguer_calls < allowance or visits.size < fewest_visits {
     decreases shuffle.size - shuffle.drawn
     invariant every visit in visits { visit.vaguer_calls == inputs.vaguer_inputs(visit.index) }
     invariant every visit in visits { not shuffle.remains(visit.index) }
@@ -134,12 +138,13 @@ fn sample(inputs: any Inputs, budget: Size, seed: Int) -> Choice {
     index = shuffle.draw() else break
     visit = full_visit(inputs, index)
     visits.push(visit)
+    limit = min(allowance / 4, allowance - owed_to_safety(visits.size, fewest_visits, safety_calls))
 
-    // Each visit keeps a call for its answer and one for a real input. After the first few, its
-    // vaguer inputs take none from earlier visits either, or a late draw could cut them all short.
-    kept: i128 = if visits.size <= fewest { 2 * fewest } else { safety_calls + 2 }
-    room = Int(max(min(budget / 4, budget - kept), vaguer_calls))
-    vaguer_calls = min(vaguer_calls + visit.vaguer_calls, room)
+    // The limit falls as the sample grows, but what's been set aside isn't taken back.
+    if vaguer_calls < limit {
+      vaguer_calls = min(vaguer_calls + visit.vaguer_calls, Int(limit))
+    }
+
     safety_calls += 1 + i128(visit.real_calls)
   }
 
@@ -147,24 +152,36 @@ fn sample(inputs: any Inputs, budget: Size, seed: Int) -> Choice {
   spec drawn = visits
   visits.sort_by(visit => visit.real_calls)
   proof permutation_distinct(visits, drawn, visit => visit.index)
-  share(edit visits, budget - vaguer_calls)
+  share(edit visits, allowance - vaguer_calls)
   Choice { visits, vaguer_calls }
+}
+
+// The calls that vaguer inputs can't have once `drawn` visits have been drawn, of which all but the
+// last want `earlier_calls` for safety.
+fn owed_to_safety(drawn: Int, fewest_visits: Int, earlier_calls: i128) -> i128 {
+  // The first few visits are drawn whatever they want, so each is only sure of the least.
+  if drawn <= fewest_visits { return least_safety_calls * fewest_visits }
+
+  // After those, the earlier visits get all that they want, or a late draw could cut them all
+  // short.
+  earlier_calls + least_safety_calls
 }
 
 // Offers each visit an equal share of what's left, for its answer and its real inputs. Since the
 // cheapest come first, what they don't need goes to the others.
-fn share(edit visits: [Visit], budget: Int) {
-  require visits.size <= budget
-  claim visits.sum(visit => 1 + visit.real_calls) <= budget
+fn share(edit visits: [Visit], safety_calls: Int) {
+  require visits.size <= safety_calls
+  claim visits.sum(visit => 1 + visit.real_calls) <= safety_calls
   claim every at, visit in visits {
     visit.index == (old visits)[at].index
       and visit.vaguer_calls == (old visits)[at].vaguer_calls
       and if visit.is_full { visit == (old visits)[at] } else { true }
   }
 
-  var left = budget, count = visits.size
+  var left = safety_calls, count = visits.size
   for at, edit visit in visits {
-    invariant left >= count - at and left == budget - visits[..at].sum(each => 1 + each.real_calls)
+    invariant left >= count - at
+      and left == safety_calls - visits[..at].sum(each => 1 + each.real_calls)
 
     offered = left / (count - at) - 1
     if offered < visit.real_calls {
