@@ -1,6 +1,6 @@
 // Bounding boxes, whose values are points and not numbers.
 import soundness { Domain, Pair, check }
-import ./ranges { Range, hull, in_range, negate, range }
+import ./ranges { Range, all_ranges, hull, in_range, negate, span }
 
 data Point { x: Int, y: Int }
 data Bounds { x: Range, y: Range }
@@ -10,8 +10,7 @@ fn in_bounds(bounds: Bounds, point: Point) -> Bool {
 }
 
 fn boxes() -> Domain<Point, Bounds> {
-  line = [-1, 0, 1]
-  sides = line.flat_map(low => line.filter(high => low <= high).map(high => range(low, high)))
+  (line, sides) = (span(-1, 1), all_ranges(-1, 1))
   points = line.flat_map(x => line.map(y => Point { x, y }))
   Domain.new(points, sides.flat_map(x => sides.map(y => Bounds { x, y })), in_bounds)
 }

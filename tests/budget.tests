@@ -1,38 +1,27 @@
 import soundness { Domain, Pair, TooManyCombinations, check }
-import ./ranges { Range, add, in_range, range, ranges }
+import ./calls { Calls, Counter, calls_made, counted }
+import ./ranges { Range, add, in_range, one_range, range, ranges, sized }
 
-// Checks addition, and returns the verdict and how often either form was called.
-fn check_addition(budget: Size, seed: Int) -> (soundness.Verdict, Int) {
-  small = ranges(0, 2)
-  var real_calls = 0, summary_calls = 0
-  report = check(
-    Pair(small, small),
-    small,
-    ((x, y)) => {
-      real_calls += 1
-      [x + y]
-    },
-    ((a, b)) => {
-      summary_calls += 1
-      add(a, b)
-    },
-    budget,
-    seed,
-  )
-
-  (report.verdict(), real_calls + summary_calls)
-}
+with Calls = Counter {}
 
 test "a check spends its budget and no more, and is safe once that's enough" {
   // There are 6 ranges, with 10 members and 6 steps to a vaguer range in all.
   safety_cost = 6 * 6 + 10 * 10
   needed = safety_cost + 2 * 6 * 6
   budget = each(0..=needed + 2)
-  (verdict, calls) = check_addition(budget, each(0, -7))
+  small = ranges(0, 2)
+  report = check(
+    Pair(small, small),
+    small,
+    ((x, y)) => counted([x + y]),
+    ((a, b)) => counted(add(a, b)),
+    budget,
+    each(0, -7),
+  )
 
   // From ten calls for each input, a sample keeps back one for each.
-  expect calls == if 20 <= budget < safety_cost { budget - 2 } else { min(budget, needed) }
-  expect verdict == if budget >= safety_cost { :safe } else { :inconclusive }
+  expect calls_made() == if 20 <= budget < safety_cost { budget - 2 } else { min(budget, needed) }
+  expect report.verdict() == if budget >= safety_cost { :safe } else { :inconclusive }
 }
 
 test "the simplest escapes come first" {
@@ -67,10 +56,6 @@ fn inputs_tried(inputs: Domain<Int, Range>, budget: Size, seed: Int) -> List<Int
   )
 
   tried
-}
-
-fn one_range(size: Int) -> Domain<Int, Range> {
-  Domain.new(List.filled_by(size, i => i), [range(0, size - 1)], in_range)
 }
 
 test "another seed draws other real inputs for the same combination" {
@@ -126,9 +111,7 @@ test "there can be more vaguer inputs than an Int can count" {
 }
 
 test "inputs whose combinations can't be numbered are refused" {
-  many_values = Domain<Int, Range>.new(List.filled_by(256, i => i), [range(0, 255)], in_range)
-  many_summaries = Domain<Int, Range>.new([0], List.filled_by(256, i => range(0, i)), in_range)
-  one = if each(true, false) { many_values } else { many_summaries }
+  one = if each(true, false) { sized(256, 1) } else { sized(1, 256) }
   two = Pair(one, one)
   four = Pair(two, two)
   expect check(Pair(four, four), one, _ => [], _ => range(1, 0), 1) fails TooManyCombinations {}
@@ -150,15 +133,10 @@ test "the default budget is a million calls" {
   expect report.results_held == 1_000_000 - 1 - 2
 }
 
-// A domain with that many values, or else that many summaries.
-fn sized(size: Int, is_values: Bool) -> Domain<Int, Range> {
-  if is_values { return one_range(size) }
-  Domain<Int, Range>.new([0], List.filled_by(size, i => range(0, i)), in_range)
-}
-
 test "inputs of unequal sizes are refused from 2^63 combinations, and no sooner" {
   is_values = each(true, false)
-  (under, at, side) = (sized(127, is_values), sized(128, is_values), sized(256, is_values))
+  domains = [127, 128, 256].map(size => if is_values { sized(size, 1) } else { sized(1, size) })
+  (under, at, side) = (domains[0], domains[1], domains[2])
   three = Pair(side, Pair(side, side))
   seven = Pair(side, Pair(three, three))
   one = one_range(1)
@@ -173,9 +151,9 @@ test "inputs of unequal sizes are refused from 2^63 combinations, and no sooner"
 test "inputs that can't be numbered are refused even beside one that has no values or summaries" {
   two = Pair(one_range(256), one_range(256))
   eight = Pair(Pair(two, two), Pair(two, two))
-  nothing = Domain<Int, Range>.new([], [], in_range)
-  expect check(Pair(nothing, eight), nothing, _ => [], ((a, _)) => a) fails TooManyCombinations {}
-  expect check(Pair(eight, nothing), nothing, _ => [], ((_, b)) => b) fails TooManyCombinations {}
+  bare = sized(0, 0)
+  expect check(Pair(bare, eight), bare, _ => [], ((a, _)) => a) fails TooManyCombinations {}
+  expect check(Pair(eight, bare), bare, _ => [], ((_, b)) => b) fails TooManyCombinations {}
 }
 
 test "the largest budget finds an escape at the first of a trillion real inputs" {

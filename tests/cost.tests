@@ -2,13 +2,13 @@
 import random
 import soundness { Domain, Pair, check }
 import tasks
-import ./ranges { Range, in_range, range, ranges }
+import ./ranges { Range, all_ranges, in_range, is_within, one_range, range, ranges }
 
 // A test measures this in steps, so it doesn't depend on the machine.
 const limits = tasks.Limits { cpu: :total(500ms) }
 
 test "a rare result outside the universe doesn't slow a check down" {
-  wide = Domain.new(List.filled_by(300, i => i), [range(0, 299)], in_range)
+  wide = one_range(300)
   outputs = ranges(-30, 30)
   report = tasks.isolated(limits: limits, () => {
     check(
@@ -95,18 +95,13 @@ fn listed<T: Owned + Copy>(take items: List<T>, listing: Listing, seed: Int) -> 
   items
 }
 
-fn is_within(narrow: Range, wide: Range) -> Bool {
-  wide.low <= narrow.low and narrow.high <= wide.high
-}
-
 test "a domain is as quick to build whichever values it has" (
   seed: Int,
   listing: Listing,
   has_order: Bool,
 ) {
   // These are 1,176 ranges, and a pass over their pairs takes well under the limit.
-  ends = List.filled_by(48, i => i)
-  summaries = listed(ends.flat_map(low => ends[low..].map(high => range(low, high))), listing, seed)
+  summaries = listed(all_ranges(0, 47), listing, seed)
   var rng = random.new(seed)
   values = List.filled_by(1 << rng.below(6), _ => rng.below(48))
   expect tasks.isolated(limits: limits, () => {

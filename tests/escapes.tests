@@ -1,5 +1,5 @@
 import soundness { Domain, Escape, check }
-import ./ranges { Range, in_range, negate, range, ranges }
+import ./ranges { Range, all_ranges, in_range, negate, range, ranges, span }
 
 test "a correct operation is safe" {
   report = check(ranges(-2, 2), ranges(-2, 2), x => [-x], negate)
@@ -70,9 +70,7 @@ test "values can be optional, and a null can escape or be needless" {
 }
 
 test "a listed value that no summary holds is never tried" {
-  ends = [0, 1, 2]
-  summaries = ends.flat_map(low => ends[low..].map(high => range(low, high)))
-  domain = Domain.new([-2, -1, 0, 1, 2], summaries, in_range)
+  domain = Domain.new(span(-2, 2), all_ranges(0, 2), in_range)
   var tried = List<Int>()
   report = check(
     domain,

@@ -1,9 +1,10 @@
 // Compares `check` with the spec's own words, on random operations.
 import random
 import soundness { Escape, Loose, Pair, Report, Reversal, check }
+import ./calls { sample_calls }
 import ./sides {
   Row, Side, in_mask, mask_count, product, random_side, row_of_four, row_of_one, row_of_three,
-  row_of_two, sample_calls, value_count,
+  row_of_two, value_count,
 }
 
 type Findings = Report<Row, Row, Int, Int>

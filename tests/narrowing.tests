@@ -1,16 +1,7 @@
 // Narrowing summaries by a condition.
 import soundness { Domain, NarrowingReport, Pair, TooManyCombinations, check_narrowing }
-import ./ranges { Range, in_range, range, ranges }
-
-type Two = (Range, Range)
-
-fn exact(given: Two, outcome: Bool) -> Two {
-  (x, y) = given
-  if outcome {
-    (range(x.low, min(x.high, y.high - 1)), range(max(y.low, x.low + 1), y.high))
-  } else {
-    (range(max(x.low, y.low), x.high), range(y.low, min(y.high, x.high)))
-  }
+import ./ranges {
+  Range, Two, forgets_ties, in_range, narrow_less, range, ranges, ranges_and_empty, sized,
 }
 
 // Checks a narrowing by x < y, for the ranges over 0 to 2.
@@ -24,20 +15,13 @@ fn check_less(
 
 test "each combination counts as two, so the safety cost doubles" (seed: Int) {
   budget = each(271, 272, 415, 416)
-  report = check_less(exact, budget, seed)
+  report = check_less(narrow_less, budget, seed)
   safe = "safe: checked 72 of 72 combinations in full\nprecision lost: 0.0% (by part: 0.0%, 0.0%)"
   match budget {
     271 => expect report.verdict() == :inconclusive
     416 => expect report.describe() == safe
     else => expect report.describe() == "{safe}\nnot every vaguer input was tried"
   }
-}
-
-// When x < y is false, this narrows as if x > y.
-fn forgets_ties(given: Two, outcome: Bool) -> Two {
-  if outcome { return exact(given, true) }
-  (y, x) = exact((given.1, given.0), true)
-  (x, y)
 }
 
 test "an input that a branch drops is an escape, which ends with its outcome" {
@@ -50,7 +34,7 @@ test "an input that a branch drops is an escape, which ends with its outcome" {
 }
 
 test "a part that's never narrowed is loose, unless the other part is empty" {
-  report = check_less((given, outcome) => (exact(given, outcome).0, given.1))
+  report = check_less((given, outcome) => (narrow_less(given, outcome).0, given.1))
   expect report.describe(examples: 0) == """
     safe: checked 72 of 72 combinations in full
     loose answers: 16
@@ -67,13 +51,9 @@ test "a part that's never narrowed is loose, unless the other part is empty" {
   expect not report.loose.any(each => each.outcome and each.summaries == (range(2, 2), range(0, 1)))
 }
 
-fn with_empty() -> Domain<Int, Range> {
-  summaries = [range(0, 0), range(0, 1), range(0, 2), range(1, 1), range(1, 2), range(2, 2)]
-  Domain.new([0, 1, 2], summaries + [range(1, 0)], in_range)
-}
-
 test "an input can have neither outcome, and an impossible branch is loose beside an empty range" {
-  report = check_narrowing(with_empty(), x => if x == 0 { [] } else { [x == 2] }, (a, _) => a)
+  report =
+    check_narrowing(ranges_and_empty(0, 2), x => if x == 0 { [] } else { [x == 2] }, (a, _) => a)
   expect report.describe(examples: 0) == """
     safe: checked 14 of 14 combinations in full
     loose answers: 10
@@ -151,10 +131,6 @@ test "a sample favors neither outcome" {
 
   // Giving one outcome a single extra call in each sample would make a difference of 2,000.
   expect (answers[0] - answers[1]).abs() < 300 and (held[0] - held[1]).abs() < 300
-}
-
-fn sized(values: Int, summaries: Int) -> Domain<Int, Range> {
-  Domain.new(List.filled_by(values, i => i), List.filled(summaries, range(0, values)), in_range)
 }
 
 test "a narrowing is refused from 2^62 combinations of summaries, and no sooner" {

@@ -1,8 +1,11 @@
 // Compares `check_narrowing` with a list of every tuple, on random narrowings of three inputs.
 import random
 import soundness { NarrowingReport, Pair, check_narrowing }
-import ./sides { Row, mask_count, product, random_side, row_of_three, sample_calls }
+import ./calls { Calls, Counter, calls_made, counted, sample_calls }
+import ./sides { Row, mask_count, product, random_side, row_of_three }
 import ./tuples { Parts, Trial, holds_row }
+
+with Calls = Counter {}
 
 type Three = (Int, (Int, Int))
 
@@ -75,23 +78,18 @@ fn World.safety_cost(self) -> Int {
 // Returns the report, and how often the condition and the narrowing were called.
 fn World.run(self, budget: Size, seed: Int) -> (NarrowingReport<Three, Three>, Int) {
   sides = @inputs.sides.map(side => side.domain())
-  var condition_calls = 0, narrowing_calls = 0
   report = check_narrowing(
     Pair(sides[0], Pair(sides[1], sides[2])),
-    values => {
-      condition_calls += 1
-      @condition(row_of_three(values))
-    },
+    values => counted(@condition(row_of_three(values))),
     (masks, outcome) => {
-      narrowing_calls += 1
       answer = @answer((row_of_three(masks), outcome))
-      (answer[0], (answer[1], answer[2]))
+      counted((answer[0], (answer[1], answer[2])))
     },
     budget,
     seed,
   )
 
-  (report, condition_calls + narrowing_calls)
+  (report, calls_made())
 }
 
 fn expect_true_findings(world: World, report: NarrowingReport<Three, Three>) {

@@ -1,13 +1,9 @@
 // Among the values from -1 to 1, [0, 99] looks tighter than [-1, 1], but it isn't.
 import soundness { Domain, check }
-import ./ranges { Range, in_range, range, ranges }
+import ./ranges { Range, in_range, is_within, range, ranges }
 
 const values = [-1, 0, 1]
 const summaries = [range(-1, 1), range(0, 99)]
-
-fn is_within(narrow: Range, wide: Range) -> Bool {
-  wide.low <= narrow.low and narrow.high <= wide.high
-}
 
 fn by_members() -> Domain<Int, Range> { Domain.new(values, summaries, in_range) }
 fn by_order() -> Domain<Int, Range> { Domain.new(values, summaries, in_range, is_within) }

@@ -1,5 +1,6 @@
-import soundness { Domain, Escape, Pair, check }
+import soundness { Escape, Pair, check }
 import ./ranges { Range, add, hull, range, ranges }
+import ./truths { Truth, truths }
 
 test "every combination of two inputs is compared" {
   var seen = List<(Int, Int)>()
@@ -54,18 +55,6 @@ test "an operation can have no result, or several" {
   expect check(inputs, small, ((x, y)) => [x, y], ((a, _)) => a).verdict() == :unsafe
 }
 
-type Truth = always_true | always_false | unknown
-
-fn allows(truth: Truth, value: Bool) -> Bool {
-  match truth {
-    :always_true => value
-    :always_false => not value
-    :unknown => true
-  }
-}
-
-fn truths() -> Domain<Bool, Truth> { Domain.new([false, true], Truth.all, allows) }
-
 test "the output can be of another kind than the inputs" {
   inputs = Pair(ranges(0, 1), ranges(0, 1))
 
@@ -75,7 +64,7 @@ test "the output can be of another kind than the inputs" {
     truths(),
     ((x, y)) => [x < y],
     ((a, b)) => {
-      if a.high <= b.low { :always_true } else { :unknown }
+      if a.high <= b.low { :yes } else { :maybe }
     },
   )
 
@@ -85,9 +74,9 @@ test "the output can be of another kind than the inputs" {
 
 fn choose(condition: Truth, a: Range, b: Range) -> Range {
   match condition {
-    :always_true => a
-    :always_false => b
-    :unknown => hull(a, b)
+    :yes => a
+    :no => b
+    :maybe => hull(a, b)
   }
 }
 

@@ -1,13 +1,10 @@
 // Answers with several parts.
 import soundness { Domain, Pair, Report, check }
 import ./ranges { Range, range, ranges }
-
-type Truth = yes | no | maybe
-
-fn allows(truth: Truth, value: Bool) -> Bool { truth == :maybe or (truth == :yes) == value }
+import ./truths { Truth, truths }
 
 test "each part is judged by its own domain, and one that isn't loose is kept as it was given" {
-  outputs = Pair(ranges(0, 2), Domain<Bool, Truth>.new([false, true], Truth.all, allows))
+  outputs = Pair(ranges(0, 2), truths())
   zero = each(range(0, 0), range(-9, 0))
   report = check(
     ranges(0, 2),
@@ -55,7 +52,7 @@ test "an answer with an empty part is never loose, adds nothing to precision, an
 
 // The second part could always be `no`.
 fn check_shifted(first: Domain<Int, Range>) -> Report<Int, Range, (Int, Bool), (Range, Truth)> {
-  outputs = Pair(first, Domain<Bool, Truth>.new([false, true], Truth.all, allows))
+  outputs = Pair(first, truths())
   check(
     ranges(0, 2),
     outputs,

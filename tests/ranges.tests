@@ -12,11 +12,38 @@ pub fn range(low: Int, high: Int) -> Range { Range { low, high } }
 
 pub fn in_range(bounds: Range, value: Int) -> Bool { bounds.low <= value <= bounds.high }
 
-// The integers from low to high, and each range of them that isn't empty.
+pub type Two = (Range, Range)
+
+pub const nothing = range(1, 0)
+
+pub fn is_within(narrow: Range, wide: Range) -> Bool {
+  wide.low <= narrow.low and narrow.high <= wide.high
+}
+
+// The integers from low to high.
+pub fn span(low: Int, high: Int) -> List<Int> { List.filled_by(high - low + 1, i => low + i) }
+
+// Each range of those that isn't empty, by low end and then by high end.
+pub fn all_ranges(low: Int, high: Int) -> List<Range> {
+  span(low, high).flat_map(a => span(a, high).map(b => range(a, b)))
+}
+
 pub fn ranges(low: Int, high: Int) -> Domain<Int, Range> {
-  values = List.filled_by(high - low + 1, offset => low + offset)
-  summaries = values.flat_map(a => values.filter(b => a <= b).map(b => range(a, b)))
-  Domain.new(values, summaries, in_range)
+  Domain.new(span(low, high), all_ranges(low, high), in_range)
+}
+
+pub fn ranges_and_empty(low: Int, high: Int) -> Domain<Int, Range> {
+  Domain.new(span(low, high), all_ranges(low, high) + [nothing], in_range)
+}
+
+// That many values from 0 up, and that many summaries, which each hold them all.
+pub fn sized(values: Int, summaries: Int) -> Domain<Int, Range> {
+  Domain.new(span(0, values - 1), span(1, summaries).map(i => range(0, values - 1 + i)), in_range)
+}
+
+// That many values from 0 up, and just the range of them all.
+pub fn one_range(size: Int) -> Domain<Int, Range> {
+  Domain.new(span(0, size - 1), [range(0, size - 1)], in_range)
 }
 
 pub fn negate(a: Range) -> Range { range(-a.high, -a.low) }
@@ -24,3 +51,20 @@ pub fn negate(a: Range) -> Range { range(-a.high, -a.low) }
 pub fn add(a: Range, b: Range) -> Range { range(a.low + b.low, a.high + b.high) }
 
 pub fn hull(a: Range, b: Range) -> Range { range(min(a.low, b.low), max(a.high, b.high)) }
+
+// The exact narrowing by x < y.
+pub fn narrow_less(given: Two, outcome: Bool) -> Two {
+  (x, y) = given
+  if outcome {
+    (range(x.low, min(x.high, y.high - 1)), range(max(y.low, x.low + 1), y.high))
+  } else {
+    (range(max(x.low, y.low), x.high), range(y.low, min(y.high, x.high)))
+  }
+}
+
+// When x < y is false, this narrows as if x > y.
+pub fn forgets_ties(given: Two, outcome: Bool) -> Two {
+  if outcome { return narrow_less(given, true) }
+  (y, x) = narrow_less((given.1, given.0), true)
+  (x, y)
+}

@@ -1,7 +1,9 @@
 // How a budget is divided between safety and vaguer inputs.
 import soundness { Domain, Pair, Report, check }
-import ./ranges { Range, add, in_range, range, ranges }
-import ./sides { sample_calls }
+import ./calls { Calls, Counter, calls_made, counted, sample_calls }
+import ./ranges { Range, add, all_ranges, in_range, range, ranges }
+
+with Calls = Counter {}
 
 // Checks a summary form of the identity on the six ranges over 0 to 2, and counts the calls. The
 // safety cost is 16, and there are 6 vaguer inputs.
@@ -9,30 +11,14 @@ fn check_six(
   summarized: fn(Range) -> Range,
   budget: Size,
   seed: Int,
-) -> (Report<Int, Range, Int, Range>, Int) {
-  var real_calls = 0, summary_calls = 0
-  report = check(
-    ranges(0, 2),
-    ranges(0, 2),
-    x => {
-      real_calls += 1
-      [x]
-    },
-    a => {
-      summary_calls += 1
-      summarized(a)
-    },
-    budget,
-    seed,
-  )
-
-  (report, real_calls + summary_calls)
+) -> Report<Int, Range, Int, Range> {
+  check(ranges(0, 2), ranges(0, 2), x => counted([x]), a => counted(summarized(a)), budget, seed)
 }
 
 test "a check is safe at the safety cost, and says if it left vaguer inputs untried" (seed: Int) {
   budget = each(15..=22)
-  (report, calls) = check_six(a => a, budget, seed)
-  expect calls == if budget == 15 { 14 } else { budget }
+  report = check_six(a => a, budget, seed)
+  expect calls_made() == if budget == 15 { 14 } else { budget }
   expect report.tried_every_vaguer_input == (budget == 22)
   safe = "safe: checked 6 of 6 combinations in full\nprecision lost: 0.0%"
   match budget {
@@ -43,14 +29,14 @@ test "a check is safe at the safety cost, and says if it left vaguer inputs untr
 }
 
 test "an answer can be loose though its vaguer inputs weren't tried" (seed: Int) {
-  (report, _) = check_six(_ => range(0, 2), 16, seed)
+  report = check_six(_ => range(0, 2), 16, seed)
   expect report.verdict() == :safe and report.loose.size == 5
   expect report.describe().contains("precision lost: 44.4%")
 }
 
 test "findings keep their order, which counts vaguer inputs, when none is tried" (seed: Int) {
   // [1, 1] has two vaguer inputs, and the points beside it have one.
-  (report, _) = check_six(_ => range(9, 9), each(16, 22), seed)
+  report = check_six(_ => range(9, 9), each(16, 22), seed)
   expect report.escapes.map(escape => escape.summaries)
     == [range(0, 0), range(2, 2), range(1, 1), range(0, 1), range(1, 2), range(0, 2)]
 }
@@ -58,7 +44,7 @@ test "findings keep their order, which counts vaguer inputs, when none is tried"
 test "the seed chooses which vaguer inputs get the calls that are left over" {
   budget = each(17, 22)
   reports = List.filled_by(100, seed => {
-    check_six(a => if a == range(0, 0) { range(0, 2) } else { a }, budget, seed).0
+    check_six(a => if a == range(0, 0) { range(0, 2) } else { a }, budget, seed)
   })
 
   for report in reports {
@@ -83,11 +69,7 @@ test "the default budget shows that adding ranges over 17 values is safe" {
 }
 
 // Many of these 465 ranges hold the same values, so each has many vaguer ones.
-fn crowded() -> Domain<Int, Range> {
-  ends = List.filled_by(30, i => i)
-  summaries = ends.flat_map(low => ends[low..].map(high => range(low, high)))
-  Domain.new([6, 12, 18, 24], summaries, in_range)
-}
+fn crowded() -> Domain<Int, Range> { Domain.new([6, 12, 18, 24], all_ranges(0, 29), in_range) }
 
 fn wrong_at_six(a: Range) -> Range {
   if a == range(6, 6) { range(7, 7) } else { a }
@@ -140,20 +122,9 @@ test "a sample gives vaguer inputs up to a quarter of its budget, and safety the
   inputs = Domain.new([-1, 5, 6], narrow + wide, in_range)
   outputs = Domain.new(List.filled_by(41, i => i), [range(40, 40)], in_range)
   for budget in 0..180 {
-    var calls = 0
-    report = check(
-      inputs,
-      outputs,
-      _ => [40],
-      a => {
-        calls += 1
-        shrinking(a)
-      },
-      budget,
-      seed,
-    )
-
-    expect calls + report.results_held == sample_calls(budget, 1)
+    report = check(inputs, outputs, _ => counted([40]), a => counted(shrinking(a)), budget, seed)
+    expect calls_made() == sample_calls(budget, 1)
+    expect report.escapes.is_empty()
     expect report.reversals.size <= budget / 4
     if budget >= 100 { expect report.reversals.size > 0 }
   }

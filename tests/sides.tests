@@ -66,8 +66,3 @@ pub fn row_of_one(x: Int) -> Row { [x] }
 pub fn row_of_two(x: (Int, Int)) -> Row { [x.0, x.1] }
 pub fn row_of_three(x: (Int, (Int, Int))) -> Row { [x.0, x.1.0, x.1.1] }
 pub fn row_of_four(x: ((Int, Int), (Int, Int))) -> Row { [x.0.0, x.0.1, x.1.0, x.1.1] }
-
-// A sample keeps back a call for each input, if its budget is at least ten for each.
-pub fn sample_calls(budget: Int, inputs: Int) -> Int {
-  if budget >= 10 * inputs { budget - inputs } else { budget }
-}

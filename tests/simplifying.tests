@@ -1,29 +1,16 @@
 // Simplifying a sample's first escape.
 import soundness { Domain, Pair, Report, check, check_narrowing }
-import ./ranges { Range, add, in_range, range, ranges }
-
-type Two = (Range, Range)
-
-const values = List.filled_by(64, i => i)
-
-// The 2,080 ranges over those values, by low end and then by high end.
-fn all_ranges() -> List<Range> {
-  values.flat_map(low => values[low..].map(high => range(low, high)))
+import ./calls { Calls, Counter, calls_made, counted }
+import ./ranges {
+  Range, Two, add, all_ranges, forgets_ties, in_range, nothing, range, ranges, ranges_and_empty,
+  span,
 }
 
-// When x < y is false, this narrows as if x > y.
-fn forgets_ties(given: Two, outcome: Bool) -> Two {
-  (x, y) = given
-  if outcome {
-    (range(x.low, min(x.high, y.high - 1)), range(max(y.low, x.low + 1), y.high))
-  } else {
-    (range(max(x.low, y.low + 1), x.high), range(y.low, min(y.high, x.high - 1)))
-  }
-}
+with Calls = Counter {}
 
 test "a narrowing's first escape is simplified, and keeps its outcome" {
   set_time_limit(120s)
-  side = Domain.new(values, all_ranges() + [range(1, 0)], in_range)
+  side = ranges_and_empty(0, 63)
   report = check_narrowing(Pair(side, side), ((x, y)) => [x < y], forgets_ties)
   expect "{report.escapes[0]}"
     == "([49, 49], [49, 49]) when false gives ([50, 49], [49, 48]), but (49, 49) really gives false"
@@ -74,7 +61,9 @@ fn check_wrong_at_40(side: Domain<Int, Range>) -> Report<Int, Range, Int, Range>
 }
 
 test "of two summaries that tie, the one that was supplied first is chosen" {
-  report = check_wrong_at_40(Domain.new(values, all_ranges().filter(a => a.low < a.high), in_range))
+  report = check_wrong_at_40(
+    Domain.new(span(0, 63), all_ranges(0, 63).filter(a => a.low < a.high), in_range)
+  )
   expect "{report.escapes[0]}" == "[39, 40] gives [39, 40], but 40 really gives 99"
 }
 
@@ -83,13 +72,13 @@ fn starts_alike(narrow: Range, wide: Range) -> Bool {
 }
 
 test "a summary is only tried if the author's order agrees that it's tighter" {
-  report = check_wrong_at_40(Domain.new(values, all_ranges(), in_range, starts_alike))
+  report = check_wrong_at_40(Domain.new(span(0, 63), all_ranges(0, 63), in_range, starts_alike))
   expect "{report.escapes[0]}" == "[39, 40] gives [39, 40], but 40 really gives 99"
 }
 
 test "a complete check's first escape isn't simplified" {
   summaries = [range(39, 40), range(40, 40), range(40, 41)]
-  report = check_wrong_at_40(Domain.new(values, summaries, in_range))
+  report = check_wrong_at_40(Domain.new(span(0, 63), summaries, in_range))
   expect report.combinations_checked == 3 and report.escapes.size == 3
   expect "{report.escapes[0]}" == "[39, 40] gives [39, 40], but 40 really gives 99"
 }
@@ -98,24 +87,11 @@ test "simplifying stops where the budget does" {
   // One combination is drawn and its first real input escapes, so all but two calls are spare.
   side = ranges(0, 63)
   budget = each(2, 3)
-  var real_calls = 0, summary_calls = 0
-  report = check(
-    Pair(side, side),
-    side,
-    ((x, y)) => {
-      real_calls += 1
-      [x + y]
-    },
-    _ => {
-      summary_calls += 1
-      range(1, 0)
-    },
-    budget,
-  )
-
+  report =
+    check(Pair(side, side), side, ((x, y)) => counted([x + y]), _ => counted(nothing), budget)
   left = if budget == 2 { "[23, 25]" } else { "[25, 25]" }
   expect "{report.escapes[0]}" == "({left}, [35, 59]) gives [1, 0], but (25, 50) really gives 75"
-  expect real_calls + summary_calls == budget
+  expect calls_made() == budget
 }
 
 test "a tighter summary is kept if another part of the same result escapes" {
@@ -136,7 +112,6 @@ test "a tighter summary is kept if another part of the same result escapes" {
 test "each of a narrowing's three inputs can be tightened" (seed: Int) {
   side = ranges(0, 9)
   outcome = each(true, false)
-  nothing = range(1, 0)
   report = check_narrowing(
     Pair(Pair(side, side), side),
     _ => [outcome],
@@ -189,23 +164,15 @@ test "from ten calls for each input, no budget leaves a sample's first escape wi
   side = ranges(0, 3)
   seed = each(0..5)
   for budget in 0..=500 {
-    var real_calls = 0, summary_calls = 0
     report = check(
       Pair(side, side),
       side,
-      ((x, y)) => {
-        real_calls += 1
-        [x + y]
-      },
-      ((a, b)) => {
-        summary_calls += 1
-        range(a.low + b.low, a.high + b.high - 1)
-      },
+      ((x, y)) => counted([x + y]),
+      ((a, b)) => counted(range(a.low + b.low, a.high + b.high - 1)),
       budget,
       seed,
     )
-
-    expect real_calls + summary_calls <= budget
+    expect calls_made() <= budget
     if budget == 500 {
       expect report.combinations_checked == 100 and report.escapes.size == 100
     } else if budget >= 20 and report.escapes.first() is some(first) {

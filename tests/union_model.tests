@@ -1,7 +1,10 @@
 // Compares the check of a union with its definition, on random unions.
 import random
 import soundness { UnionReport, check_union }
-import ./sides { Side, in_mask, mask_count, random_side, sample_calls }
+import ./calls { Calls, Counter, calls_made, counted, sample_calls }
+import ./sides { Side, in_mask, mask_count, random_side }
+
+with Calls = Counter {}
 
 type Two = (Int, Int)
 
@@ -56,13 +59,8 @@ fn World.safety_cost(self) -> Int {
 
 // Returns the report, and how often the union was called.
 fn World.run(self, budget: Size, seed: Int) -> (UnionReport<Int, Int>, Int) {
-  var calls = 0
-  report = check_union(@side.domain(), (a, b) => {
-    calls += 1
-    @answer((a, b))
-  }, budget, seed)
-
-  (report, calls)
+  report = check_union(@side.domain(), (a, b) => counted(@answer((a, b))), budget, seed)
+  (report, calls_made())
 }
 
 fn expect_true_findings(world: World, report: UnionReport<Int, Int>) {

@@ -1,15 +1,6 @@
 // Checking a union, whose real results are the values that either side holds.
 import soundness { Domain, Pair, TooManyCombinations, check, check_union }
-import ./ranges { Range, add, hull, in_range, range, ranges }
-
-const nothing = range(1, 0)
-
-// The ranges over 0 to `top`, and one that holds nothing.
-fn with_empty(top: Int) -> Domain<Int, Range> {
-  values = List.filled_by(top + 1, i => i)
-  summaries = values.flat_map(low => values[low..].map(high => range(low, high)))
-  Domain.new(values, summaries + [nothing], in_range)
-}
+import ./ranges { Range, add, hull, in_range, nothing, range, ranges, ranges_and_empty, sized }
 
 fn right_union(a: Range, b: Range) -> Range {
   if a == nothing { b } else if b == nothing { a } else { hull(a, b) }
@@ -25,16 +16,16 @@ fn empty_if_right_is(a: Range, b: Range) -> Range {
 
 test "a union that gives nothing when a side is empty is unsafe" {
   (top, combinations, escapes) = each((2, 49, 12), (15, 18_769, 272))
-  either = check_union(with_empty(top), empty_if_either_is)
+  either = check_union(ranges_and_empty(0, top), empty_if_either_is)
   expect either.verdict() == :unsafe and either.escapes.size == escapes
   expect either.combinations_checked == combinations and either.is_complete()
 
-  right = check_union(with_empty(top), empty_if_right_is)
+  right = check_union(ranges_and_empty(0, top), empty_if_right_is)
   expect right.escapes.size == escapes / 2 and right.combinations_checked == combinations
 }
 
 test "an escape gives both summaries, the answer and a lost value" {
-  report = check_union(with_empty(2), empty_if_either_is)
+  report = check_union(ranges_and_empty(0, 2), empty_if_either_is)
   lost = report.escapes.first_where(escape => escape.summaries == (nothing, range(2, 2)))
   expect lost is some(escape) and "{escape}" == "([1, 0], [2, 2]) gives [1, 0], which loses 2"
 }
@@ -61,12 +52,12 @@ test "a union is inconclusive if no summary holds a value" {
 
 test "the right union is safe and exact" {
   (top, count) = each((2, "49"), (15, "18,769"))
-  expect check_union(with_empty(top), right_union).describe()
+  expect check_union(ranges_and_empty(0, top), right_union).describe()
     == "safe: checked {count} of {count} combinations in full\nprecision lost: 0.0%"
 }
 
 test "a union that gives everything is loose, but has to keep a side that meets an empty one" {
-  report = check_union(with_empty(2), (_, _) => range(0, 2))
+  report = check_union(ranges_and_empty(0, 2), (_, _) => range(0, 2))
   expect report.describe(examples: 0) == """
     safe: checked 49 of 49 combinations in full
     loose answers: 28
@@ -79,8 +70,8 @@ test "a union that gives everything is loose, but has to keep a side that meets 
 }
 
 test "each value of each side takes one call of the budget" {
-  expect check_union(with_empty(15), right_union, 242_352).verdict() == :inconclusive
-  expect check_union(with_empty(15), right_union, 242_353).verdict() == :safe
+  expect check_union(ranges_and_empty(0, 15), right_union, 242_352).verdict() == :inconclusive
+  expect check_union(ranges_and_empty(0, 15), right_union, 242_353).verdict() == :safe
 }
 
 fn widens_zero(a: Range, b: Range) -> Range {
@@ -109,7 +100,7 @@ test "a union's budget goes to safety first, and then to vaguer inputs" {
 }
 
 test "a sample's first escape is simplified to the lost value, beside the empty side" (seed: Int) {
-  report = check_union(with_empty(5), empty_if_either_is, each(20, 200, 2000), seed)
+  report = check_union(ranges_and_empty(0, 5), empty_if_either_is, each(20, 200, 2000), seed)
   if report.escapes.first() is some(first) {
     point = range(first.lost, first.lost)
     expect first.summaries == (nothing, point) or first.summaries == (point, nothing)
@@ -123,7 +114,7 @@ fn drops_top(a: Range, b: Range) -> Range {
 }
 
 test "a late escape is simplified in full, and a side without the lost value keeps its first" {
-  side = with_empty(7)
+  side = ranges_and_empty(0, 7)
   var firsts = List<(Range, Range)>()
   for budget in 20..400 {
     report = check_union(side, drops_top, budget, budget)
@@ -146,7 +137,7 @@ fn is_empty(box: Box) -> Bool { box.0 == nothing or box.1 == nothing }
 fn keeps_left_height(a: Box, b: Box) -> Box { (right_union(a.0, b.0), a.1) }
 
 test "a union's sides can have several parts, and each is simplified" (seed: Int) {
-  boxes = Pair(with_empty(2), with_empty(2))
+  boxes = Pair(ranges_and_empty(0, 2), ranges_and_empty(0, 2))
   right = check_union(boxes, (a, b) => {
     if is_empty(a) { b } else if is_empty(b) { a } else { (hull(a.0, b.0), hull(a.1, b.1)) }
   })
@@ -170,20 +161,16 @@ test "a union's values add up, so it's only refused from 2^62 on a side" {
   expect check_union(too_many, (_, _) => panic("it was called")) fails TooManyCombinations {}
 }
 
-fn upper_bounds(count: Int) -> Domain<Int, Range> {
-  Domain<Int, Range>.new([0], List.filled_by(count, i => range(0, i + 1)), in_range)
-}
-
 test "a union is refused from 2^63 pairs of summaries, and no sooner" {
-  three = Pair(upper_bounds(256), Pair(upper_bounds(256), upper_bounds(256)))
-  most = check_union(Pair(three, upper_bounds(181)), (a, _) => a, 100)
+  three = Pair(sized(1, 256), Pair(sized(1, 256), sized(1, 256)))
+  most = check_union(Pair(three, sized(1, 181)), (a, _) => a, 100)
   expect most.verdict() == :inconclusive and most.combinations == 9_221_401_712_017_801_216
-  too_many = Pair(three, upper_bounds(182))
+  too_many = Pair(three, sized(1, 182))
   expect check_union(too_many, (_, _) => panic("it was called"), 100) fails TooManyCombinations {}
 }
 
 test "adding an empty range rightly gives nothing" {
-  side = with_empty(2)
+  side = ranges_and_empty(0, 2)
   report = check(
     Pair(side, side),
     side,
