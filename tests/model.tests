@@ -1,10 +1,10 @@
 // Compares `check` with the spec's own words, on random operations.
 import random
-import soundness { Escape, Loose, Pair, Report, Reversal, check }
+import soundness { Escape, Loose, Report, Reversal, check }
 import ./calls { sample_calls }
 import ./sides {
-  Row, Side, in_mask, mask_count, product, random_side, row_of_four, row_of_one, row_of_three,
-  row_of_two, value_count,
+  AsRow, Row, Side, four, in_mask, mask_count, product, random_side, steps_from, three, two,
+  value_count,
 }
 
 type Findings = Report<Row, Row, Int, Int>
@@ -86,25 +86,15 @@ fn World.is_vaguer(self, a: Row, b: Row) -> Bool {
   a != b and differences(a, b).all(at => @inputs[at].is_tighter(a[at], b[at]))
 }
 
-// The combinations that are one step vaguer. Only a repeat in the input that changes adds to them.
-fn World.steps_from(self, masks: Row) -> List<Row> {
-  var steps = List<Row>()
-  for at, side in @inputs {
-    for mask in side.masks.filter(mask => side.is_one_step(masks[at], mask)) {
-      steps.push(masks[..at] + [mask] + masks[at + 1..])
-    }
-  }
-
-  steps
-}
-
 // Without that, a check may also compare inputs that are more than one step apart.
 fn World.has_transitive_orders(self) -> Bool { @inputs.all(side => side.order is not :erratic(_)) }
 
 // A combination takes a call for its answer, and one for each real input.
 fn World.safety_cost(self) -> Int { @combinations().sum(masks => 1 + @real_inputs(masks).size) }
 
-fn World.vaguer_inputs(self) -> Int { @combinations().sum(masks => @steps_from(masks).size) }
+fn World.vaguer_inputs(self) -> Int {
+  @combinations().sum(masks => steps_from(@inputs, masks).size)
+}
 
 // Every pair of combinations in which the vaguer one's answer lacks something of the other's.
 fn World.reversals(self) -> List<(Row, Row)> {
@@ -147,80 +137,40 @@ fn World.run(self, budget: Size, seed: Int) -> (Findings, Int) {
   (report, calls.size)
 }
 
+fn real(values: any AsRow) -> List<Int> { Operation.real(values.row()) }
+fn summarized(masks: any AsRow) -> Int { Operation.summarized(masks.row()) }
+
+// Each shape's inputs have a type of their own.
 fn World.check_operation(self, budget: Size, seed: Int) -> Findings {
   sides = @inputs.map(side => side.domain())
   output = @output.domain()
   match @shape {
-    :one => {
-      inputs = sides[0]
-      found = check(
-        inputs,
-        output,
-        values => Operation.real(row_of_one(values)),
-        masks => Operation.summarized(row_of_one(masks)),
-        budget,
-        seed,
-      )
-      in_rows(found, row_of_one)
-    }
-    :two => {
-      inputs = Pair(sides[0], sides[1])
-      found = check(
-        inputs,
-        output,
-        values => Operation.real(row_of_two(values)),
-        masks => Operation.summarized(row_of_two(masks)),
-        budget,
-        seed,
-      )
-      in_rows(found, row_of_two)
-    }
-    :three => {
-      inputs = Pair(sides[0], Pair(sides[1], sides[2]))
-      found = check(
-        inputs,
-        output,
-        values => Operation.real(row_of_three(values)),
-        masks => Operation.summarized(row_of_three(masks)),
-        budget,
-        seed,
-      )
-      in_rows(found, row_of_three)
-    }
-    :four => {
-      inputs = Pair(Pair(sides[0], sides[1]), Pair(sides[2], sides[3]))
-      found = check(
-        inputs,
-        output,
-        values => Operation.real(row_of_four(values)),
-        masks => Operation.summarized(row_of_four(masks)),
-        budget,
-        seed,
-      )
-      in_rows(found, row_of_four)
-    }
+    :one => in_rows(check(sides[0], output, real, summarized, budget, seed))
+    :two => in_rows(check(two(sides), output, real, summarized, budget, seed))
+    :three => in_rows(check(three(sides), output, real, summarized, budget, seed))
+    :four => in_rows(check(four(sides), output, real, summarized, budget, seed))
   }
 }
 
-fn in_rows<Tuple>(report: Report<Tuple, Tuple, Int, Int>, row: fn(Tuple) -> Row) -> Findings {
+fn in_rows<Tuple: AsRow>(report: Report<Tuple, Tuple, Int, Int>) -> Findings {
   Findings {
     escapes: report.escapes.map(each => Escape {
-      summaries: row(each.summaries),
+      summaries: each.summaries.row(),
       answer: each.answer,
-      inputs: row(each.inputs),
+      inputs: each.inputs.row(),
       result: each.result,
     }),
     loose: report.loose.map(each => Loose {
-      summaries: row(each.summaries),
+      summaries: each.summaries.row(),
       answer: each.answer,
       tighter: each.tighter,
       needless: each.needless,
       surplus: each.surplus,
     }),
     reversals: report.reversals.map(each => Reversal {
-      summaries: row(each.summaries),
+      summaries: each.summaries.row(),
       answer: each.answer,
-      vaguer: row(each.vaguer),
+      vaguer: each.vaguer.row(),
       vaguer_answer: each.vaguer_answer,
       dropped: each.dropped,
       is_strictly_sharper: each.is_strictly_sharper,
@@ -270,7 +220,7 @@ fn expect_nothing_missed(world: World, report: Findings) {
   if report.tried_every_vaguer_input {
     reversals = world.reversals()
     reported = report.reversals.map(found => (found.summaries, found.vaguer))
-    steps = all.flat_map(a => world.steps_from(a).map(b => (a, b)))
+    steps = all.flat_map(a => steps_from(world.inputs, a).map(b => (a, b)))
     expect reported.is_empty() == reversals.is_empty()
     expect reported.filter(((a, b)) => world.is_one_step(a, b)).sorted()
       == steps.filter(step => reversals.has(step)).sorted()

@@ -1,8 +1,8 @@
 // Compares `check_narrowing` with a list of every tuple, on random narrowings of three inputs.
 import random
-import soundness { NarrowingReport, Pair, check_narrowing }
+import soundness { NarrowingReport, check_narrowing }
 import ./calls { Calls, Counter, calls_made, counted, sample_calls }
-import ./sides { Row, mask_count, product, random_side, row_of_three }
+import ./sides { AsRow, Row, mask_count, product, random_side, steps_from, three }
 import ./tuples { Parts, Trial, holds_row }
 
 with Calls = Counter {}
@@ -60,17 +60,6 @@ fn World.trial(self, branch: Branch) -> Trial {
   Trial { answer: @answer(branch), results: @takers(branch) }
 }
 
-fn World.steps_from(self, masks: Row) -> List<Row> {
-  var steps = List<Row>()
-  for at, side in @inputs.sides {
-    for mask in side.masks.filter(mask => side.is_one_step(masks[at], mask)) {
-      steps.push(masks[..at] + [mask] + masks[at + 1..])
-    }
-  }
-
-  steps
-}
-
 fn World.safety_cost(self) -> Int {
   @branches().sum(branch => 1 + @inputs.allowed(branch.0).size)
 }
@@ -79,10 +68,10 @@ fn World.safety_cost(self) -> Int {
 fn World.run(self, budget: Size, seed: Int) -> (NarrowingReport<Three, Three>, Int) {
   sides = @inputs.sides.map(side => side.domain())
   report = check_narrowing(
-    Pair(sides[0], Pair(sides[1], sides[2])),
-    values => counted(@condition(row_of_three(values))),
+    three(sides),
+    values => counted(@condition(values.row())),
     (masks, outcome) => {
-      answer = @answer((row_of_three(masks), outcome))
+      answer = @answer((masks.row(), outcome))
       counted((answer[0], (answer[1], answer[2])))
     },
     budget,
@@ -94,26 +83,25 @@ fn World.run(self, budget: Size, seed: Int) -> (NarrowingReport<Three, Three>, I
 
 fn expect_true_findings(world: World, report: NarrowingReport<Three, Three>) {
   for escape in report.escapes {
-    trial = world.trial((row_of_three(escape.summaries), escape.outcome))
-    values = row_of_three(escape.inputs)
-    expect row_of_three(escape.answer) == trial.answer
+    trial = world.trial((escape.summaries.row(), escape.outcome))
+    values = escape.inputs.row()
+    expect escape.answer.row() == trial.answer
     expect trial.results.has(values) and not holds_row(trial.answer, values)
   }
 
   for loose in report.loose {
-    trial = world.trial((row_of_three(loose.summaries), loose.outcome))
-    expect row_of_three(loose.answer) == trial.answer
+    trial = world.trial((loose.summaries.row(), loose.outcome))
+    expect loose.answer.row() == trial.answer
     expect world.inputs.looseness(trial)
-      == (row_of_three(loose.tighter), row_of_three(loose.needless), loose.surplus)
+      == (loose.tighter.row(), loose.needless.row(), loose.surplus)
   }
 
   for found in report.reversals {
-    answer = world.answer((row_of_three(found.summaries), found.outcome))
-    vaguer_answer = world.answer((row_of_three(found.vaguer), found.outcome))
-    expect (row_of_three(found.answer), row_of_three(found.vaguer_answer))
-      == (answer, vaguer_answer)
+    answer = world.answer((found.summaries.row(), found.outcome))
+    vaguer_answer = world.answer((found.vaguer.row(), found.outcome))
+    expect (found.answer.row(), found.vaguer_answer.row()) == (answer, vaguer_answer)
     expect world.inputs.reversal(answer, vaguer_answer)
-      == (row_of_three(found.dropped), found.is_strictly_sharper)
+      == (found.dropped.row(), found.is_strictly_sharper)
   }
 }
 
@@ -125,8 +113,8 @@ test "with budget to spare, a narrowing's findings are exactly the model's" (see
   all = world.branches().sorted()
   unsafe = all.filter(branch => world.trial(branch).first_escape() is not none)
   expect report.combinations_checked == all.size and report.tried_every_vaguer_input
-  expect report.escapes.map(each => (row_of_three(each.summaries), each.outcome)).sorted() == unsafe
-  expect report.loose.map(each => (row_of_three(each.summaries), each.outcome)).sorted()
+  expect report.escapes.map(each => (each.summaries.row(), each.outcome)).sorted() == unsafe
+  expect report.loose.map(each => (each.summaries.row(), each.outcome)).sorted()
     == all.filter(branch => world.inputs.looseness(world.trial(branch)) is not none)
 
   expect (report.precision_lost(), report.precision_lost_by_part())
@@ -136,11 +124,9 @@ test "with budget to spare, a narrowing's findings are exactly the model's" (see
   expect report.verdict()
     == if unsafe.size > 0 { :unsafe } else if occurred.size == 2 { :safe } else { :inconclusive }
 
-  reported = report.reversals.map(
-    each => (row_of_three(each.summaries), each.outcome, row_of_three(each.vaguer))
-  )
+  reported = report.reversals.map(each => (each.summaries.row(), each.outcome, each.vaguer.row()))
   for (masks, outcome) in all {
-    for vaguer in world.steps_from(masks) {
+    for vaguer in steps_from(world.inputs.sides, masks) {
       reversal =
         world.inputs.reversal(world.answer((masks, outcome)), world.answer((vaguer, outcome)))
       expect reported.has((masks, outcome, vaguer)) == (reversal is not none)

@@ -1,7 +1,7 @@
 // Compares `check` with a list of every tuple, on random operations whose answers have four parts.
 import random
 import soundness { Pair, Report, check }
-import ./sides { Row, Side, mask_count, random_side, row_of_four, value_count }
+import ./sides { AsRow, Row, Side, four, mask_count, random_side, value_count }
 import ./tuples { Parts, Trial }
 
 data World { input: Side, output: Parts, results: Map<Int, List<Row>>, answers: Map<Int, Row> }
@@ -47,13 +47,13 @@ fn World.trial(self, mask: Int) -> Trial {
   Trial { answer: @answer(mask), results: @real_results(mask) }
 }
 
-fn expect_same<Tuple>(world: World, report: Report<Int, Int, Tuple, Tuple>, row: fn(Tuple) -> Row) {
+fn expect_same<Tuple: AsRow>(world: World, report: Report<Int, Int, Tuple, Tuple>) {
   masks = world.input.masks
-  expect report.escapes.map(each => (each.summaries, row(each.result))).sorted()
+  expect report.escapes.map(each => (each.summaries, each.result.row())).sorted()
     == masks.filter_map(mask => (mask, try world.trial(mask).first_escape())).sorted()
 
   loose = report.loose.map(
-    each => (each.summaries, (row(each.tighter), row(each.needless), each.surplus))
+    each => (each.summaries, (each.tighter.row(), each.needless.row(), each.surplus))
   )
   expect loose.sorted()
     == masks.filter_map(mask => (mask, try world.output.looseness(world.trial(mask)))).sorted()
@@ -63,7 +63,7 @@ fn expect_same<Tuple>(world: World, report: Report<Int, Int, Tuple, Tuple>, row:
 
   for found in report.reversals {
     expect world.output.reversal(world.answer(found.summaries), world.answer(found.vaguer))
-      == (row(found.dropped), found.is_strictly_sharper)
+      == (found.dropped.row(), found.is_strictly_sharper)
   }
 
   for mask in masks {
@@ -81,14 +81,13 @@ fn balanced(row: Row) -> Balanced { ((row[0], row[1]), (row[2], row[3])) }
 fn lopsided(row: Row) -> Lopsided { (row[0], ((row[1], row[2]), row[3])) }
 
 fn World.run(self) -> Report<Int, Int, Balanced, Balanced> {
-  parts = @output.sides.map(side => side.domain())
-  outputs = Pair(Pair(parts[0], parts[1]), Pair(parts[2], parts[3]))
+  outputs = four(@output.sides.map(side => side.domain()))
   check(@input.domain(), outputs, x => @real(x).map(balanced), a => balanced(@answer(a)))
 }
 
 test "the findings for several parts are exactly the model's" (seed: Int) {
   world = random_world(seed)
-  expect_same(world, world.run(), row_of_four)
+  expect_same(world, world.run())
 }
 
 test "the findings are the model's in another nesting too" (seed: Int) {
@@ -101,7 +100,7 @@ test "the findings are the model's in another nesting too" (seed: Int) {
     x => world.real(x).map(lopsided),
     a => lopsided(world.answer(a)),
   )
-  expect_same(world, report, ((a, ((b, c), d))) => [a, b, c, d])
+  expect_same(world, report)
 }
 
 // Without this, a change to random_world could leave the tests above with nothing to compare.

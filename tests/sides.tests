@@ -1,7 +1,7 @@
 // Random domains for the models. A value is a number from 0 to 5, and a summary is any set of
 // those, written as a mask.
 import random
-import soundness { Domain }
+import soundness { Domain, Pair }
 
 pub const value_count = 6
 pub const mask_count = 1 << value_count
@@ -62,7 +62,35 @@ pub fn product(lists: [List<Int>]) -> List<Row> {
   rows
 }
 
-pub fn row_of_one(x: Int) -> Row { [x] }
-pub fn row_of_two(x: (Int, Int)) -> Row { [x.0, x.1] }
-pub fn row_of_three(x: (Int, (Int, Int))) -> Row { [x.0, x.1.0, x.1.1] }
-pub fn row_of_four(x: ((Int, Int), (Int, Int))) -> Row { [x.0.0, x.0.1, x.1.0, x.1.1] }
+// The combinations that are one step vaguer. Only a repeat in the input that changes adds to them.
+pub fn steps_from(sides: [Side], masks: Row) -> List<Row> {
+  var steps = List<Row>()
+  for at, side in sides {
+    for mask in side.masks.filter(mask => side.is_one_step(masks[at], mask)) {
+      steps.push(masks[..at] + [mask] + masks[at + 1..])
+    }
+  }
+
+  steps
+}
+
+type One = Domain<Int, Int>
+type Two = Pair<One, One>
+
+// These pair up the first few domains.
+pub fn two(sides: [One]) -> Two { Pair(sides[0], sides[1]) }
+pub fn three(sides: [One]) -> Pair<One, Two> { Pair(sides[0], two(sides[1..])) }
+pub fn four(sides: [One]) -> Pair<Two, Two> { Pair(two(sides), two(sides[2..])) }
+
+// A value or a mask, or a tuple of those in any nesting.
+pub trait AsRow { row(self) -> Row }
+
+pub Int is AsRow {
+  fn row(self) -> Row { [self] }
+}
+
+type Both<Left, Right> = (Left, Right)
+
+pub Both<Left: AsRow, Right: AsRow> is AsRow {
+  fn row(self) -> Row { self.0.row() + self.1.row() }
+}
