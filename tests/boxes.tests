@@ -1,6 +1,6 @@
 // Bounding boxes, whose values are points and not numbers.
 import soundness { Domain, Pair, check }
-import ./ranges { Range, all_ranges, hull, in_range, negate, span }
+import ./helpers/ranges { Range, all_ranges, hull, in_range, negate, span }
 
 data Point { x: Int, y: Int }
 data Bounds { x: Range, y: Range }

@@ -1,6 +1,6 @@
 import soundness { Domain, Pair, TooManyCombinations, check }
-import ./calls { Calls, Counter, calls_made, counted }
-import ./ranges { Range, add, in_range, one_range, range, ranges, sized }
+import ./helpers/calls { Calls, Counter, calls_made, counted }
+import ./helpers/ranges { Range, add, in_range, one_range, range, ranges, sized }
 
 with Calls = Counter {}
 

@@ -2,7 +2,7 @@
 import random
 import soundness { Domain, Pair, check }
 import tasks
-import ./ranges { Range, all_ranges, in_range, is_within, one_range, range, ranges }
+import ./helpers/ranges { Range, all_ranges, in_range, is_within, one_range, range, ranges }
 
 // A test measures this in steps, so it doesn't depend on the machine.
 const limits = tasks.Limits { cpu: :total(500ms) }

@@ -1,5 +1,5 @@
 import soundness { check }
-import ./ranges { Range, range, ranges }
+import ./helpers/ranges { Range, range, ranges }
 
 fn careless(a: Range) -> Range {
   if a == range(1, 1) { range(0, 2) } else { range(a.low, a.low) }

@@ -1,5 +1,5 @@
 import soundness { Domain, Escape, check }
-import ./ranges { Range, all_ranges, in_range, negate, range, ranges, span }
+import ./helpers/ranges { Range, all_ranges, in_range, negate, range, ranges, span }
 
 test "a correct operation is safe" {
   report = check(ranges(-2, 2), ranges(-2, 2), x => [-x], negate)

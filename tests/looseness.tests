@@ -1,6 +1,6 @@
 import random
 import soundness { Domain, Loose, Pair, check }
-import ./ranges { Range, add, in_range, range, ranges }
+import ./helpers/ranges { Range, add, in_range, range, ranges }
 
 fn widen(a: Range) -> Range { range(a.low - 1, a.high + 1) }
 

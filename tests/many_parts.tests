@@ -1,7 +1,7 @@
 // Only an operation's inputs have to be numbered, so an answer can have any number of parts.
 import random
 import soundness { Domain, Pair, TooManyCombinations, check, check_narrowing }
-import ./ranges { Range, in_range, range, ranges }
+import ./helpers/ranges { Range, in_range, range, ranges }
 
 fn four<T: Owned + Copy>(x: T) -> ((T, T), (T, T)) { ((x, x), (x, x)) }
 

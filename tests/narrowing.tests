@@ -1,6 +1,6 @@
 // Narrowing summaries by a condition.
 import soundness { Domain, NarrowingReport, Pair, TooManyCombinations, check_narrowing }
-import ./ranges {
+import ./helpers/ranges {
   Range, Two, forgets_ties, in_range, narrow_less, range, ranges, ranges_and_empty, sized,
 }
 

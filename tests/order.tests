@@ -1,6 +1,6 @@
 // Among the values from -1 to 1, [0, 99] looks tighter than [-1, 1], but it isn't.
 import soundness { Domain, check }
-import ./ranges { Range, in_range, is_within, range, ranges }
+import ./helpers/ranges { Range, in_range, is_within, range, ranges }
 
 const values = [-1, 0, 1]
 const summaries = [range(-1, 1), range(0, 99)]

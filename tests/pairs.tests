@@ -1,6 +1,6 @@
 import soundness { Escape, Pair, check }
-import ./ranges { Range, add, hull, range, ranges }
-import ./truths { Truth, truths }
+import ./helpers/ranges { Range, add, hull, range, ranges }
+import ./helpers/truths { Truth, truths }
 
 test "every combination of two inputs is compared" {
   var seen = List<(Int, Int)>()

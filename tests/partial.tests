@@ -1,6 +1,6 @@
 // What a report says when the budget didn't cover everything.
 import soundness { Domain, check }
-import ./ranges { Range, in_range, range, ranges }
+import ./helpers/ranges { Range, in_range, range, ranges }
 
 test "a seed chooses the combinations, and each that's covered is measured" {
   values = List.filled_by(100, i => i)

@@ -1,7 +1,7 @@
 // Answers with several parts.
 import soundness { Domain, Pair, Report, check }
-import ./ranges { Range, range, ranges }
-import ./truths { Truth, truths }
+import ./helpers/ranges { Range, range, ranges }
+import ./helpers/truths { Truth, truths }
 
 test "each part is judged by its own domain, and one that isn't loose is kept as it was given" {
   outputs = Pair(ranges(0, 2), truths())

@@ -1,6 +1,6 @@
 // Users build these records and take them apart, so a change to their fields can break a program.
 import soundness { Escape, Loose, Report, Reversal, check }
-import ./ranges { Range, range, ranges }
+import ./helpers/ranges { Range, range, ranges }
 
 test "an operation's findings can be taken apart without a `..`" {
   report = check(ranges(0, 1), ranges(0, 2), x => [x], a => range(a.high, 2))

@@ -1,6 +1,6 @@
 // What's listed twice is tried twice and counted twice.
 import soundness { Domain, check }
-import ./ranges { Range, in_range, range, ranges }
+import ./helpers/ranges { Range, in_range, range, ranges }
 
 test "an input value that's listed twice is tried twice" {
   inputs = Domain<Int, Range>.new([1, 2, 1], [range(1, 2)], in_range)

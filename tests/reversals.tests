@@ -1,5 +1,5 @@
 import soundness { Domain, Pair, Reversal, check }
-import ./ranges { Range, add, in_range, range, ranges }
+import ./helpers/ranges { Range, add, in_range, range, ranges }
 
 // Gives up on the single value 1, and is exact otherwise.
 fn blur_one(a: Range) -> Range {

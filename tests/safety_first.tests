@@ -1,7 +1,7 @@
 // How a budget is divided between safety and vaguer inputs.
 import soundness { Domain, Pair, Report, check }
-import ./calls { Calls, Counter, calls_made, counted, sample_calls }
-import ./ranges { Range, add, all_ranges, in_range, range, ranges }
+import ./helpers/calls { Calls, Counter, calls_made, counted, sample_calls }
+import ./helpers/ranges { Range, add, all_ranges, in_range, range, ranges }
 
 with Calls = Counter {}
 

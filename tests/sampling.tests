@@ -1,6 +1,6 @@
 // A budget may make a check miss something, but it mustn't hide the same thing from every seed.
 import soundness { Domain, Pair, check }
-import ./ranges { Range, Two, in_range, range, ranges }
+import ./helpers/ranges { Range, Two, in_range, range, ranges }
 
 // One narrow range, and `steps` others that are each one step vaguer.
 fn fan(steps: Int) -> Domain<Int, Range> {

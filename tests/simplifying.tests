@@ -1,7 +1,7 @@
 // Simplifying a sample's first escape.
 import soundness { Domain, Pair, Report, check, check_narrowing }
-import ./calls { Calls, Counter, calls_made, counted }
-import ./ranges {
+import ./helpers/calls { Calls, Counter, calls_made, counted }
+import ./helpers/ranges {
   Range, Two, add, all_ranges, forgets_ties, in_range, nothing, range, ranges, ranges_and_empty,
   span,
 }

@@ -1,6 +1,8 @@
 // Checking a union, whose real results are the values that either side holds.
 import soundness { Domain, Pair, TooManyCombinations, check, check_union }
-import ./ranges { Range, add, hull, in_range, nothing, range, ranges, ranges_and_empty, sized }
+import ./helpers/ranges {
+  Range, add, hull, in_range, nothing, range, ranges, ranges_and_empty, sized,
+}
 
 fn right_union(a: Range, b: Range) -> Range {
   if a == nothing { b } else if b == nothing { a } else { hull(a, b) }

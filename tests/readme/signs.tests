@@ -1,4 +1,4 @@
-// The examples in README.md.
+// The signs in README.md.
 import soundness { Domain, Pair, check }
 
 type Sign = negative | zero | positive | unknown

@@ -1,5 +1,5 @@
 // The rules for answers with several parts, worked out the slow way, by listing every tuple.
-import ./sides { Row, Side, in_mask, product }
+import ./masks { Row, Side, in_mask, product }
 
 pub data Parts { sides: List<Side> }
 

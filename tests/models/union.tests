@@ -1,8 +1,8 @@
 // Compares the check of a union with its definition, on random unions.
 import random
 import soundness { UnionReport, check_union }
-import ./calls { Calls, Counter, calls_made, counted, sample_calls }
-import ./sides { Side, in_mask, mask_count, random_side }
+import ../helpers/calls { Calls, Counter, calls_made, counted, sample_calls }
+import ../helpers/masks { Side, in_mask, mask_count, random_side }
 
 with Calls = Counter {}
 

@@ -1,9 +1,9 @@
 // Compares `check_narrowing` with a list of every tuple, on random narrowings of three inputs.
 import random
 import soundness { NarrowingReport, check_narrowing }
-import ./calls { Calls, Counter, calls_made, counted, sample_calls }
-import ./sides { AsRow, Row, mask_count, product, random_side, steps_from, three }
-import ./tuples { Parts, Trial, holds_row }
+import ../helpers/calls { Calls, Counter, calls_made, counted, sample_calls }
+import ../helpers/masks { AsRow, Row, mask_count, product, random_side, steps_from, three }
+import ../helpers/tuples { Parts, Trial, holds_row }
 
 with Calls = Counter {}
 

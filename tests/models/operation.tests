@@ -1,8 +1,8 @@
 // Compares `check` with the spec's own words, on random operations.
 import random
 import soundness { Escape, Loose, Report, Reversal, check }
-import ./calls { sample_calls }
-import ./sides {
+import ../helpers/calls { sample_calls }
+import ../helpers/masks {
   AsRow, Row, Side, four, in_mask, mask_count, product, random_side, steps_from, three, two,
   value_count,
 }

@@ -1,8 +1,8 @@
 // Compares `check` with a list of every tuple, on random operations whose answers have four parts.
 import random
 import soundness { Pair, Report, check }
-import ./sides { AsRow, Row, Side, four, mask_count, random_side, value_count }
-import ./tuples { Parts, Trial }
+import ../helpers/masks { AsRow, Row, Side, four, mask_count, random_side, value_count }
+import ../helpers/tuples { Parts, Trial }
 
 data World { input: Side, output: Parts, results: Map<Int, List<Row>>, answers: Map<Int, Row> }
 
