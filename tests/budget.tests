@@ -1,6 +1,11 @@
-import soundness { Domain, Pair, TooManyCombinations, check }
+// How many calls any kind of check makes, and what a budget buys from the safety cost up. What
+// happens with less is in sampling.tests.
+import soundness { Domain, Pair, Report, check, check_narrowing, check_union }
 import ./helpers/calls { Calls, Counter, calls_made, counted }
-import ./helpers/ranges { Range, add, in_range, one_range, range, ranges, sized }
+import ./helpers/ranges {
+  Range, add, crowded, hull, in_range, narrow_less, one_range, range, ranges, ranges_and_empty,
+  right_union, wrong_at_six,
+}
 
 with Calls = Counter {}
 
@@ -24,136 +29,12 @@ test "a check spends its budget and no more, and is safe once that's enough" {
   expect report.verdict() == if budget >= safety_cost { :safe } else { :inconclusive }
 }
 
-test "the simplest escapes come first" {
-  report = check(ranges(0, 2), ranges(0, 2), x => [x], _ => range(1, 1))
-  expect report.escapes.map(escape => escape.summaries)
-    == [range(0, 0), range(2, 2), range(0, 1), range(1, 2), range(0, 2)]
-}
-
-test "a seed repeats its sample, and another seed takes another" {
-  inputs = Pair(ranges(0, 9), ranges(0, 9))
-  reports = [1, 1, 2].map(seed => {
-    check(inputs, ranges(0, 9), ((x, y)) => [x + y], ((a, _)) => a, budget: 500, seed: seed)
-  })
-
-  expect reports[0] == reports[1] and reports[0] != reports[2]
-  expect reports.all(report => report.verdict() == :unsafe and not report.is_complete())
-}
-
-// Returns the real inputs that a check tries, in the order that it tries them.
-fn inputs_tried(inputs: Domain<Int, Range>, budget: Size, seed: Int) -> List<Int> {
-  var tried = List<Int>()
-  _ = check(
-    inputs,
-    inputs,
-    x => {
-      tried.push(x)
-      [x]
-    },
-    a => a,
-    budget,
-    seed,
-  )
-
-  tried
-}
-
-test "another seed draws other real inputs for the same combination" {
-  samples = [1, 1, 2].map(seed => Set.of(inputs_tried(one_range(1000), 22, seed)))
-  expect samples.all(sample => sample.size == 20)
-  expect samples[0] == samples[1] and samples[0] != samples[2]
-}
-
-test "combinations with the same members don't all draw the same ones" {
-  inputs = Domain.new(List.filled_by(1000, i => i), [range(0, 999), range(-1, 999)], in_range)
-  tried = inputs_tried(inputs, 43, each(0..3))
-  expect tried.size == 40 and Set.of(tried[..20]) != Set.of(tried[20..])
-}
-
-test "a combination with one call to spare spends it on a real input, and not on a vaguer one" {
-  inputs = Domain.new(List.filled_by(10, i => i), [range(0, 8), range(0, 9)], in_range)
-  report = check(inputs, inputs, x => [x], _ => range(1, 0), budget: 4, seed: each(0..3))
-  expect report.escapes.size == 2
-}
-
-test "wide summaries share a small budget, and are sampled all the way along" {
-  values = List.filled_by(2000, i => i)
-  wide = Domain.new(values, [range(0, 999), range(1000, 1999), range(0, 1999)], in_range)
-
-  // Only one of the nine answers is wrong, and only for inputs that come late in order.
-  report = check(
-    Pair(wide, wide),
-    wide,
-    ((x, y)) => [x + y],
-    ((a, b)) => {
-      if a == range(0, 1999) and b == a { range(0, 2999) } else { add(a, b) }
-    },
-    budget: 2000,
-    seed: each(0..5),
-  )
-
-  expect report.escapes.size == 1 and report.combinations_checked == 0
-}
-
-test "a budget bounds the work on trillions of combinations" {
-  two = Pair(ranges(0, 9), ranges(0, 9))
-  four = Pair(two, two)
-  report = check(Pair(four, four), ranges(0, 9), v => [v.0.0.0], s => s.0.0.0, budget: 3000)
-  expect report.combinations == 55.pow(8) and report.verdict() == :inconclusive
-  expect not report.tried_every_vaguer_input
-}
-
-test "there can be more vaguer inputs than an Int can count" {
-  two = Pair(ranges(0, 19), ranges(0, 19))
-  four = Pair(two, two)
-  report = check(Pair(four, four), ranges(0, 19), v => [v.0.0.0], s => s.0.0.0, budget: 100)
-  expect report.combinations == 210.pow(8) and not report.tried_every_vaguer_input
-}
-
-test "inputs whose combinations can't be numbered are refused" {
-  one = if each(true, false) { sized(256, 1) } else { sized(1, 256) }
-  two = Pair(one, one)
-  four = Pair(two, two)
-  expect check(Pair(four, four), one, _ => [], _ => range(1, 0), 1) fails TooManyCombinations {}
-}
-
-test "the most combinations of values that a check accepts can be sampled" {
-  // These sizes multiply to 2^63 - 1.
-  small = Pair(Pair(one_range(49), one_range(73)), Pair(one_range(127), one_range(337)))
-  large = Pair(one_range(92_737), one_range(649_657))
-  report = check(Pair(small, large), one_range(49), v => [v.0.0.0], s => s.0.0.0, budget: 100)
-  expect report.verdict() == :inconclusive and report.results_held == 100 - 1 - 6
-}
-
 test "the default budget is a million calls" {
   inputs = Pair(one_range(1000), one_range(1001))
   report = check(inputs, one_range(1000), ((x, _)) => [x], ((a, _)) => a)
 
   // The answer takes a call, and one is kept back for each input.
   expect report.results_held == 1_000_000 - 1 - 2
-}
-
-test "inputs of unequal sizes are refused from 2^63 combinations, and no sooner" {
-  is_values = each(true, false)
-  domains = [127, 128, 256].map(size => if is_values { sized(size, 1) } else { sized(1, size) })
-  (under, at, side) = (domains[0], domains[1], domains[2])
-  three = Pair(side, Pair(side, side))
-  seven = Pair(side, Pair(three, three))
-  one = one_range(1)
-  expect check(Pair(seven, under), one, _ => [], _ => range(1, 0), 1) succeeds
-  expect check(Pair(under, seven), one, _ => [], _ => range(1, 0), 1) succeeds
-  expect check(Pair(seven, at), one, _ => [], _ => range(1, 0), 1) fails TooManyCombinations {}
-  expect check(Pair(at, seven), one, _ => [], _ => range(1, 0), 1) fails TooManyCombinations {}
-  expect "{TooManyCombinations {}}"
-    == "the inputs have 2^63 or more combinations of values or of summaries"
-}
-
-test "inputs that can't be numbered are refused even beside one that has no values or summaries" {
-  two = Pair(one_range(256), one_range(256))
-  eight = Pair(Pair(two, two), Pair(two, two))
-  bare = sized(0, 0)
-  expect check(Pair(bare, eight), bare, _ => [], ((a, _)) => a) fails TooManyCombinations {}
-  expect check(Pair(eight, bare), bare, _ => [], ((_, b)) => b) fails TooManyCombinations {}
 }
 
 test "the largest budget finds an escape at the first of a trillion real inputs" {
@@ -180,4 +61,125 @@ test "a check spends nothing on the real inputs after an escape" (safe_calls: u8
   )
 
   expect report.verdict() == :unsafe and calls == Int(safe_calls) + 1
+}
+
+// Checks a summary form of the identity on the six ranges over 0 to 2, and counts the calls. The
+// safety cost is 16, and there are 6 vaguer inputs.
+fn check_six(
+  summarized: fn(Range) -> Range,
+  budget: Size,
+  seed: Int,
+) -> Report<Int, Range, Int, Range> {
+  check(ranges(0, 2), ranges(0, 2), x => counted([x]), a => counted(summarized(a)), budget, seed)
+}
+
+test "a check is safe at the safety cost, and says if it left vaguer inputs untried" (seed: Int) {
+  budget = each(15..=22)
+  report = check_six(a => a, budget, seed)
+  expect calls_made() == if budget == 15 { 14 } else { budget }
+  expect report.tried_every_vaguer_input == (budget == 22)
+  safe = "safe: checked 6 of 6 combinations in full\nprecision lost: 0.0%"
+  match budget {
+    15 => expect report.verdict() == :inconclusive and not report.describe().contains("vaguer")
+    22 => expect report.describe() == safe
+    else => expect report.describe() == "{safe}\nnot every vaguer input was tried"
+  }
+}
+
+test "an answer can be loose though its vaguer inputs weren't tried" (seed: Int) {
+  report = check_six(_ => range(0, 2), 16, seed)
+  expect report.verdict() == :safe and report.loose.size == 5
+  expect report.describe().contains("precision lost: 44.4%")
+}
+
+test "findings keep their order, which counts vaguer inputs, when none is tried" (seed: Int) {
+  // [1, 1] has two vaguer inputs, and the points beside it have one.
+  report = check_six(_ => range(9, 9), each(16, 22), seed)
+  expect report.escapes.map(escape => escape.summaries)
+    == [range(0, 0), range(2, 2), range(1, 1), range(0, 1), range(1, 2), range(0, 2)]
+}
+
+test "the seed chooses which vaguer inputs get the calls that are left over" {
+  budget = each(17, 22)
+  reports = List.filled_by(100, seed => {
+    check_six(a => if a == range(0, 0) { range(0, 2) } else { a }, budget, seed)
+  })
+
+  for report in reports {
+    expect report.verdict() == :safe and report.loose.size == 1
+    expect report.describe().contains("precision lost: 16.7%")
+    expect report.reversals.all(each => (each.summaries, each.vaguer) == (range(0, 0), range(0, 1)))
+  }
+
+  found = reports.count(report => report.reversals.size == 1)
+  expect if budget == 22 { found == 100 } else { 0 < found < 100 }
+}
+
+test "the default budget shows that adding ranges over 17 values is safe" {
+  set_time_limit(120s)
+  (inputs, outputs) = (Pair(ranges(0, 16), ranges(0, 16)), ranges(0, 32))
+  safe = "safe: checked 23,409 of 23,409 combinations in full\nprecision lost: 0.0%"
+  expect check(inputs, outputs, ((x, y)) => [x + y], ((a, b)) => add(a, b)).describe()
+    == "{safe}\nnot every vaguer input was tried"
+
+  expect check(inputs, outputs, ((x, y)) => [x + y], ((a, b)) => add(a, b), 1_045_602).describe()
+    == safe
+}
+
+test "vaguer inputs can't crowd out an escape that the budget could find" {
+  domain = crowded()
+  budget = each(1245, 5000)
+  for seed in 0..20 {
+    report = check(domain, domain, x => [x], wrong_at_six, budget, seed)
+    expect report.describe().starts_with("unsafe: checked 465 of 465 combinations in full")
+    expect report.escapes.map(escape => "{escape}") == ["[6, 6] gives [7, 7], but 6 really gives 6"]
+  }
+}
+
+test "with nothing vaguer to try, the safety cost finishes the search" (seed: Int) {
+  points = Domain.new([0, 1, 2], [range(0, 0), range(1, 1), range(2, 2)], in_range)
+  report = check(points, ranges(0, 2), x => [x], a => a, 6, seed)
+  expect report.verdict() == :safe and report.tried_every_vaguer_input
+}
+
+test "each of a narrowing's combinations counts as two, so the safety cost doubles" (seed: Int) {
+  budget = each(271, 272, 415, 416)
+  inputs = Pair(ranges(0, 2), ranges(0, 2))
+  report = check_narrowing(inputs, ((x, y)) => [x < y], narrow_less, budget, seed)
+  safe = "safe: checked 72 of 72 combinations in full\nprecision lost: 0.0% (by part: 0.0%, 0.0%)"
+  match budget {
+    271 => expect report.verdict() == :inconclusive
+    416 => expect report.describe() == safe
+    else => expect report.describe() == "{safe}\nnot every vaguer input was tried"
+  }
+}
+
+test "each value of each side of a union takes one call of the budget" {
+  expect check_union(ranges_and_empty(0, 15), right_union, 242_352).verdict() == :inconclusive
+  expect check_union(ranges_and_empty(0, 15), right_union, 242_353).verdict() == :safe
+}
+
+fn widens_zero(a: Range, b: Range) -> Range {
+  if a == range(0, 0) and b == a { range(0, 2) } else { hull(a, b) }
+}
+
+test "a union's budget goes to safety first, and then to vaguer inputs" {
+  expect check_union(ranges(0, 2), widens_zero, 155).verdict() == :inconclusive
+  for budget in [156, 227] {
+    short = check_union(ranges(0, 2), widens_zero, budget)
+    expect short.verdict() == :safe
+    expect short.describe().ends_with("\nnot every vaguer input was tried")
+  }
+
+  report = check_union(ranges(0, 2), widens_zero, 228)
+  expect report.results_held == 120
+  expect report.describe() == """
+    safe: checked 36 of 36 combinations in full
+    loose answers: 1
+      ([0, 0], [0, 0]) gives [0, 2], but [0, 0] would do, which rules out 1
+    vaguer inputs with sharper outputs: 2
+      ([0, 0], [0, 0]) gives [0, 2], but the vaguer ([0, 1], [0, 0]) gives [0, 1], which rules out 2
+      ([0, 0], [0, 0]) gives [0, 2], but the vaguer ([0, 0], [0, 1]) gives [0, 1], which rules out 2
+    precision lost: 2.2%
+    """
 }

@@ -1,3 +1,4 @@
+// A report's text.
 import soundness { check }
 import ./helpers/ranges { Range, range, ranges }
 

@@ -1,3 +1,4 @@
+// Real results that escape an operation's answer.
 import soundness { Domain, Escape, check }
 import ./helpers/ranges { Range, all_ranges, in_range, negate, range, ranges, span }
 
@@ -84,4 +85,10 @@ test "a listed value that no summary holds is never tried" {
 
   expect report.describe() == "safe: checked 6 of 6 combinations in full\nprecision lost: 0.0%"
   expect tried.size == 10 and tried.all(x => x >= 0)
+}
+
+test "the simplest escapes come first" {
+  report = check(ranges(0, 2), ranges(0, 2), x => [x], _ => range(1, 1))
+  expect report.escapes.map(escape => escape.summaries)
+    == [range(0, 0), range(2, 2), range(0, 1), range(1, 2), range(0, 2)]
 }

@@ -1,3 +1,4 @@
+// Loose answers, and the precision that they lose.
 import random
 import soundness { Domain, Loose, Pair, check }
 import ./helpers/ranges { Range, add, in_range, range, ranges }
@@ -72,10 +73,4 @@ test "an answer to inputs with no result is loose beside an empty summary" {
   outputs = Domain<Int, Range>.new([0, 1], [range(0, 0), range(1, 0)], in_range)
   report = check(ranges(0, 0), outputs, _ => [], a => a)
   expect report.loose.map(loose => loose.tighter) == [range(1, 0)]
-}
-
-test "a sample of the real results never makes an exact answer look loose" {
-  report =
-    check(ranges(0, 4), ranges(0, 4), x => [x], a => a, budget: each(0..60), seed: each(0, 1))
-  expect report.loose.is_empty()
 }

@@ -1,27 +1,12 @@
 // Narrowing summaries by a condition.
-import soundness { Domain, NarrowingReport, Pair, TooManyCombinations, check_narrowing }
+import soundness { Domain, NarrowingReport, Pair, check_narrowing }
 import ./helpers/ranges {
-  Range, Two, forgets_ties, in_range, narrow_less, range, ranges, ranges_and_empty, sized,
+  Range, Two, forgets_ties, in_range, narrow_less, range, ranges, ranges_and_empty,
 }
 
 // Checks a narrowing by x < y, for the ranges over 0 to 2.
-fn check_less(
-  narrow: fn(Two, Bool) -> Two,
-  budget: Size = soundness.default_budget,
-  seed: Int = 0,
-) -> NarrowingReport<(Int, Int), Two> {
-  check_narrowing(Pair(ranges(0, 2), ranges(0, 2)), ((x, y)) => [x < y], narrow, budget, seed)
-}
-
-test "each combination counts as two, so the safety cost doubles" (seed: Int) {
-  budget = each(271, 272, 415, 416)
-  report = check_less(narrow_less, budget, seed)
-  safe = "safe: checked 72 of 72 combinations in full\nprecision lost: 0.0% (by part: 0.0%, 0.0%)"
-  match budget {
-    271 => expect report.verdict() == :inconclusive
-    416 => expect report.describe() == safe
-    else => expect report.describe() == "{safe}\nnot every vaguer input was tried"
-  }
+fn check_less(narrow: fn(Two, Bool) -> Two) -> NarrowingReport<(Int, Int), Two> {
+  check_narrowing(Pair(ranges(0, 2), ranges(0, 2)), ((x, y)) => [x < y], narrow)
 }
 
 test "an input that a branch drops is an escape, which ends with its outcome" {
@@ -106,43 +91,4 @@ test "a reversal gives its outcome once, and the one when true comes first" {
     "[0, 0] when true gives [0, 1], but the vaguer [0, 1] gives [1, 1], which rules out 0",
     "[0, 0] when false gives [0, 1], but the vaguer [0, 1] gives [1, 1], which rules out 0",
   ]
-}
-
-test "a sample favors neither outcome" {
-  // The safety cost is 32, and there are 12 vaguer inputs.
-  budget = each(1, 2, 7, 31, 33, 38)
-  inputs = ranges(0, 2)
-  var answers = [0, 0], held = [0, 0]
-  for seed in 0..2000 {
-    report = check_narrowing(
-      inputs,
-      _ => [true, false],
-      (a, outcome) => {
-        answers[if outcome { 0 } else { 1 }] += 1
-        a
-      },
-      budget,
-      seed,
-    )
-
-    held[0] += report.held_when_true
-    held[1] += report.held_when_false
-  }
-
-  // Giving one outcome a single extra call in each sample would make a difference of 2,000.
-  expect (answers[0] - answers[1]).abs() < 300 and (held[0] - held[1]).abs() < 300
-}
-
-test "a narrowing is refused from 2^62 combinations of summaries, and no sooner" {
-  side = sized(256, 256)
-  three = Pair(side, Pair(side, side))
-  seven = Pair(side, Pair(three, three))
-  most = check_narrowing(Pair(seven, sized(127, 63)), _ => [true], (a, _) => a, 100)
-  expect most.combinations == 126 << 56
-  expect check_narrowing(
-    Pair(seven, sized(1, 64)),
-    _ => [true],
-    (a, _) => a,
-    100,
-  ) fails TooManyCombinations {}
 }

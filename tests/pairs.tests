@@ -1,5 +1,6 @@
+// Operations with several inputs.
 import soundness { Escape, Pair, check }
-import ./helpers/ranges { Range, add, hull, range, ranges }
+import ./helpers/ranges { Range, add, hull, nothing, range, ranges, ranges_and_empty }
 import ./helpers/truths { Truth, truths }
 
 test "every combination of two inputs is compared" {
@@ -115,4 +116,19 @@ test "pairs nest on the left too, and each of five inputs is tried with every ot
   // Each of its bits is in two of the three ranges.
   expect report.is_complete() and report.combinations == 3.pow(5)
   expect Set.of(report.escapes.map(escape => escape.summaries)).size == 2.pow(5)
+}
+
+test "adding an empty range rightly gives nothing" {
+  side = ranges_and_empty(0, 2)
+  report = check(
+    Pair(side, side),
+    side,
+    ((x, y)) => [x + y],
+    ((a, b)) => {
+      if a == nothing or b == nothing { nothing } else { add(a, b) }
+    },
+  )
+
+  expect report.verdict() == :safe and report.combinations_checked == 49
+  expect report.loose.is_empty()
 }

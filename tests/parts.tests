@@ -1,6 +1,6 @@
 // Answers with several parts.
 import soundness { Domain, Pair, Report, check }
-import ./helpers/ranges { Range, range, ranges }
+import ./helpers/ranges { Range, byte, range, ranges }
 import ./helpers/truths { Truth, truths }
 
 test "each part is judged by its own domain, and one that isn't loose is kept as it was given" {
@@ -117,4 +117,24 @@ test "none can be a part's value, or its tighter summary" {
   nullable = Domain<Int?, Int?>.new([none, 0], [none, 0], is_same)
   report = check(ranges(0, 0), Pair(nullable, nullable), _ => [(0, none)], _ => (9, 9))
   expect report.loose is [loose] and loose.tighter == (0, none) and loose.needless == (none, none)
+}
+
+// Only an operation's inputs have to be numbered, so an answer can have any number of parts.
+fn four<T: Owned + Copy>(x: T) -> ((T, T), (T, T)) { ((x, x), (x, x)) }
+
+test "an answer can have seven parts of 528 ranges each" {
+  part = ranges(0, 31)
+  two = Pair(part, part)
+  outputs = Pair(Pair(two, two), Pair(two, part))
+  report = check(part, outputs, x => [(four(x), ((x, x), x))], a => (four(a), ((a, a), a)))
+  expect report.verdict() == :safe and report.combinations_checked == 528
+  expect report.precision_lost_by_part() == List.filled(7, 0.0)
+}
+
+test "an answer can have eight parts of a byte each" {
+  two = Pair(byte(), byte())
+  outputs = Pair(Pair(two, two), Pair(two, two))
+  report = check(byte(), outputs, x => [(four(x), four(x))], a => (four(a), four(a)))
+  expect report.verdict() == :safe and report.combinations_checked == 2
+  expect report.precision_lost_by_part() == List.filled(8, 0.0)
 }

@@ -1,3 +1,4 @@
+// Vaguer inputs that give sharper outputs.
 import soundness { Domain, Pair, Reversal, check }
 import ./helpers/ranges { Range, add, in_range, range, ranges }
 
@@ -54,33 +55,6 @@ test "summaries with the same members aren't vaguer than each other, and are bot
   expect check(inputs, ranges(0, 9), x => [x], a => a).reversals.is_empty()
   expect check(inputs, ranges(0, 9), x => [x], blur_one).reversals.map(each => each.vaguer)
     == [range(1, 9), range(1, 2)]
-}
-
-test "a small sample of a large space still finds reversals" {
-  inputs = Pair(ranges(0, 29), ranges(0, 29))
-  report = check(
-    inputs,
-    ranges(0, 99),
-    ((x, y)) => [x + y],
-    ((a, b)) => {
-      if a.low % 2 == 1 { range(0, 99) } else { add(a, b) }
-    },
-    budget: 400,
-  )
-
-  expect report.verdict() == :inconclusive and not report.reversals.is_empty()
-}
-
-test "a combination that's cut short can try its last vaguer input too" {
-  summaries = [range(10, 89)] + List.filled_by(11, i => range(i, 89 + i))
-  inputs = Domain.new(List.filled_by(100, i => i), summaries, in_range)
-
-  // The narrowest range is in a third of the samples, and gets calls for 5 of its 11 vaguer ones.
-  reports = List.filled_by(60, seed => {
-    check(inputs, inputs, x => [x], a => if a.high == 99 { a } else { range(0, 99) }, 20, seed)
-  })
-
-  expect reports.any(report => not report.reversals.is_empty())
 }
 
 test "a reversal across two steps is reported at each, and judged there" {

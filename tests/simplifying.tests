@@ -1,9 +1,9 @@
 // Simplifying a sample's first escape.
-import soundness { Domain, Pair, Report, check, check_narrowing }
+import soundness { Domain, Pair, Report, check, check_narrowing, check_union }
 import ./helpers/calls { Calls, Counter, calls_made, counted }
 import ./helpers/ranges {
-  Range, Two, add, all_ranges, forgets_ties, in_range, nothing, range, ranges, ranges_and_empty,
-  span,
+  Range, Two, add, all_ranges, empty_if_either_is, forgets_ties, in_range, nothing, range, ranges,
+  ranges_and_empty, right_union, span,
 }
 
 with Calls = Counter {}
@@ -180,4 +180,34 @@ test "from ten calls for each input, no budget leaves a sample's first escape wi
       expect first.summaries == (range(x, x), range(y, y))
     }
   }
+}
+
+test "a union's first escape is simplified to the lost value, beside the empty side" (seed: Int) {
+  report = check_union(ranges_and_empty(0, 5), empty_if_either_is, each(20, 200, 2000), seed)
+  if report.escapes.first() is some(first) {
+    point = range(first.lost, first.lost)
+    expect first.summaries == (nothing, point) or first.summaries == (point, nothing)
+  }
+}
+
+// This is right if a side is empty, and otherwise loses the greatest value.
+fn drops_top(a: Range, b: Range) -> Range {
+  if a == nothing or b == nothing { return right_union(a, b) }
+  range(min(a.low, b.low), max(a.high, b.high) - 1)
+}
+
+test "a union's late escape is simplified in full, and a side without the lost value keeps its first" {
+  side = ranges_and_empty(0, 7)
+  var firsts = List<(Range, Range)>()
+  for budget in 20..400 {
+    report = check_union(side, drops_top, budget, budget)
+    first = report.escapes.first() else continue
+    (a, b) = first.summaries
+    expect a.low == a.high and b.low == b.high and max(a.high, b.high) == first.lost
+    expect first.answer == drops_top(a, b)
+    firsts.push((a, b))
+  }
+
+  expect firsts.any(((a, b)) => a.low < b.low) and firsts.any(((a, b)) => a.low > b.low)
+  expect firsts.any(((a, b)) => a == b)
 }

@@ -68,3 +68,24 @@ pub fn forgets_ties(given: Two, outcome: Bool) -> Two {
   (y, x) = narrow_less((given.1, given.0), true)
   (x, y)
 }
+
+pub fn right_union(a: Range, b: Range) -> Range {
+  if a == nothing { b } else if b == nothing { a } else { hull(a, b) }
+}
+
+// Like an addition, this gives nothing if a side is empty, which is wrong for a union.
+pub fn empty_if_either_is(a: Range, b: Range) -> Range {
+  if a == nothing or b == nothing { nothing } else { hull(a, b) }
+}
+
+// Many of these 465 ranges hold the same values, so each has many vaguer ones.
+pub fn crowded() -> Domain<Int, Range> { Domain.new([6, 12, 18, 24], all_ranges(0, 29), in_range) }
+
+pub fn wrong_at_six(a: Range) -> Range {
+  if a == range(6, 6) { range(7, 7) } else { a }
+}
+
+// Two summaries, over the 256 values of a byte.
+pub fn byte() -> Domain<Int, Range> {
+  Domain.new(List.filled_by(256, i => i), [range(0, 0), range(0, 255)], in_range)
+}
