@@ -152,11 +152,6 @@ pub spec fn has_result<In: Inputs, Result: Owned + Copy>(
 ) -> Bool {
   opaque
 
-  // Like Domain's spec functions, this has a claim so that it's only proved for the types in use.
-  claim if result {
-    any values: In.Value { inputs.has_value(values) }
-  }
-
   inputs.supplies(summaries) and any values: In.Value {
     inputs.has_value(values) and inputs.holds(summaries, values) and real(values).size > 0
   }

@@ -62,17 +62,6 @@ pub fn check<In: Inputs, Out: Outputs>(
   claim fails == not inputs.can_be_numbered()
   claim if fails { spend_call.calls.size == 0 }
 
-  // The numbering leaves out no combination of the summaries that were supplied.
-  claim if succeeds {
-    every summaries: In.Summary {
-      if inputs.supplies(summaries) {
-        inputs.index_of(summaries) is some(index)
-          and 0 <= index < inputs.summary_count()
-          and identical(inputs.summary(index), summaries)
-      }
-    }
-  }
-
   // A budget that covers the safety cost checks everything in full, and misses no unsafe answer.
   claim if succeeds and budget >= safety_cost(inputs) {
     result.combinations_checked == inputs.summary_count()
@@ -129,6 +118,26 @@ fn run_check<In: Inputs, Out: Outputs>(
   seed: Int,
   on_held: fn(Int, Int),
 ) -> Report<In.Value, In.Summary, Out.Value, Out.Summary> fails TooManyCombinations {
+  // The numbering leaves out no combination of the summaries that were supplied.
+  claim if succeeds {
+    every summaries: In.Summary {
+      if inputs.supplies(summaries) {
+        inputs.index_of(summaries) is some(index)
+          and 0 <= index < inputs.summary_count()
+          and identical(inputs.summary(index), summaries)
+      }
+    }
+  }
+
+  // A narrowing has a verdict of its own, so this doesn't go by the report's.
+  claim if succeeds and result.is_complete() and result.escapes.is_empty() {
+    every summaries: In.Summary {
+      if inputs.supplies(summaries) { is_safe_for(inputs, outputs, real, summarized, summaries) }
+    }
+  }
+
+  claim spend_call.calls.size <= budget
+
   if not inputs.can_be_numbered() { fail TooManyCombinations {} }
   visits = plan(inputs, budget, seed)
   var survey = make_visits(inputs, outputs, real, summarized, visits, seed, on_held)
