@@ -2,10 +2,10 @@
 // on `check` and on its steps refer to it. None of this is used by the code that it judges.
 import ./inputs { Inputs }
 import ./outputs { Outputs, allows_all }
-import ./report { Escape, Loose, Reversal }
+import ./report { Escape, Loose, Report, Reversal }
 
 // Whether `answer` holds every real result of the universe's inputs inside `summaries`.
-pub spec fn holds_every_result<In: Inputs, Out: Outputs>(
+spec fn holds_every_result<In: Inputs, Out: Outputs>(
   inputs: In,
   outputs: Out,
   real: fn(In.Value) -> List<Out.Value>,
@@ -31,9 +31,23 @@ pub spec fn is_safe_for<In: Inputs, Out: Outputs>(
   summarized: fn(In.Summary) -> Out.Summary,
   summaries: In.Summary,
 ) -> Bool {
+  opaque
+
   if summarized(summaries) returns answer {
     holds_every_result(inputs, outputs, real, summaries, answer)
   }
+}
+
+pub spec fn has_only_real_findings<In: Inputs, Out: Outputs>(
+  inputs: In,
+  outputs: Out,
+  real: fn(In.Value) -> List<Out.Value>,
+  summarized: fn(In.Summary) -> Out.Summary,
+  report: Report<In.Value, In.Summary, Out.Value, Out.Summary>,
+) -> Bool {
+  (every each in report.escapes { is_real_escape(inputs, outputs, real, summarized, each) })
+    and (every each in report.loose { is_really_loose(inputs, outputs, real, summarized, each) })
+    and every each in report.reversals { is_real_reversal(inputs, outputs, summarized, each) }
 }
 
 // Whether the real form gives the escape's result for its inputs, and its summaries exclude that.
@@ -104,7 +118,7 @@ pub spec fn is_real_reversal<In: Inputs, Out: Outputs>(
 }
 
 // Whether `value` is in the universe, and `before` allows it but `after` doesn't.
-pub spec fn drops<Out: Outputs>(
+spec fn drops<Out: Outputs>(
   outputs: Out,
   before: Out.Summary,
   after: Out.Summary,
@@ -157,21 +171,17 @@ pub spec fn has_result<In: Inputs, Result: Owned + Copy>(
   }
 }
 
-// Whether `found` has an escape for a combination, or else its answer is safe.
+// Whether `found` has an escape for `summaries`, or else their answer is safe.
 pub spec fn misses_no_escape<In: Inputs, Out: Outputs>(
   inputs: In,
   outputs: Out,
   real: fn(In.Value) -> List<Out.Value>,
   summarized: fn(In.Summary) -> Out.Summary,
-  index: Int,
+  summaries: In.Summary,
   found: [Escape<In.Value, In.Summary, Out.Value, Out.Summary>],
 ) -> Bool {
-  opaque
-
-  if inputs.summary(index) returns summaries {
-    found.any(escape => identical(escape.summaries, summaries))
-      or is_safe_for(inputs, outputs, real, summarized, summaries)
-  }
+  found.any(escape => identical(escape.summaries, summaries))
+    or is_safe_for(inputs, outputs, real, summarized, summaries)
 }
 
 // Whether `found` has each vaguer input of a combination whose answer drops a value.

@@ -10,8 +10,7 @@ import ./narrowing_report { name_outcomes }
 import ./outputs { Outputs }
 import ./plan { plan, safety_cost, spend_call }
 import ./promises {
-  has_outcome, is_real_escape, is_real_reversal, is_really_loose, is_safe_for, misses_no_escape,
-  misses_no_reversal,
+  has_only_real_findings, has_outcome, is_safe_for, misses_no_escape, misses_no_reversal,
 }
 import ./report
 import ./sides { Sides }
@@ -70,7 +69,7 @@ pub fn check<In: Inputs, Out: Outputs>(
   claim if succeeds { result.combinations == inputs.summary_count() }
   claim if succeeds and result.is_complete() {
     every index in 0..inputs.summary_count() {
-      misses_no_escape(inputs, outputs, real, summarized, index, result.escapes)
+      misses_no_escape(inputs, outputs, real, summarized, inputs.summary(index), result.escapes)
     }
   }
 
@@ -83,15 +82,7 @@ pub fn check<In: Inputs, Out: Outputs>(
 
   // Every finding is real.
   claim if succeeds {
-    every escape in result.escapes { is_real_escape(inputs, outputs, real, summarized, escape) }
-  }
-
-  claim if succeeds {
-    every loose in result.loose { is_really_loose(inputs, outputs, real, summarized, loose) }
-  }
-
-  claim if succeeds {
-    every reversed in result.reversals { is_real_reversal(inputs, outputs, summarized, reversed) }
+    has_only_real_findings(inputs, outputs, real, summarized, result)
   }
 
   // A report that says it tried every vaguer input has a reversal for each that drops a value.

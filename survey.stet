@@ -5,8 +5,8 @@ import ./outputs { Outputs }
 import ./plan { Visit, counts_vaguer_inputs, is_plan, spend_call }
 import ./precision { looseness, reversals, still_misses_none }
 import ./promises {
-  has_result, is_real_escape, is_real_reversal, is_really_loose, is_safe_for, misses_no_escape,
-  misses_no_reversal,
+  has_only_real_findings, has_result, is_real_escape, is_real_reversal, is_really_loose,
+  is_safe_for, misses_no_escape, misses_no_reversal,
 }
 import ./report { Escape, Loose, PartTotals, Report, Reversal }
 
@@ -27,21 +27,17 @@ pub fn make_visits<In: Inputs, Out: Outputs>(
   on_held: fn(Int, Int),
 ) -> Survey<In, Out> {
   proved require is_plan(inputs, visits)
-  claim every escape in result.report.escapes {
-    is_real_escape(inputs, outputs, real, summarized, escape)
-  }
-
-  claim every loose in result.report.loose {
-    is_really_loose(inputs, outputs, real, summarized, loose)
-  }
-
-  claim every reversed in result.report.reversals {
-    is_real_reversal(inputs, outputs, summarized, reversed)
-  }
-
+  claim has_only_real_findings(inputs, outputs, real, summarized, result.report)
   claim if result.report.is_complete() {
     every index in 0..inputs.summary_count() {
-      misses_no_escape(inputs, outputs, real, summarized, index, result.report.escapes)
+      misses_no_escape(
+        inputs,
+        outputs,
+        real,
+        summarized,
+        inputs.summary(index),
+        result.report.escapes,
+      )
     }
   }
 
@@ -63,9 +59,17 @@ pub fn make_visits<In: Inputs, Out: Outputs>(
 
   var totals = List.filled(outputs.part_count(), PartTotals {}), calls = 0
   for at, visit in visits {
+    invariant has_only_real_findings(inputs, outputs, real, summarized, report)
     invariant every done in visits[..at] {
       if done.is_full {
-        misses_no_escape(inputs, outputs, real, summarized, done.index, report.escapes)
+        misses_no_escape(
+          inputs,
+          outputs,
+          real,
+          summarized,
+          inputs.summary(done.index),
+          report.escapes,
+        )
       }
     }
 
@@ -106,7 +110,14 @@ pub fn make_visits<In: Inputs, Out: Outputs>(
 
   prove if report.is_complete() {
     every visit in visits {
-      misses_no_escape(inputs, outputs, real, summarized, visit.index, report.escapes)
+      misses_no_escape(
+        inputs,
+        outputs,
+        real,
+        summarized,
+        inputs.summary(visit.index),
+        report.escapes,
+      )
     }
   }
 
