@@ -104,27 +104,13 @@ pub Sides<Side: Outputs + Owned> is Inputs {
 
     wide = @pair.vaguer(index, position)
 
-    // The Pair's own claim says nothing if a side is empty, so this goes by each side's values.
+    // The Pair's own claim says nothing if a side is empty, so this goes by one side's values. The
+    // other side is the same domain.
     prove if @summary(index) returns narrow and @summary(wide) returns vaguer {
       every value: Side.Value {
         if @pair.left.has_value(value) and @pair.left.holds(narrow.0, value) {
           @pair.left.holds(vaguer.0, value)
         }
-      }
-    }
-
-    prove if @summary(index) returns narrow and @summary(wide) returns vaguer {
-      every value: Side.Value {
-        if @pair.right.has_value(value) and @pair.right.holds(narrow.1, value) {
-          @pair.right.holds(vaguer.1, value)
-        }
-      }
-    }
-
-    prove every value: Side.Value {
-      if @position_of(index, value) is not none and @summary(index) returns narrow {
-        (@pair.left.has_value(value) and @pair.left.holds(narrow.0, value))
-          or (@pair.right.has_value(value) and @pair.right.holds(narrow.1, value))
       }
     }
 

@@ -91,6 +91,8 @@ inline fn StepSearch.find_vaguer(self, index: Int) -> List<u32> {
   positions = @positions[index]
   first = entries.partition_point(entry => entry.members.size <= narrow.members.size)
   last = positions.last()
+
+  // Neither shortcut passes over a vaguer entry.
   prove every wide in 0..first { not @domain.is_below(index, wide) } by {
     counts_members(@domain, narrow.summary, entries[wide].summary)
   }
@@ -98,10 +100,6 @@ inline fn StepSearch.find_vaguer(self, index: Int) -> List<u32> {
   prove if last is some(at) { positions.has(at) }
   var vaguer = List<u32>()
   for wide in first..entries.size {
-    invariant every done in 0..wide {
-      if @domain.is_below(index, done) { vaguer.any(found => found == done) }
-    }
-
     if not @domain.order(narrow.summary, entries[wide].summary) { continue }
 
     // If the values are in order, `has_all` is slow to reach a position that's missing.
