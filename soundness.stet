@@ -243,7 +243,7 @@ pub fn check_narrowing<In: Outputs + Owned + Copy>(
   prove if held_when_true > 0 { has_outcome(inputs, condition, true) }
   prove if held_when_false > 0 { has_outcome(inputs, condition, false) }
 
-  // These steps apply the claims of `check` to each real input together with an outcome.
+  // These steps apply a check's promises to each real input together with an outcome.
   prove if found.escapes.is_empty() and found.is_complete() {
     every branch: (In.Summary, Bool) {
       every values: In.Value {

@@ -1,4 +1,6 @@
 // Makes the visits that a plan lists, and gathers what they find.
+part proofs/survey
+
 import ./compare { compare }
 import ./inputs { Inputs }
 import ./outputs { Outputs }
@@ -99,28 +101,7 @@ pub fn make_visits<In: Inputs, Out: Outputs>(
   if totals.size > 1 { report.parts = totals }
   report.tried_every_vaguer_input = visits.sum(visit => visit.vaguer_calls) == inputs.vaguer_total()
   proof counts_vaguer_inputs(inputs, visits, inputs.summary_count())
-  prove if report.is_complete() { visits.size == inputs.summary_count() }
-  prove if report.is_complete() {
-    every visit in visits { visit.is_full }
-  }
-
-  prove if report.is_complete() {
-    every index in 0..inputs.summary_count() { visits.any(visit => visit.index == index) }
-  }
-
-  prove if report.is_complete() {
-    every visit in visits {
-      misses_no_escape(
-        inputs,
-        outputs,
-        real,
-        summarized,
-        inputs.summary(visit.index),
-        report.escapes,
-      )
-    }
-  }
-
+  proof counts_full_visits(inputs, visits)
   Survey { report, calls }
 }
 
