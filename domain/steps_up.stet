@@ -75,9 +75,8 @@ fn number_classes(positions: [BitSet]) -> List<Int> {
   positions.map(each => numbers.get_or_insert(each.key(), numbers.size))
 }
 
-// Finds the entries that the one at `index` is tighter than, with the fewest members first. A
-// domain with few values takes almost a fifth more instructions to build if this isn't inline.
-inline fn StepSearch.find_vaguer(self, index: Int) -> List<u32> {
+// Finds the entries that the one at `index` is tighter than, with the fewest members first.
+fn StepSearch.find_vaguer(self, index: Int) -> List<u32> {
   proved require 0 <= index < @domain.entries.size
   claim every wide in result { @domain.is_below(index, wide) }
 
@@ -99,6 +98,7 @@ inline fn StepSearch.find_vaguer(self, index: Int) -> List<u32> {
 
   prove if last is some(at) { positions.has(at) }
   var vaguer = List<u32>()
+  vaguer.reserve(entries.size - first)
   for wide in first..entries.size {
     if not @domain.order(narrow.summary, entries[wide].summary) { continue }
 
